@@ -1,0 +1,81 @@
+// Who is calling, and which tables they may reach. A statement takes each table from one of these
+// functions, so a handler can't write without the role and the lock that the table needs.
+
+import json { Json }
+import keys
+import sql { Row, Rows }
+import server/auth
+import server/db { Tx }
+import server/http { SignedIn }
+import server/row
+import server/tables
+import server/verbs
+
+// ## Callers
+
+// In order of rank. Each role may do all that the ones before it may.
+pub type Role = kitchen | office | director
+pub Role is Json
+pub Role is Row
+
+// The first migration adds this account, which is a director's.
+const admin_id: Str = "1"
+
+data TokenOwner is Row { id: Int, role: Role }
+
+// The admin's token is a setting. Every other is stored, as its hash.
+pub fn sign_in(request: http.SignInRequest, admin_token: keys.Key) -> auth.SignIn<Text> {
+  proof = auth.verify_key("ADMIN_TOKEN", request.bearer(), admin_token) catch e {
+    return auth.key_unavailable(e)
+  }
+
+  if proof is not none {
+    return auth.by_proof_lookup(proof, _ => :found(copy admin_id, Int(Role.director)))
+  }
+
+  auth.by_hash(request.bearer(), hash => {
+    owner = Accounts.whole().find_by_token<TokenOwner>("token_hash", hash) else return :unknown
+    :found("{owner.id}", Int(owner.role))
+  })
+}
+
+// Shows that this transaction holds the district's lock. Writes take turns, so what a handler has
+// read is still true when it commits, whichever copy of the server the other writes go to.
+pub check Turn {}
+
+fn take_turn(edit tx: Tx) -> Turn {
+  _ = row.required(tx.one<Int>("select id from {District.rows()} for update"))
+  Turn {}
+}
+
+// Someone in the office, or a director, whose turn it is to write.
+pub check Office { pub turn: Turn }
+
+pub Office is verbs.Caller<Text> {
+  checks = ["office"]
+  role = Int(Role.office)
+
+  fn admit(take _by: SignedIn<Text>, _given: (), edit tx: Tx) -> Office {
+    Office { turn: take_turn(edit tx) }
+  }
+}
+
+// ## Tables
+// The whole district shares its rows. A plain function reads a table, and a caller's method
+// writes it.
+
+pub type Writable<T> = sql.Writable<T, sql.Everyone>
+
+type District {}
+District is tables.Shared { name = "district" }
+
+pub type Accounts {}
+
+Accounts is tables.OfMember {
+  name = "account"
+  member_column = "id"
+}
+
+pub type Processors {}
+Processors is tables.Shared { name = "processor" }
+pub fn Office.processors(self) -> Writable<Processors> { Processors.rows() }

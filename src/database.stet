@@ -1,0 +1,38 @@
+// The tables.
+import server/db
+import server/idempotency_sql
+
+pub type Migrations {}
+
+// At startup the server runs any of these that it hasn't run before. To change a table, add a step
+// at the end, and never edit one that has run.
+pub Migrations is db.Schema {
+  steps = [
+    // Another app has another id, so neither starts on the other's database.
+    db.app_id("199827735a7d5e0c"),
+    idempotency_sql.create_table,
+    // Every write locks this table's one row.
+    db.step(
+      "create_district",
+      """
+        create table district (id bigint primary key check (id = 1));
+        insert into district values (1)
+        """,
+    ),
+    db.step(
+      "create_account",
+      """
+        create table account (
+          id bigserial primary key,
+          name text not null,
+          role text not null,
+          token_hash bytea unique);
+        insert into account (name, role) values ('admin', 'director')
+        """,
+    ),
+    db.step(
+      "create_processor",
+      "create table processor (id bigserial primary key, name text not null unique)",
+    ),
+  ]
+}
