@@ -60,6 +60,22 @@ pub Office is verbs.Caller<Text> {
   }
 }
 
+// A director whose turn it is to write.
+pub check Director { turn: Turn }
+
+pub Director is verbs.Caller<Text> {
+  checks = ["director"]
+  role = Int(Role.director)
+
+  fn admit(take _by: SignedIn<Text>, _given: (), edit tx: Tx) -> Director {
+    Director { turn: take_turn(edit tx) }
+  }
+}
+
+// A caller who only reads takes no turn.
+pub type DirectorReading = verbs.HasRole<Text, 2>
+expect Int(Role.director) == 2
+
 // ## Tables
 // The whole district shares its rows. A plain function reads a table, and a caller's method
 // writes it.
@@ -75,6 +91,9 @@ Accounts is tables.OfMember {
   name = "account"
   member_column = "id"
 }
+
+pub fn accounts(_: DirectorReading) -> Rows<Accounts> { Accounts.whole().shared().read_only() }
+pub fn Director.accounts(self) -> Writable<Accounts> { Accounts.whole().shared() }
 
 pub type Processors {}
 Processors is tables.Shared { name = "processor" }

@@ -27,3 +27,14 @@ pub fn admin() -> TestClient { with_token("admin", admin_token) }
 pub fn add_named(path: Str, name: Str) -> Reply {
   admin().post(path, json.object().put("name", name).finish())
 }
+
+// Returns the id of the row that a request added, and fails the test if it was refused.
+pub fn added(reply: Reply) -> Int {
+  expect reply.status() == 201
+  reply.int_at("id")
+}
+
+pub fn hire(name: Str, role: Str) -> TestClient {
+  id = added(admin().post("/accounts", json.object().put("name", name).put("role", role).finish()))
+  with_token(name, admin().post("/accounts/{id}/token", "").text_at("token"))
+}
