@@ -97,4 +97,20 @@ pub fn Director.accounts(self) -> Writable<Accounts> { Accounts.whole().shared()
 
 pub type Processors {}
 Processors is tables.Shared { name = "processor" }
+pub fn processors() -> Rows<Processors> { Processors.rows().read_only() }
 pub fn Office.processors(self) -> Writable<Processors> { Processors.rows() }
+
+pub type Distributors {}
+Distributors is tables.Shared { name = "distributor" }
+pub fn distributors() -> Rows<Distributors> { Distributors.rows().read_only() }
+pub fn Office.distributors(self) -> Writable<Distributors> { Distributors.rows() }
+
+pub type Ingredients {}
+Ingredients is tables.Shared { name = "ingredient" }
+pub fn ingredients() -> Rows<Ingredients> { Ingredients.rows().read_only() }
+pub fn Office.ingredients(self) -> Writable<Ingredients> { Ingredients.rows() }
+
+pub type Products {}
+Products is tables.Shared { name = "product" }
+pub fn products() -> Rows<Products> { Products.rows().read_only() }
+pub fn Office.products(self) -> Writable<Products> { Products.rows() }

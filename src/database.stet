@@ -34,5 +34,18 @@ pub Migrations is db.Schema {
       "create_processor",
       "create table processor (id bigserial primary key, name text not null unique)",
     ),
+    db.step(
+      "create_catalog",
+      """
+        create table distributor (id bigserial primary key, name text not null unique);
+        create table ingredient (id bigserial primary key, name text not null unique);
+        create table product (
+          id bigserial primary key,
+          processor_id bigint not null references processor,
+          code text not null,
+          name text not null,
+          unique (processor_id, code))
+        """,
+    ),
   ]
 }
