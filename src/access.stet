@@ -114,3 +114,13 @@ pub type Products {}
 Products is tables.Shared { name = "product" }
 pub fn products() -> Rows<Products> { Products.rows().read_only() }
 pub fn Office.products(self) -> Writable<Products> { Products.rows() }
+
+pub type Agreements {}
+Agreements is tables.Shared { name = "agreement" }
+pub fn agreements() -> Rows<Agreements> { Agreements.rows().read_only() }
+pub fn Office.agreements(self) -> Writable<Agreements> { Agreements.rows() }
+
+pub type Contents {}
+Contents is tables.Shared { name = "content" }
+pub fn contents() -> Rows<Contents> { Contents.rows().read_only() }
+pub fn Office.contents(self) -> Writable<Contents> { Contents.rows() }

@@ -47,5 +47,21 @@ pub Migrations is db.Schema {
           unique (processor_id, code))
         """,
     ),
+    db.step(
+      "create_agreement",
+      """
+        create table agreement (
+          id bigserial primary key,
+          product_id bigint not null references product,
+          starts_on date not null,
+          unique (product_id, starts_on));
+        create table content (
+          agreement_id bigint not null references agreement on delete cascade,
+          ingredient_id bigint not null references ingredient,
+          pounds_per_case numeric(18, 4) not null check (pounds_per_case > 0),
+          price_per_pound numeric(18, 4) not null check (price_per_pound >= 0),
+          primary key (agreement_id, ingredient_id))
+        """,
+    ),
   ]
 }

@@ -38,3 +38,47 @@ pub fn hire(name: Str, role: Str) -> TestClient {
   id = added(admin().post("/accounts", json.object().put("name", name).put("role", role).finish()))
   with_token(name, admin().post("/accounts/{id}/token", "").text_at("token"))
 }
+
+// Request bodies are easier to read with ' in place of ", and < > in place of braces.
+pub fn body(text: Str) -> Text { text.replace("'", `"`).replace("<", "\{").replace(">", "}") }
+
+// ## A small district
+// These are the ids that `with_catalog` gives.
+pub const acme = 1    // A processor, which makes the pizza, the melt and the bread.
+pub const birch = 2   // A processor, which makes the patty.
+pub const metro = 1   // A distributor.
+pub const valley = 2  // Another.
+pub const cheese = 1
+pub const chicken = 2
+pub const pizza = 1  // A case has 5 lb of cheese at $2, so it earns $10.
+
+// A case has 2 lb of cheese at $2 and 4 lb of chicken at $1.50, so it earns $10.
+pub const melt = 2
+pub const bread = 3  // It has no agreement.
+pub const patty = 4  // A case has 10 lb of chicken at $1.50, so it earns $15.
+
+pub fn content(ingredient_id: Int, pounds: Str, price: Str) -> Text {
+  body("<'ingredient_id':{ingredient_id},'pounds_per_case':{pounds},'price_per_pound':{price}>")
+}
+
+pub fn agree(product_id: Int, starts_on: Str, contents: [Text]) -> Reply {
+  path = "/products/{product_id}/agreements/{starts_on}"
+  admin().put(path, body("<'contents':[{contents.join(",")}]>"))
+}
+
+pub fn with_catalog(scene: fn()) {
+  with_server(() => {
+    for name in ["Acme", "Birch"] { _ = added(add_named("/processors", name)) }
+    for name in ["Metro", "Valley"] { _ = added(add_named("/distributors", name)) }
+    for name in ["Cheese", "Chicken"] { _ = added(add_named("/ingredients", name)) }
+    for (maker, name) in [(acme, "Pizza"), (acme, "Melt"), (acme, "Bread"), (birch, "Patty")] {
+      product = body("<'processor_id':{maker},'code':'{name}','name':'{name}'>")
+      _ = added(admin().post("/products", product))
+    }
+
+    _ = agree(pizza, "2026-07-01", [content(cheese, "5", "2")])
+    _ = agree(melt, "2026-07-01", [content(cheese, "2", "2"), content(chicken, "4", "1.5")])
+    _ = agree(patty, "2026-07-01", [content(chicken, "10", "1.5")])
+    scene()
+  })
+}

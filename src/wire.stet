@@ -2,6 +2,7 @@
 import error
 import json { Json }
 import sql { Row }
+import time { Date }
 import unicode
 import server/owned
 
@@ -15,9 +16,16 @@ pub fn canonical(reference: Str) -> Text { unicode.trim(reference).upper_ascii()
 
 expect canonical(" dt-104a ") == "DT-104A"
 
+// A year such as 0027 is a typing mistake, and would put a record ahead of all the others.
+pub type Day = Date where 2000 <= it.year <= 2999, "must be in the years 2000 to 2999"
+
 // Refuses a request that's well formed, but doesn't make sense.
 pub fn check(is_fine: Bool, reason: error.Sentence, code: error.Sentence) {
   if not is_fine { fail error.new(422, reason, code) }
+}
+
+pub fn check_distinct<K: Key + Copy + Owned>(keys: [K]) {
+  check(Set.of(keys).size == keys.size, "Something is listed twice.", "listed_twice")
 }
 
 // The reply to a request that adds a row.
@@ -25,3 +33,7 @@ pub data Added is Json, Row { id: Int }
 
 // Reads a list's `after` and `limit` from the query string.
 pub type Paging = owned.Wanted<500>
+
+// A list that's sent whole.
+pub data Items<T> { items: List<T> }
+pub Items<T: Json> is Json
