@@ -124,3 +124,13 @@ pub type Contents {}
 Contents is tables.Shared { name = "content" }
 pub fn contents() -> Rows<Contents> { Contents.rows().read_only() }
 pub fn Office.contents(self) -> Writable<Contents> { Contents.rows() }
+
+pub type Orders {}
+Orders is tables.Shared { name = "purchase_order" }
+pub fn orders() -> Rows<Orders> { Orders.rows().read_only() }
+pub fn Office.orders(self) -> Writable<Orders> { Orders.rows() }
+
+pub type OrderLines {}
+OrderLines is tables.Shared { name = "order_line" }
+pub fn order_lines() -> Rows<OrderLines> { OrderLines.rows().read_only() }
+pub fn Office.order_lines(self) -> Writable<OrderLines> { OrderLines.rows() }

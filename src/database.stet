@@ -63,5 +63,22 @@ pub Migrations is db.Schema {
           primary key (agreement_id, ingredient_id))
         """,
     ),
+    db.step(
+      "create_order",
+      """
+        create table purchase_order (
+          id bigserial primary key,
+          distributor_id bigint not null references distributor,
+          number text not null,
+          due_on date not null,
+          is_closed boolean not null default false,
+          unique (number, distributor_id));
+        create table order_line (
+          order_id bigint not null references purchase_order on delete cascade,
+          product_id bigint not null references product,
+          cases bigint not null check (cases > 0),
+          primary key (order_id, product_id))
+        """,
+    ),
   ]
 }

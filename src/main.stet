@@ -13,11 +13,13 @@ import ./accounts
 import ./agreement_store
 import ./catalog
 import ./database
+import ./orders
 
 fn add_routes(edit router: http.Router<Text>) {
   accounts.add_routes(edit router)
   catalog.add_routes(edit router)
   agreement_store.add_routes(edit router)
+  orders.add_routes(edit router)
   router.health("/healthz", () => true)
 }
 

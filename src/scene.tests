@@ -82,3 +82,10 @@ pub fn with_catalog(scene: fn()) {
     scene()
   })
 }
+
+// Each line is a product and its cases.
+pub fn post_order(number: Str, due_on: Str, lines: [(Int, Int)], from: Int = metro) -> Reply {
+  listed = lines.map(((product_id, cases)) => "<'product_id':{product_id},'cases':{cases}>")
+  head = "'distributor_id':{from},'number':'{number}','due_on':'{due_on}'"
+  admin().post("/orders", body("<{head},'lines':[{listed.join(",")}]>"))
+}

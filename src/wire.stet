@@ -28,6 +28,16 @@ pub fn check_distinct<K: Key + Copy + Owned>(keys: [K]) {
   check(Set.of(keys).size == keys.size, "Something is listed twice.", "listed_twice")
 }
 
+// Takes what identifies each of a document's lines.
+pub fn check_lines<K: Key + Copy + Owned>(keys: [K]) {
+  check(not keys.is_empty(), "It needs at least one line.", "no_lines")
+  check_distinct(keys)
+}
+
+pub fn already_recorded() -> error.Error {
+  error.conflict("That number has been recorded already.", code: "already_recorded")
+}
+
 // The reply to a request that adds a row.
 pub data Added is Json, Row { id: Int }
 

@@ -1,0 +1,87 @@
+// What the district has asked its distributors for.
+import error
+import format
+import json { Json }
+import sql { Row }
+import time { Date }
+import server/db { Page, Tx }
+import server/http { Created, SignedIn }
+import server/verbs { Verbs }
+import ./access { Office }
+import ./amounts { Cases }
+import ./catalog
+import ./wire { Added, Day, Paging, Reference }
+
+pub fn add_routes(edit router: http.Router<Text>) {
+  router.read("GET /orders", list_orders)
+  router.query("GET /orders/:id", show_order)
+  router.change("POST /orders", add_order)
+  router.change("PATCH /orders/:id", change_order)
+  router.change("DELETE /orders/:id", delete_order)
+}
+
+data Order is Json, Row {
+  id: Int,
+  distributor_id: Int,
+  number: Text,
+  due_on: Date,
+  is_closed: Bool,
+}
+
+data Filter is http.Query { number: Reference? = none }
+
+fn list_orders(_: SignedIn<Text>, filter: Filter, paging: Paging) -> Page<Order> {
+  var rows = access.orders()
+  if filter.number is some(number) { rows = rows.where("number = {wire.canonical(number)}") }
+  db.page<Order>(rows, "id", paging.page())
+}
+
+data Line is Json, Row { product_id: Int, cases: Int }
+data OrderView is Json { order: format.Flat<Order>, lines: List<Line> }
+
+fn show_order(_: SignedIn<Text>, edit tx: Tx, id: Int) -> OrderView {
+  order = error.found(tx.find<Order>(access.orders(), id))
+  lines =
+    tx.all<Line>("select * from {access.order_lines()} where order_id = {id} order by product_id")
+  OrderView { order: format.Flat(order), lines }
+}
+
+data NewLine is Json, Row { product_id: Int, cases: Cases }
+data NewOrder is Json { distributor_id: Int, number: Reference, due_on: Day, lines: List<NewLine> }
+data LineRow is Row { order_id: Int, line: NewLine }
+
+fn add_order(office: Office, edit tx: Tx, new: NewOrder) -> Created<Added> {
+  product_ids = new.lines.map(line => line.product_id)
+  wire.check_lines(product_ids)
+  catalog.check_distributor(edit tx, new.distributor_id)
+  _ = catalog.check_products(edit tx, product_ids)
+
+  added = tx.execute_one<Added>("""
+    insert into {office.orders()} (distributor_id, number, due_on)
+    values ({new.distributor_id}, {wire.canonical(new.number)}, {new.due_on})
+    on conflict do nothing returning id
+    """)
+    else fail wire.already_recorded()
+  _ = tx.insert_all(
+    office.order_lines(),
+    new.lines.map(line => LineRow { order_id: added.id, line }),
+  )
+  Created(added)
+}
+
+data Changes { due_on: Day? = none, is_closed: Bool? = none }
+Changes is Json { null_is_none = false }
+
+// Closing an order says that the rest of it isn't coming.
+fn change_order(office: Office, edit tx: Tx, id: Int, changes: Changes) {
+  tx.must_change("""
+    update {office.orders()}
+    set due_on = coalesce({changes.due_on}, due_on),
+      is_closed = coalesce({changes.is_closed}, is_closed)
+    where id = {id}
+    """)
+}
+
+fn delete_order(office: Office, edit tx: Tx, id: Int) {
+  tx.must_change("delete from {office.orders()} where id = {id}")
+}
