@@ -73,8 +73,9 @@ pub Director is verbs.Caller<Text> {
 }
 
 // A caller who only reads takes no turn.
+pub type OfficeReading = verbs.HasRole<Text, 1>
 pub type DirectorReading = verbs.HasRole<Text, 2>
-expect Int(Role.director) == 2
+expect Int(Role.office) == 1 and Int(Role.director) == 2
 
 // ## Tables
 // The whole district shares its rows. A plain function reads a table, and a caller's method
@@ -134,3 +135,8 @@ pub type OrderLines {}
 OrderLines is tables.Shared { name = "order_line" }
 pub fn order_lines() -> Rows<OrderLines> { OrderLines.rows().read_only() }
 pub fn Office.order_lines(self) -> Writable<OrderLines> { OrderLines.rows() }
+
+pub type Donations {}
+Donations is tables.Shared { name = "donation" }
+pub fn donations() -> Rows<Donations> { Donations.rows().read_only() }
+pub fn Office.donations(self) -> Writable<Donations> { Donations.rows() }

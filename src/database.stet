@@ -80,5 +80,18 @@ pub Migrations is db.Schema {
           primary key (order_id, product_id))
         """,
     ),
+    db.step(
+      "create_donation",
+      """
+        create table donation (
+          id bigserial primary key,
+          processor_id bigint not null references processor,
+          ingredient_id bigint not null references ingredient,
+          number text not null,
+          donated_on date not null,
+          pounds numeric(18, 4) not null check (pounds > 0),
+          unique (processor_id, ingredient_id, number))
+        """,
+    ),
   ]
 }

@@ -8,11 +8,12 @@ import system
 import server/config
 import server/db { Db }
 import server/http
-import ./access { Role }
+import ./access
 import ./accounts
 import ./agreement_store
 import ./catalog
 import ./database
+import ./donations
 import ./orders
 
 fn add_routes(edit router: http.Router<Text>) {
@@ -20,6 +21,7 @@ fn add_routes(edit router: http.Router<Text>) {
   catalog.add_routes(edit router)
   agreement_store.add_routes(edit router)
   orders.add_routes(edit router)
+  donations.add_routes(edit router)
   router.health("/healthz", () => true)
 }
 
@@ -33,7 +35,7 @@ fn main() {
     fail config.invalid("ADMIN_TOKEN", "it's under 16 bytes, so it could be guessed")
   }
 
-  http_config = http.Config { max_body: 65_536, staff_role: Int(Role.office) }
+  http_config = http.Config { max_body: 65_536 }
 
   // Check the settings first, since a migration can't be undone.
   http_config.validate(host)

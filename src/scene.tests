@@ -89,3 +89,17 @@ pub fn post_order(number: Str, due_on: Str, lines: [(Int, Int)], from: Int = met
   head = "'distributor_id':{from},'number':'{number}','due_on':'{due_on}'"
   admin().post("/orders", body("<{head},'lines':[{listed.join(",")}]>"))
 }
+
+pub fn post_donation(
+  number: Str,
+  day: Str,
+  ingredient_id: Int,
+  pounds: Str,
+  to: Int = acme,
+) -> Reply {
+  whose = "'processor_id':{to},'ingredient_id':{ingredient_id}"
+  admin().post(
+    "/donations",
+    body("<{whose},'number':'{number}','donated_on':'{day}','pounds':{pounds}>"),
+  )
+}

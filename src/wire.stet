@@ -34,6 +34,11 @@ pub fn check_lines<K: Key + Copy + Owned>(keys: [K]) {
   check_distinct(keys)
 }
 
+// The server doesn't know the district's time zone, so a day counts once it has begun anywhere.
+pub fn check_has_begun(day: Date) {
+  check(day <= time.date(Clock.now() + 14h), "That day is in the future.", "future_day")
+}
+
 pub fn already_recorded() -> error.Error {
   error.conflict("That number has been recorded already.", code: "already_recorded")
 }
