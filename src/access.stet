@@ -48,6 +48,18 @@ fn take_turn(edit tx: Tx) -> Turn {
   Turn {}
 }
 
+// Anyone who's signed in, whose turn it is to write.
+pub check Kitchen { pub turn: Turn, pub account_id: Int }
+
+pub Kitchen is verbs.Caller<Text> {
+  checks = ["kitchen"]
+
+  fn admit(take by: SignedIn<Text>, _given: (), edit tx: Tx) -> Kitchen {
+    account_id = by.id.to_int() else panic("sign_in gives an account's number")
+    Kitchen { turn: take_turn(edit tx), account_id }
+  }
+}
+
 // Someone in the office, or a director, whose turn it is to write.
 pub check Office { pub turn: Turn }
 
@@ -140,3 +152,14 @@ pub type Donations {}
 Donations is tables.Shared { name = "donation" }
 pub fn donations() -> Rows<Donations> { Donations.rows().read_only() }
 pub fn Office.donations(self) -> Writable<Donations> { Donations.rows() }
+
+pub type Receipts {}
+Receipts is tables.Shared { name = "receipt" }
+pub fn receipts() -> Rows<Receipts> { Receipts.rows().read_only() }
+pub fn Kitchen.receipts(self) -> Writable<Receipts> { Receipts.rows() }
+pub fn Office.receipts(self) -> Writable<Receipts> { Receipts.rows() }
+
+pub type ReceiptLines {}
+ReceiptLines is tables.Shared { name = "receipt_line" }
+pub fn receipt_lines() -> Rows<ReceiptLines> { ReceiptLines.rows().read_only() }
+pub fn Kitchen.receipt_lines(self) -> Writable<ReceiptLines> { ReceiptLines.rows() }

@@ -93,5 +93,28 @@ pub Migrations is db.Schema {
           unique (processor_id, ingredient_id, number))
         """,
     ),
+    db.step(
+      "create_receipt",
+      """
+        create table receipt (
+          id bigserial primary key,
+          distributor_id bigint not null references distributor,
+          ticket text not null,
+          received_on date not null,
+          recorded_by bigint not null references account,
+          unique (ticket, distributor_id));
+        create index receipt_by_day on receipt (received_on);
+        create table receipt_line (
+          id bigserial primary key,
+          receipt_id bigint not null references receipt on delete cascade,
+          order_id bigint not null,
+          ordered_product_id bigint not null,
+          product_id bigint not null references product,
+          cases bigint not null check (cases > 0),
+          foreign key (order_id, ordered_product_id) references order_line);
+        create index receipt_line_by_receipt on receipt_line (receipt_id);
+        create index receipt_line_by_order on receipt_line (order_id, ordered_product_id)
+        """,
+    ),
   ]
 }

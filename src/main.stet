@@ -15,6 +15,7 @@ import ./catalog
 import ./database
 import ./donations
 import ./orders
+import ./receipts
 
 fn add_routes(edit router: http.Router<Text>) {
   accounts.add_routes(edit router)
@@ -22,6 +23,7 @@ fn add_routes(edit router: http.Router<Text>) {
   agreement_store.add_routes(edit router)
   orders.add_routes(edit router)
   donations.add_routes(edit router)
+  receipts.add_routes(edit router)
   router.health("/healthz", () => true)
 }
 

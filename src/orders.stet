@@ -36,13 +36,26 @@ fn list_orders(_: SignedIn<Text>, filter: Filter, paging: Paging) -> Page<Order>
   db.page<Order>(rows, "id", paging.page())
 }
 
-data Line is Json, Row { product_id: Int, cases: Int }
+// `delivered_cases` includes substitutes, and cases that have since been returned.
+pub data Line is Json, Row { order_id: Int, product_id: Int, cases: Int, delivered_cases: Int }
+
+pub fn lines_with_deliveries() -> sql.Rows<Line> {
+  """
+    select order_id, product_id, cases, (
+      select coalesce(sum(receipt_line.cases), 0)::bigint from {access.receipt_lines()}
+      where receipt_line.order_id = order_line.order_id
+        and receipt_line.ordered_product_id = order_line.product_id) as delivered_cases
+    from {access.order_lines()}
+    """
+}
+
 data OrderView is Json { order: format.Flat<Order>, lines: List<Line> }
 
 fn show_order(_: SignedIn<Text>, edit tx: Tx, id: Int) -> OrderView {
   order = error.found(tx.find<Order>(access.orders(), id))
-  lines =
-    tx.all<Line>("select * from {access.order_lines()} where order_id = {id} order by product_id")
+  lines = tx.all<Line>(
+    "select * from {lines_with_deliveries()} line where order_id = {id} order by product_id"
+  )
   OrderView { order: format.Flat(order), lines }
 }
 
@@ -83,5 +96,10 @@ fn change_order(office: Office, edit tx: Tx, id: Int, changes: Changes) {
 }
 
 fn delete_order(office: Office, edit tx: Tx, id: Int) {
+  if tx.one<Int>("select id from {access.receipt_lines()} where order_id = {id} limit 1")
+      is not none {
+    fail error.conflict("That order has deliveries. Close it instead.", code: "has_deliveries")
+  }
+
   tx.must_change("delete from {office.orders()} where id = {id}")
 }

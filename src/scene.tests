@@ -103,3 +103,28 @@ pub fn post_donation(
     body("<{whose},'number':'{number}','donated_on':'{day}','pounds':{pounds}>"),
   )
 }
+
+// Orders 100 cases of each product.
+pub fn order_everything(from: Int = metro) -> Int {
+  added(post_order("ALL", "2027-03-05", [pizza, melt, bread, patty].map(id => (id, 100)), from))
+}
+
+pub fn arrived(order_id: Int, product_id: Int, cases: Int, substitute_for: Int? = none) -> Text {
+  json.object()
+    .put("order_id", order_id)
+    .put("product_id", product_id)
+    .put("cases", cases)
+    .put("substitute_for", substitute_for)
+    .finish()
+}
+
+pub fn post_receipt(
+  ticket: Str,
+  day: Str,
+  lines: [Text],
+  from: Int = metro,
+  client: TestClient = admin(),
+) -> Reply {
+  head = "'distributor_id':{from},'ticket':'{ticket}','received_on':'{day}'"
+  client.post("/receipts", body("<{head},'lines':[{lines.join(",")}]>"))
+}
