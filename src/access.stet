@@ -163,3 +163,9 @@ pub type ReceiptLines {}
 ReceiptLines is tables.Shared { name = "receipt_line" }
 pub fn receipt_lines() -> Rows<ReceiptLines> { ReceiptLines.rows().read_only() }
 pub fn Kitchen.receipt_lines(self) -> Writable<ReceiptLines> { ReceiptLines.rows() }
+
+pub type Returns {}
+Returns is tables.Shared { name = "case_return" }
+pub fn returns() -> Rows<Returns> { Returns.rows().read_only() }
+pub fn Kitchen.returns(self) -> Writable<Returns> { Returns.rows() }
+pub fn Office.returns(self) -> Writable<Returns> { Returns.rows() }

@@ -1,5 +1,6 @@
 // The tables.
 import server/db
+import server/db_rules
 import server/idempotency_sql
 
 pub type Migrations {}
@@ -115,6 +116,26 @@ pub Migrations is db.Schema {
         create index receipt_line_by_receipt on receipt_line (receipt_id);
         create index receipt_line_by_order on receipt_line (order_id, ordered_product_id)
         """,
+    ),
+    // Returns and receipt lines share one sequence of ids, which orders the events of one day.
+    db.step(
+      "create_return",
+      """
+        create table case_return (
+          id bigint primary key default nextval('receipt_line_id_seq'),
+          line_id bigint not null references receipt_line on delete cascade,
+          number text not null,
+          returned_on date not null,
+          cases bigint not null check (cases > 0),
+          recorded_by bigint not null references account,
+          unique (line_id, number));
+        create index return_by_day on case_return (returned_on)
+        """,
+    ),
+    db_rules.always(
+      "no_case_is_returned_twice",
+      "receipt_line",
+      "cases >= (select coalesce(sum(cases), 0) from case_return where line_id = receipt_line.id)",
     ),
   ]
 }

@@ -16,6 +16,7 @@ import ./database
 import ./donations
 import ./orders
 import ./receipts
+import ./returns
 
 fn add_routes(edit router: http.Router<Text>) {
   accounts.add_routes(edit router)
@@ -24,6 +25,7 @@ fn add_routes(edit router: http.Router<Text>) {
   orders.add_routes(edit router)
   donations.add_routes(edit router)
   receipts.add_routes(edit router)
+  returns.add_routes(edit router)
   router.health("/healthz", () => true)
 }
 

@@ -10,6 +10,7 @@ import server/verbs { Verbs }
 import ./access { Kitchen, Office }
 import ./amounts { Cases }
 import ./catalog
+import ./returns { Return }
 import ./wire { Added, Day, Paging, Reference }
 
 pub fn add_routes(edit router: http.Router<Text>) {
@@ -36,7 +37,7 @@ fn list_receipts(_: SignedIn<Text>, filter: Filter, paging: Paging) -> Page<Rece
 }
 
 data Line is Json, Row { id: Int, order_id: Int, product_id: Int, substitute_for: Int?, cases: Int }
-data ReceiptView is Json { receipt: format.Flat<Receipt>, lines: List<Line> }
+data ReceiptView is Json { receipt: format.Flat<Receipt>, lines: List<Line>, returns: List<Return> }
 
 fn show_receipt(_: SignedIn<Text>, edit tx: Tx, id: Int) -> ReceiptView {
   receipt = error.found(tx.find<Receipt>(access.receipts(), id))
@@ -44,7 +45,8 @@ fn show_receipt(_: SignedIn<Text>, edit tx: Tx, id: Int) -> ReceiptView {
     select id, order_id, product_id, nullif(ordered_product_id, product_id) as substitute_for, cases
     from {access.receipt_lines()} where receipt_id = {id} order by id
     """)
-  ReceiptView { receipt: format.Flat(receipt), lines }
+  returned = returns.of_lines(edit tx, lines.map(line => line.id))
+  ReceiptView { receipt: format.Flat(receipt), lines, returns: returned }
 }
 
 // `product_id` is what arrived. If that's a substitute, `substitute_for` is what was ordered.
@@ -120,7 +122,7 @@ fn check_ordered(edit tx: Tx, new: NewReceipt) {
   }
 }
 
-// This is for a receipt that was entered by mistake.
+// This is for a receipt that was entered by mistake. Its returns go with it.
 fn delete_receipt(office: Office, edit tx: Tx, id: Int) {
   tx.must_change("delete from {office.receipts()} where id = {id}")
 }

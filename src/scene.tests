@@ -2,6 +2,7 @@
 // and clock. The clock starts on 2027-03-01.
 import json
 import keys { FakeKeys }
+import sql
 import server/db { Schema }
 import server/scenarios { Reply, TestClient, as_user }
 import server/test_db
@@ -10,12 +11,13 @@ import ./main
 
 const admin_token: Str = "the admin's token for tests"
 
+// The test database accepts any client, so its password is empty.
+fn fake_keys() -> FakeKeys {
+  FakeKeys.with_keys([("DATABASE_URL", "".bytes), ("ADMIN_TOKEN", admin_token.bytes)])
+}
+
 pub fn with_server(scene: fn()) {
-  // The test database accepts any client, so its password is empty.
-  with Keys, KeyChecks =
-      FakeKeys.with_keys([("DATABASE_URL", "".bytes), ("ADMIN_TOKEN", admin_token.bytes)]) {
-    test_db.run(main.main, database.Migrations.steps, scene)
-  }
+  with Keys, KeyChecks = fake_keys() { test_db.run(main.main, database.Migrations.steps, scene) }
 }
 
 pub fn with_token(name: Str, token: Str) -> TestClient {
@@ -127,4 +129,30 @@ pub fn post_receipt(
 ) -> Reply {
   head = "'distributor_id':{from},'ticket':'{ticket}','received_on':'{day}'"
   client.post("/receipts", body("<{head},'lines':[{lines.join(",")}]>"))
+}
+
+// Records a receipt of one line, and returns that line's id.
+pub fn receive(ticket: Str, day: Str, line: Text, from: Int = metro) -> Int {
+  id = added(post_receipt(ticket, day, [line], from))
+  admin().get("/receipts/{id}").int_at("lines.0.id")
+}
+
+pub fn post_return(
+  number: Str,
+  day: Str,
+  line_id: Int,
+  cases: Int,
+  client: TestClient = admin(),
+) -> Reply {
+  text = "<'line_id':{line_id},'number':'{number}','returned_on':'{day}','cases':{cases}>"
+  client.post("/returns", body(text))
+}
+
+// Whether the database itself accepts a write that no route would send.
+pub fn database_accepts(statement: sql.Statement) -> Bool {
+  with Keys, KeyChecks = fake_keys(), db.Pool = db.new_pool(), db.Db = test_db.of_scene() {
+    db.transaction(tx => tx.execute(statement)) catch _ { return false }
+  }
+
+  true
 }

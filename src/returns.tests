@@ -1,0 +1,44 @@
+import tasks
+import server/scenarios
+import ./scene {
+  added, admin, arrived, database_accepts, hire, order_everything, pizza, post_return, receive,
+  with_catalog,
+}
+
+with scenarios
+
+test "a kitchen returns cases that it has, once each" {
+  with_catalog(() => {
+    cook = hire("cook", "kitchen")
+    line = receive("T-1", "2027-02-10", arrived(order_everything(), pizza, 5))
+    id = added(post_return("R-1", "2027-02-10", line, 3, cook))
+    expect cook.get("/receipts/1").int_at("returns.0.cases") == 3
+
+    expect post_return("r-1", "2027-02-11", line, 1).text_at("code") == "already_recorded"
+    expect post_return("R-2", "2027-02-11", line, 3).text_at("code") == "too_many_cases"
+    expect post_return("R-2", "2027-02-09", line, 1).text_at("code") == "before_receipt"
+    expect post_return("R-2", "2027-03-02", line, 1).text_at("code") == "future_day"
+    expect post_return("R-2", "2027-02-11", 99, 1).text_at("code") == "unknown_line"
+
+    expect cook.delete("/returns/{id}").status() == 403
+    expect admin().delete("/returns/{id}").status() == 204
+    expect post_return("R-2", "2027-02-11", line, 5).status() == 201
+  })
+}
+
+test "when several people return the same cases at once, only what's there goes back" {
+  with_catalog(() => {
+    line = receive("T-1", "2027-02-10", arrived(order_everything(), pizza, 5))
+    statuses = tasks.map_index(4, i => post_return("R-{i}", "2027-02-11", line, 2).status())
+    expect statuses.sorted() == [201, 201, 409, 409]
+  })
+}
+
+test "the database refuses more returns than cases" {
+  with_catalog(() => {
+    line = receive("T-1", "2027-02-10", arrived(order_everything(), pizza, 5))
+    _ = added(post_return("R-1", "2027-02-10", line, 3))
+    expect database_accepts("update case_return set cases = 5")
+    expect not database_accepts("update case_return set cases = 6")
+  })
+}
