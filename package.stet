@@ -7,4 +7,5 @@ limits src/main.stet
 
   // One file says who may write each table.
   only src/access may use server/tables
+  only src/ledger may use src/access.Turn.entries
   nobody may use db.unchecked

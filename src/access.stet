@@ -169,3 +169,8 @@ Returns is tables.Shared { name = "case_return" }
 pub fn returns() -> Rows<Returns> { Returns.rows().read_only() }
 pub fn Kitchen.returns(self) -> Writable<Returns> { Returns.rows() }
 pub fn Office.returns(self) -> Writable<Returns> { Returns.rows() }
+
+pub type Entries {}
+Entries is tables.Shared { name = "entry" }
+pub fn entries() -> Rows<Entries> { Entries.rows().read_only() }
+pub fn Turn.entries(self) -> Writable<Entries> { Entries.rows() }

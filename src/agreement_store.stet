@@ -10,6 +10,7 @@ import server/verbs { Verbs }
 import ./access { Office }
 import ./agreement { Agreement, Agreements, Content }
 import ./catalog { Product }
+import ./ledger
 import ./wire { Items }
 
 pub fn add_routes(edit router: http.Router<Text>) {
@@ -55,7 +56,7 @@ data NewAgreement is Json { contents: List<Content> }
 
 // Replaces any agreement that starts on the same day.
 fn put_agreement(office: Office, edit tx: Tx, id: Int, starts_on: wire.Day, new: NewAgreement) {
-  _ = error.found(tx.find<Product>(access.products(), id))
+  product = error.found(tx.find<Product>(access.products(), id))
   ingredient_ids = new.contents.map(content => content.ingredient_id)
   wire.check_distinct(ingredient_ids)
   catalog.check_ingredients(edit tx, ingredient_ids)
@@ -71,10 +72,13 @@ fn put_agreement(office: Office, edit tx: Tx, id: Int, starts_on: wire.Day, new:
     office.contents(),
     new.contents.map(content => ContentRow { agreement_id, content }),
   )
+  ledger.settle(edit tx, office.turn, product.processor_id, starts_on)
 }
 
 fn delete_agreement(office: Office, edit tx: Tx, id: Int, starts_on: wire.Day) {
+  product = error.found(tx.find<Product>(access.products(), id))
   tx.must_change(
     "delete from {office.agreements()} where product_id = {id} and starts_on = {starts_on}"
   )
+  ledger.settle(edit tx, office.turn, product.processor_id, starts_on)
 }

@@ -137,5 +137,34 @@ pub Migrations is db.Schema {
       "receipt_line",
       "cases >= (select coalesce(sum(cases), 0) from case_return where line_id = receipt_line.id)",
     ),
+    // Each balance's statement, which ledger.stet derives from the other tables. The foreign keys
+    // are checked at the commit, so deleting a record without settling fails.
+    db.step(
+      "create_entry",
+      """
+        create table entry (
+          processor_id bigint not null references processor,
+          ingredient_id bigint not null references ingredient,
+          position bigint not null,
+          day date not null,
+          donation_id bigint references donation deferrable initially deferred,
+          line_id bigint references receipt_line deferrable initially deferred,
+          return_id bigint references case_return deferrable initially deferred,
+          cases bigint not null,
+          pounds_per_case numeric(18, 4),
+          price_per_pound numeric(18, 4),
+          case_discount numeric(18, 2),
+          pounds numeric(18, 4) not null,
+          discount numeric(18, 2) not null,
+          balance numeric(18, 4) not null,
+          primary key (processor_id, ingredient_id, position),
+          constraint never_overdrawn check (balance >= 0),
+          constraint only_received_cases_earn check (line_id is not null or discount = 0));
+        create index entry_by_day on entry (processor_id, ingredient_id, day, position);
+        create index entry_by_donation on entry (donation_id) where donation_id is not null;
+        create index entry_by_line on entry (line_id);
+        create index entry_by_return on entry (return_id) where return_id is not null
+        """,
+    ),
   ]
 }

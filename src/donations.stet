@@ -1,4 +1,5 @@
 // The donated ingredients that have been sent to processors for the district.
+import error
 import json { Json }
 import sql { Row }
 import time { Date }
@@ -8,6 +9,7 @@ import server/verbs { Verbs }
 import ./access { Office, OfficeReading }
 import ./amounts { DonatedWeight, Pounds }
 import ./catalog
+import ./ledger
 import ./wire { Added, Day, Paging, Reference }
 
 pub fn add_routes(edit router: http.Router<Text>) {
@@ -49,9 +51,12 @@ fn add_donation(office: Office, edit tx: Tx, new: NewDonation) -> Created<Added>
     on conflict do nothing returning id
     """)
     else fail wire.already_recorded()
+  ledger.settle(edit tx, office.turn, new.processor_id, new.donated_on)
   Created(added)
 }
 
 fn delete_donation(office: Office, edit tx: Tx, id: Int) {
-  tx.must_change("delete from {office.donations()} where id = {id}")
+  donation = error.found(tx.find<Donation>(access.donations(), id))
+  tx.delete(office.donations(), donation)
+  ledger.settle(edit tx, office.turn, donation.processor_id, donation.donated_on)
 }

@@ -10,6 +10,7 @@ import server/verbs { Verbs }
 import ./access { Kitchen, Office }
 import ./amounts { Cases }
 import ./catalog
+import ./ledger
 import ./returns { Return }
 import ./wire { Added, Day, Paging, Reference }
 
@@ -97,6 +98,10 @@ fn add_receipt(kitchen: Kitchen, edit tx: Tx, new: NewReceipt) -> Created<Added>
       cases: line.cases,
     }),
   )
+  for processor_id in processors_of(edit tx, added.id) {
+    ledger.settle(edit tx, kitchen.turn, processor_id, new.received_on)
+  }
+
   Created(added)
 }
 
@@ -124,5 +129,18 @@ fn check_ordered(edit tx: Tx, new: NewReceipt) {
 
 // This is for a receipt that was entered by mistake. Its returns go with it.
 fn delete_receipt(office: Office, edit tx: Tx, id: Int) {
-  tx.must_change("delete from {office.receipts()} where id = {id}")
+  receipt = error.found(tx.find<Receipt>(access.receipts(), id))
+  processor_ids = processors_of(edit tx, id)
+  tx.delete(office.receipts(), receipt)
+  for processor_id in processor_ids {
+    ledger.settle(edit tx, office.turn, processor_id, receipt.received_on)
+  }
+}
+
+fn processors_of(edit tx: Tx, receipt_id: Int) -> List<Int> {
+  tx.all<Int>("""
+    select distinct processor_id from {access.receipt_lines()}
+    join {access.products()} on product.id = product_id
+    where receipt_id = {receipt_id} order by 1
+    """)
 }

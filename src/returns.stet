@@ -9,6 +9,7 @@ import server/row
 import server/verbs { Verbs }
 import ./access { Kitchen, Office }
 import ./amounts { Cases }
+import ./ledger
 import ./wire { Added, Day, Reference }
 
 pub fn add_routes(edit router: http.Router<Text>) {
@@ -29,12 +30,13 @@ pub fn of_lines(edit tx: Tx, line_ids: [Int]) -> List<Return> {
   tx.all<Return>("select * from {access.returns()} where line_id = any({line_ids}) order by id")
 }
 
-data ReceivedLine is Row { received_on: Date, cases: Int }
+data ReceivedLine is Row { received_on: Date, cases: Int, processor_id: Int }
 
 fn find_line(edit tx: Tx, line_id: Int) -> ReceivedLine? {
   tx.one<ReceivedLine>("""
-    select received_on, cases from {access.receipt_lines()}
+    select received_on, cases, processor_id from {access.receipt_lines()}
     join {access.receipts()} on receipt.id = receipt_id
+    join {access.products()} on product.id = product_id
     where receipt_line.id = {line_id}
     """)
 }
@@ -64,10 +66,14 @@ fn add_return(kitchen: Kitchen, edit tx: Tx, new: NewReturn) -> Created<Added> {
     values ({new.line_id}, {number}, {new.returned_on}, {new.cases}, {kitchen.account_id})
     returning id
     """))
+  ledger.settle(edit tx, kitchen.turn, line.processor_id, new.returned_on)
   Created(added)
 }
 
 // This is for a return that was entered by mistake.
 fn delete_return(office: Office, edit tx: Tx, id: Int) {
-  tx.must_change("delete from {office.returns()} where id = {id}")
+  found = error.found(tx.find<Return>(access.returns(), id))
+  line = row.required(find_line(edit tx, found.line_id))
+  tx.delete(office.returns(), found)
+  ledger.settle(edit tx, office.turn, line.processor_id, found.returned_on)
 }

@@ -148,6 +148,10 @@ pub fn post_return(
   client.post("/returns", body(text))
 }
 
+pub fn select(query: Sql) -> List<List<Text?>> {
+  with Keys, KeyChecks = fake_keys() { test_db.rows(query) }
+}
+
 // Whether the database itself accepts a write that no route would send.
 pub fn database_accepts(statement: sql.Statement) -> Bool {
   with Keys, KeyChecks = fake_keys(), db.Pool = db.new_pool(), db.Db = test_db.of_scene() {

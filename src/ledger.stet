@@ -1,0 +1,199 @@
+// Keeps each balance's stored statement equal to a replay of its donations, receipts and returns.
+// Paperwork is often typed in late, so credit goes by each record's own day.
+import sql { Row }
+import time { Date }
+import server/db { Tx }
+import ./access { Turn }
+import ./agreement { Agreements }
+import ./agreement_store
+import ./amounts { CaseWeight, Cases, CasesOrZero, DonatedWeight, Pounds, Price, Usd }
+import ./balance { Balance, Delivery, Donation, Entry, Event, Return }
+import ./lot { Lot, Terms }
+
+pub data BalanceKey is Row { processor_id: Int, ingredient_id: Int }
+
+// Works out again everything that a processor's balances have credited, from this day on. Call it
+// after any change to a donation, an agreement, a receipt or a return, with that record's day.
+pub fn settle(edit tx: Tx, turn: Turn, processor_id: Int, from: Date) {
+  agreements = agreement_store.load(edit tx, processor_id)
+  events = load_events(edit tx, processor_id, from)
+
+  // The last part finds an ingredient whose only donation or agreement has just been deleted.
+  for ingredient_id in tx.all<Int>("""
+    select ingredient_id from {access.donations()} where processor_id = {processor_id}
+    union
+    select ingredient_id from {access.contents()}
+    join {access.agreements()} on agreement.id = agreement_id
+    join {access.products()} on product.id = product_id
+    where processor_id = {processor_id}
+    union
+    select ingredient_id from {access.entries()} where processor_id = {processor_id} and day >= {from}
+    order by 1
+    """) {
+    settle_balance(
+      edit tx,
+      turn,
+      BalanceKey { processor_id, ingredient_id },
+      from,
+      events,
+      agreements,
+    )
+  }
+}
+
+// ## Events
+
+data DonationRow is Row { day: Date, id: Int, ingredient_id: Int, pounds: DonatedWeight }
+data MoveRow is Row { day: Date, line_id: Int, return_id: Int?, product_id: Int, cases: Cases }
+
+// A day's donations come first, and then its receipts and returns in the order they were entered.
+fn load_events(edit tx: Tx, processor_id: Int, from: Date) -> List<Event> {
+  donations = tx.all<DonationRow>("""
+    select donated_on as day, id, ingredient_id, pounds from {access.donations()}
+    where processor_id = {processor_id} and donated_on >= {from} order by id
+    """)
+  moves = tx.all<MoveRow>("""
+    select day, line_id, return_id, product_id, cases from (
+      select received_on as day, receipt_line.id as line_id, null::bigint as return_id,
+        product_id, cases
+      from {access.receipts()} join {access.receipt_lines()} on receipt_id = receipt.id
+      union all
+      select returned_on, line_id, case_return.id, product_id, case_return.cases
+      from {access.returns()} join {access.receipt_lines()} on receipt_line.id = line_id
+    ) move
+    join {access.products()} on product.id = product_id
+    where processor_id = {processor_id} and day >= {from}
+    order by coalesce(return_id, line_id)
+    """)
+
+  var events = donations.map(each => each.event()) + moves.map(each => each.event())
+  events.sort_by_int(event => event.day.day_number())
+  events
+}
+
+fn DonationRow.event(self) -> Event {
+  donation = Donation { id: @id, ingredient_id: @ingredient_id, pounds: @pounds }
+  Event { day: @day, what: :donated(donation) }
+}
+
+fn MoveRow.event(self) -> Event {
+  if @return_id is some(id) {
+    return Event { day: @day, what: :returned(Return { id, line_id: @line_id, cases: @cases }) }
+  }
+
+  delivery = Delivery { line_id: @line_id, product_id: @product_id, cases: @cases }
+  Event { day: @day, what: :received(delivery) }
+}
+
+// ## Stored entries
+
+// A return has both a `line_id` and a `return_id`, and its `cases` are negative.
+pub data StoredEntry is Row {
+  position: Int,
+  day: Date,
+  donation_id: Int? = none,
+  line_id: Int? = none,
+  return_id: Int? = none,
+  cases: Int = 0,
+  pounds_per_case: CaseWeight?,
+  price_per_pound: Price?,
+  case_discount: Usd?,
+  pounds: Pounds,
+  discount: Usd,
+  balance: Pounds,
+}
+
+data EntryRow is Row { key: BalanceKey, entry: StoredEntry }
+
+fn to_stored(entry: Entry, position: Int) -> StoredEntry {
+  common = StoredEntry {
+    position,
+    day: entry.event.day,
+    pounds_per_case: entry.terms?.pounds_per_case,
+    price_per_pound: entry.terms?.price_per_pound,
+    case_discount: entry.terms.map(terms => terms.case_discount()),
+    pounds: entry.pounds,
+    discount: entry.discount,
+    balance: entry.balance,
+  }
+
+  match entry.event.what {
+    :donated(donation) => StoredEntry { ..common, donation_id: donation.id }
+    :received(delivery) => StoredEntry {
+      ..common,
+      line_id: delivery.line_id,
+      cases: delivery.cases,
+    }
+    :returned(back) => StoredEntry {
+      ..common,
+      line_id: back.line_id,
+      return_id: back.id,
+      cases: -back.cases,
+    }
+  }
+}
+
+pub fn entries_of(key: BalanceKey) -> sql.Rows<access.Entries> {
+  access.entries()
+    .where("processor_id = {key.processor_id} and ingredient_id = {key.ingredient_id}")
+}
+
+fn settle_balance(
+  edit tx: Tx,
+  turn: Turn,
+  key: BalanceKey,
+  from: Date,
+  events: [Event],
+  agreements: Agreements,
+) {
+  last = tx.one<StoredEntry>("""
+    select * from {entries_of(key)} where day < {from} order by day desc, position desc limit 1
+    """)
+  first_position = (last?.position else 0) + 1
+  lots = load_lots(edit tx, key, from, events)
+  opening = Balance.new(key.ingredient_id, last?.balance else 0, lots)
+  entries = balance.replay(opening, events, agreements)
+  wanted = List.filled_by(entries.size, at => to_stored(entries[at], first_position + at))
+
+  // Most changes only add to the end, so the entries that are already right stay.
+  stored = tx.all<StoredEntry>(
+    "select * from {entries_of(key)} where position >= {first_position} order by position"
+  )
+  var kept = 0
+  while kept < min(stored.size, wanted.size) and stored[kept] == wanted[kept] { kept += 1 }
+
+  tx.execute("""
+    delete from {turn.entries()}
+    where processor_id = {key.processor_id} and ingredient_id = {key.ingredient_id}
+      and position >= {first_position + kept}
+    """)
+  _ = tx.insert_all(turn.entries(), wanted[kept..].map(entry => EntryRow { key, entry }))
+}
+
+data LotRow is Row {
+  line_id: Int,
+  pounds_per_case: CaseWeight?,
+  price_per_pound: Price?,
+  cases: CasesOrZero,
+  pounds: Pounds,
+}
+
+// Returns what the lines that these events return cases from carried, just before this day.
+fn load_lots(edit tx: Tx, key: BalanceKey, from: Date, events: [Event]) -> Map<Int, Lot> {
+  line_ids =
+    events.filter_map(event => if event.what is :returned(back) { back.line_id } else { none })
+  rows = tx.all<LotRow>("""
+    select line_id, pounds_per_case, price_per_pound, sum(cases)::bigint as cases,
+      -sum(pounds) as pounds
+    from {entries_of(key)} where day < {from} and line_id = any({line_ids})
+    group by line_id, pounds_per_case, price_per_pound
+    """)
+  Map.of(rows, found => {
+    terms = Terms {
+      pounds_per_case: found.pounds_per_case else panic("a line's entries have its terms"),
+      price_per_pound: found.price_per_pound else panic("a line's entries have its terms"),
+    }
+
+    (found.line_id, Lot { terms, cases: found.cases, pounds: found.pounds })
+  })
+}
