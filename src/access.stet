@@ -174,3 +174,13 @@ pub type Entries {}
 Entries is tables.Shared { name = "entry" }
 pub fn entries() -> Rows<Entries> { Entries.rows().read_only() }
 pub fn Turn.entries(self) -> Writable<Entries> { Entries.rows() }
+
+pub type Invoices {}
+Invoices is tables.Shared { name = "invoice" }
+pub fn invoices(_: OfficeReading) -> Rows<Invoices> { Invoices.rows().read_only() }
+pub fn Office.invoices(self) -> Writable<Invoices> { Invoices.rows() }
+
+pub type InvoiceLines {}
+InvoiceLines is tables.Shared { name = "invoice_line" }
+pub fn invoice_lines(_: OfficeReading) -> Rows<InvoiceLines> { InvoiceLines.rows().read_only() }
+pub fn Office.invoice_lines(self) -> Writable<InvoiceLines> { InvoiceLines.rows() }

@@ -166,5 +166,25 @@ pub Migrations is db.Schema {
         create index entry_by_return on entry (return_id) where return_id is not null
         """,
     ),
+    db.step(
+      "create_invoice",
+      """
+        create table invoice (
+          id bigserial primary key,
+          distributor_id bigint not null references distributor,
+          number text not null,
+          invoiced_on date not null,
+          unique (number, distributor_id));
+        create table invoice_line (
+          id bigserial primary key,
+          invoice_id bigint not null references invoice on delete cascade,
+          ticket text not null,
+          product_id bigint not null references product,
+          cases bigint not null,
+          discount numeric(18, 2) not null);
+        create index invoice_line_by_invoice on invoice_line (invoice_id);
+        create index invoice_line_by_ticket on invoice_line (ticket, product_id)
+        """,
+    ),
   ]
 }

@@ -14,6 +14,7 @@ import ./agreement_store
 import ./catalog
 import ./database
 import ./donations
+import ./invoices
 import ./orders
 import ./receipts
 import ./returns
@@ -26,6 +27,7 @@ fn add_routes(edit router: http.Router<Text>) {
   donations.add_routes(edit router)
   receipts.add_routes(edit router)
   returns.add_routes(edit router)
+  invoices.add_routes(edit router)
   router.health("/healthz", () => true)
 }
 

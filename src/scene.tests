@@ -148,6 +148,15 @@ pub fn post_return(
   client.post("/returns", body(text))
 }
 
+pub fn billed(ticket: Str, product_id: Int, cases: Int, discount: Str) -> Text {
+  body("<'ticket':'{ticket}','product_id':{product_id},'cases':{cases},'discount':{discount}>")
+}
+
+pub fn post_invoice(number: Str, lines: [Text], from: Int = metro) -> Reply {
+  head = "'distributor_id':{from},'number':'{number}','invoiced_on':'2027-02-28'"
+  admin().post("/invoices", body("<{head},'lines':[{lines.join(",")}]>"))
+}
+
 pub fn select(query: Sql) -> List<List<Text?>> {
   with Keys, KeyChecks = fake_keys() { test_db.rows(query) }
 }

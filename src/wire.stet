@@ -28,9 +28,11 @@ pub fn check_distinct<K: Key + Copy + Owned>(keys: [K]) {
   check(Set.of(keys).size == keys.size, "Something is listed twice.", "listed_twice")
 }
 
+pub fn check_has_lines(count: Int) { check(count > 0, "It needs at least one line.", "no_lines") }
+
 // Takes what identifies each of a document's lines.
 pub fn check_lines<K: Key + Copy + Owned>(keys: [K]) {
-  check(not keys.is_empty(), "It needs at least one line.", "no_lines")
+  check_has_lines(keys.size)
   check_distinct(keys)
 }
 
