@@ -15,6 +15,7 @@ import ./catalog
 import ./database
 import ./donations
 import ./invoices
+import ./matching
 import ./orders
 import ./receipts
 import ./returns
@@ -28,6 +29,7 @@ fn add_routes(edit router: http.Router<Text>) {
   receipts.add_routes(edit router)
   returns.add_routes(edit router)
   invoices.add_routes(edit router)
+  matching.add_routes(edit router)
   router.health("/healthz", () => true)
 }
 

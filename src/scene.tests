@@ -157,6 +157,11 @@ pub fn post_invoice(number: Str, lines: [Text], from: Int = metro) -> Reply {
   admin().post("/invoices", body("<{head},'lines':[{lines.join(",")}]>"))
 }
 
+// Shows some members of the object at this path, as in "cases=2 given=20.00".
+pub fn members(reply: Reply, path: Str, names: Str) -> Text {
+  names.words().map(name => "{name}={reply.json_at("{path}.{name}")}").join(" ")
+}
+
 pub fn select(query: Sql) -> List<List<Text?>> {
   with Keys, KeyChecks = fake_keys() { test_db.rows(query) }
 }

@@ -1,0 +1,165 @@
+// Sets what the kitchens received beside what the distributors billed, and finds missing discounts.
+import json { Json }
+import sql { Row, Rows }
+import time { Date }
+import server/db { Page, Tx }
+import server/http
+import server/verbs { Verbs }
+import ./access { OfficeReading }
+import ./amounts { Usd }
+import ./wire { Day, Paging, Reference }
+
+pub fn add_routes(edit router: http.Router<Text>) {
+  router.read("GET /matches", list_matches)
+  router.query("GET /missing-discounts", show_missing_discounts)
+}
+
+// One product on one delivery ticket, by every receipt, return and invoice that names it.
+pub data Match is Json, Row {
+  day: Date,  // The receipt's, or if there's none, the first invoice's.
+  distributor_id: Int,
+  distributor: Text,
+  ticket: Text,
+  receipt_id: Int?,
+  processor_id: Int,
+  product_id: Int,
+  product: Text,
+  received_cases: Int,
+  returned_cases: Int,
+  billed_cases: Int,
+  unbilled_cases: Int,
+  overbilled_cases: Int,
+  earned: Usd,  // The discount that the kept cases carry.
+  owed: Usd,    // The part of that which the billed cases carry.
+  given: Usd,
+  missing: Usd,
+  excess: Usd,
+}
+
+data Tally is Row {
+  day: Date,
+  distributor_id: Int,
+  ticket: Text,
+  product_id: Int,
+  receipt_id: Int?,
+  received_cases: Int,
+  returned_cases: Int,
+  billed_cases: Int,
+  given: Usd,
+}
+
+fn tallies(reader: OfficeReading) -> Rows<Tally> {
+  """
+    select coalesce(min(received_on), min(invoiced_on)) as day, distributor_id, ticket, product_id,
+      min(receipt_id) as receipt_id, sum(received)::bigint as received_cases,
+      sum(returned)::bigint as returned_cases, sum(billed)::bigint as billed_cases,
+      sum(given) as given
+    from (
+      select distributor_id, ticket, product_id, receipt_id, received_on, null::date as invoiced_on,
+        cases as received, 0 as returned, 0 as billed, 0 as given
+      from {access.receipts()} join {access.receipt_lines()} on receipt_id = receipt.id
+      union all
+      select distributor_id, ticket, product_id, receipt_id, received_on, null,
+        0, case_return.cases, 0, 0
+      from {access.receipts()} join {access.receipt_lines()} on receipt_id = receipt.id
+      join {access.returns()} on line_id = receipt_line.id
+      union all
+      select distributor_id, ticket, product_id, null, null, invoiced_on, 0, 0, cases, discount
+      from {access.invoices(reader)} join {access.invoice_lines(reader)} on invoice_id = invoice.id
+    ) paper
+    group by distributor_id, ticket, product_id
+    """
+}
+
+// A case that hasn't been billed yet isn't missing its discount. The first cases of a line are the
+// fully credited ones, so for each ingredient the billed cases carry their full discount, up to
+// what was earned.
+pub fn matches(reader: OfficeReading) -> Rows<Match> {
+  """
+    select tally.*, distributor.name as distributor, processor_id, product.name as product,
+      greatest(received_cases - returned_cases - billed_cases, 0) as unbilled_cases,
+      greatest(billed_cases - received_cases + returned_cases, 0) as overbilled_cases,
+      earned, owed, greatest(owed - given, 0) as missing, greatest(given - owed, 0) as excess
+    from {tallies(reader)} tally
+    join {access.distributors()} on distributor.id = distributor_id
+    join {access.products()} on product.id = product_id
+    cross join lateral (
+      select coalesce(sum(earned), 0) as earned,
+        coalesce(sum(least(earned, greatest(tally.billed_cases, 0) * case_discount)), 0) as owed
+      from (
+        select sum(discount) as earned, max(case_discount) as case_discount
+        from {access.receipt_lines()} join {access.entries()} on line_id = receipt_line.id
+        where receipt_line.receipt_id = tally.receipt_id
+          and receipt_line.product_id = tally.product_id
+        group by ingredient_id
+      ) by_ingredient
+    ) credit
+    """
+}
+
+data Scope is http.Query {
+  distributor_id: Int? = none,
+  processor_id: Int? = none,
+  ticket: Reference? = none,
+  from: Day? = none,
+  to: Day? = none,
+}
+
+fn matches_in(reader: OfficeReading, scope: Scope) -> Rows<Match> {
+  var rows = matches(reader)
+  if scope.distributor_id is some(id) { rows = rows.where("distributor_id = {id}") }
+  if scope.processor_id is some(id) { rows = rows.where("processor_id = {id}") }
+  if scope.ticket is some(ticket) { rows = rows.where("ticket = {wire.canonical(ticket)}") }
+  if scope.from is some(day) { rows = rows.where("day >= {day}") }
+  if scope.to is some(day) { rows = rows.where("day <= {day}") }
+  rows
+}
+
+type Finding = missing | excess | unbilled | overbilled
+data Having is http.Query { finding: Finding? = none }
+
+fn with_finding(rows: Rows<Match>, finding: Finding) -> Rows<Match> {
+  rows.where(match finding {
+    :missing => "missing > 0"
+    :excess => "excess > 0"
+    :unbilled => "unbilled_cases > 0"
+    :overbilled => "overbilled_cases > 0"
+  })
+}
+
+fn list_matches(
+  reader: OfficeReading,
+  scope: Scope,
+  having: Having,
+  paging: Paging,
+) -> Page<Match> {
+  var rows = matches_in(reader, scope)
+  if having.finding is some(finding) { rows = with_finding(rows, finding) }
+  db.page<Match>(rows, "day, distributor_id, ticket, product_id", paging.page())
+}
+
+data Debt is Json, Row { distributor_id: Int, distributor: Text, missing: Usd }
+
+// The totals cover every page. Too much discount on one line doesn't hide too little on another.
+data MissingDiscounts is Json {
+  total: Usd,
+  by_distributor: List<Debt>,
+  items: List<Match>,
+  next: Text?,
+}
+
+fn show_missing_discounts(
+  reader: OfficeReading,
+  edit tx: Tx,
+  scope: Scope,
+  paging: Paging,
+) -> MissingDiscounts {
+  rows = with_finding(matches_in(reader, scope), :missing)
+  by_distributor = tx.all<Debt>("""
+    select distributor_id, distributor, sum(missing) as missing from {rows} short
+    group by distributor_id, distributor order by distributor_id
+    """)
+  page = tx.page<Match>(rows, "day, distributor_id, ticket, product_id", paging.page())
+  total = by_distributor.sum(debt => debt.missing)
+  MissingDiscounts { total, by_distributor, items: page.items, next: page.next }
+}

@@ -1,0 +1,99 @@
+import server/scenarios
+import ./scene {
+  added, admin, arrived, billed, birch, bread, cheese, chicken, melt, members, metro,
+  order_everything, patty, pizza, post_donation, post_invoice, post_return, receive, valley,
+  with_catalog,
+}
+
+with scenarios
+
+fn with_cheese(pounds: Str, steps: fn(Int)) {
+  with_catalog(() => {
+    _ = added(post_donation("D-1", "2027-02-01", cheese, pounds))
+    steps(order_everything())
+  })
+}
+
+fn first_match(names: Str) -> Text { members(admin().get("/matches"), "items.0", names) }
+fn total_missing() -> Text { admin().get("/missing-discounts").json_at("total") }
+
+test "a short discount shows until the distributor makes it good" {
+  with_cheese("100", order => {
+    _ = receive("T-1", "2027-02-02", arrived(order, pizza, 10))
+    _ = added(post_invoice("I-1", [billed("t-1", pizza, 10, "70")]))
+    expect first_match("owed given missing") == "owed=100.00 given=70.00 missing=30.00"
+    expect total_missing() == "30.00"
+
+    _ = added(post_invoice("C-1", [billed("T-1", pizza, 0, "30")]))
+    expect total_missing() == "0.00"
+  })
+}
+
+test "only cases that have been billed can be missing a discount" {
+  with_cheese("100", order => {
+    // The chicken covers two and a half cases, and the cheese covers all ten.
+    _ = added(post_donation("D-2", "2027-02-01", chicken, "10"))
+    _ = receive("T-1", "2027-02-02", arrived(order, melt, 10))
+    expect first_match("unbilled_cases earned missing")
+      == "unbilled_cases=10 earned=55.00 missing=0.00"
+
+    _ = added(post_invoice("I-1", [billed("T-1", melt, 2, "0")]))
+    expect total_missing() == "20.00"
+    _ = added(post_invoice("I-2", [billed("T-1", melt, 2, "0")]))
+    expect total_missing() == "31.00"
+  })
+}
+
+test "nothing is owed for a product that was billed but replaced" {
+  with_cheese("100", order => {
+    _ = receive("T-1", "2027-02-02", arrived(order, bread, 3, pizza))
+    _ = added(post_invoice("I-1", [billed("T-1", pizza, 3, "30")]))
+    found = admin().get("/matches?finding=overbilled")
+    expect members(found, "items.0", "product overbilled_cases owed excess")
+      == `product="Pizza" overbilled_cases=3 owed=0.00 excess=30.00`
+    expect admin().get("/matches?finding=unbilled").text_at("items.0.product") == "Bread"
+    expect total_missing() == "0.00"
+  })
+}
+
+test "a return waits for its credit memo, which mustn't take back more than the cases carried" {
+  with_cheese("40", order => {
+    line = receive("T-1", "2027-02-02", arrived(order, pizza, 10))
+    _ = added(post_invoice("I-1", [billed("T-1", pizza, 10, "80")]))
+    _ = added(post_return("R-1", "2027-02-03", line, 3))
+    expect first_match("overbilled_cases excess") == "overbilled_cases=3 excess=10.00"
+
+    _ = added(post_invoice("C-1", [billed("T-1", pizza, -3, "-30")]))
+    expect first_match("overbilled_cases missing") == "overbilled_cases=0 missing=20.00"
+  })
+}
+
+test "the totals cover every page and filter, and an excess doesn't lower them" {
+  with_cheese("100", order => {
+    _ = added(post_donation("D-2", "2027-02-01", chicken, "100", birch))
+    _ = receive("T-1", "2027-02-02", arrived(order, pizza, 1))
+    _ = receive("T-2", "2027-02-03", arrived(order, pizza, 1))
+    _ = receive("T-1", "2027-02-04", arrived(order_everything(valley), patty, 1), valley)
+    _ = added(post_invoice("I-1", [billed("T-1", pizza, 1, "0"), billed("T-2", pizza, 1, "99")]))
+    _ = added(post_invoice("I-1", [billed("T-1", patty, 1, "0")], valley))
+
+    first = admin().get("/missing-discounts?limit=1")
+    expect first.json_at("total") == "25.00" and first.int_at("items.size") == 1
+    expect members(first, "by_distributor.1", "distributor missing")
+      == `distributor="Valley" missing=15.00`
+    second = admin().get("/missing-discounts?limit=1&after={first.text_at("next")}")
+    expect second.text_at("items.0.product") == "Patty"
+
+    for (filter, total) in [
+      ("distributor_id={metro}", "10.00"),
+      ("processor_id={birch}", "15.00"),
+      ("from=2027-02-04", "15.00"),
+      ("to=2027-02-02", "10.00"),
+      ("ticket=t-2", "0.00"),
+    ] {
+      expect admin().get("/missing-discounts?{filter}").json_at("total") == total
+    }
+
+    expect admin().get("/matches?finding=excess").text_at("items.0.ticket") == "T-2"
+  })
+}
