@@ -1,12 +1,11 @@
 // How open orders will use up a balance.
-import json { Json }
 import time { Date }
 import ./amounts { Pounds }
 
 pub type Weight = Pounds where it >= 0
 
 // The donated weight in the cases that an order is still waiting for.
-pub data Need is Json { order_id: Int, number: Text, due_on: Date, pounds: Weight }
+pub data Need { order_id: Int, number: Text, due_on: Date, pounds: Weight }
 
 // `covered` is the part of the need that the balance can credit, and `left` is the balance after
 // it.

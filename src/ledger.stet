@@ -1,5 +1,6 @@
 // Keeps each balance's stored statement equal to a replay of its donations, receipts and returns.
 // Paperwork is often typed in late, so credit goes by each record's own day.
+import json { Json }
 import sql { Row }
 import time { Date }
 import server/db { Tx }
@@ -12,20 +13,26 @@ import ./lot { Lot, Terms }
 
 pub data BalanceKey is Row { processor_id: Int, ingredient_id: Int }
 
+// A balance exists once a donation or an agreement names its processor and its ingredient.
+pub fn balance_keys() -> sql.Rows<BalanceKey> {
+  """
+    select processor_id, ingredient_id from {access.donations()}
+    union
+    select processor_id, ingredient_id from {access.contents()}
+    join {access.agreements()} on agreement.id = agreement_id
+    join {access.products()} on product.id = product_id
+    """
+}
+
 // Works out again everything that a processor's balances have credited, from this day on. Call it
 // after any change to a donation, an agreement, a receipt or a return, with that record's day.
 pub fn settle(edit tx: Tx, turn: Turn, processor_id: Int, from: Date) {
   agreements = agreement_store.load(edit tx, processor_id)
   events = load_events(edit tx, processor_id, from)
 
-  // The last part finds an ingredient whose only donation or agreement has just been deleted.
+  // The second part finds an ingredient whose only donation or agreement has just been deleted.
   for ingredient_id in tx.all<Int>("""
-    select ingredient_id from {access.donations()} where processor_id = {processor_id}
-    union
-    select ingredient_id from {access.contents()}
-    join {access.agreements()} on agreement.id = agreement_id
-    join {access.products()} on product.id = product_id
-    where processor_id = {processor_id}
+    select ingredient_id from {balance_keys()} balance where processor_id = {processor_id}
     union
     select ingredient_id from {access.entries()} where processor_id = {processor_id} and day >= {from}
     order by 1
@@ -88,7 +95,7 @@ fn MoveRow.event(self) -> Event {
 // ## Stored entries
 
 // A return has both a `line_id` and a `return_id`, and its `cases` are negative.
-pub data StoredEntry is Row {
+pub data StoredEntry is Json, Row {
   position: Int,
   day: Date,
   donation_id: Int? = none,

@@ -11,6 +11,7 @@ import server/http
 import ./access
 import ./accounts
 import ./agreement_store
+import ./balance_views
 import ./catalog
 import ./database
 import ./donations
@@ -30,6 +31,7 @@ fn add_routes(edit router: http.Router<Text>) {
   returns.add_routes(edit router)
   invoices.add_routes(edit router)
   matching.add_routes(edit router)
+  balance_views.add_routes(edit router)
   router.health("/healthz", () => true)
 }
 
