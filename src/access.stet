@@ -184,3 +184,27 @@ pub type InvoiceLines {}
 InvoiceLines is tables.Shared { name = "invoice_line" }
 pub fn invoice_lines(_: OfficeReading) -> Rows<InvoiceLines> { InvoiceLines.rows().read_only() }
 pub fn Office.invoice_lines(self) -> Writable<InvoiceLines> { InvoiceLines.rows() }
+
+pub type Reports {}
+Reports is tables.Shared { name = "report" }
+pub fn reports(_: OfficeReading) -> Rows<Reports> { Reports.rows().read_only() }
+pub fn Office.reports(self) -> Writable<Reports> { Reports.rows() }
+
+pub type ReportLines {}
+ReportLines is tables.Shared { name = "report_line" }
+pub fn report_lines(_: OfficeReading) -> Rows<ReportLines> { ReportLines.rows().read_only() }
+pub fn Office.report_lines(self) -> Writable<ReportLines> { ReportLines.rows() }
+
+pub type ReportDraws {}
+ReportDraws is tables.Shared { name = "report_draw" }
+pub fn report_draws(_: OfficeReading) -> Rows<ReportDraws> { ReportDraws.rows().read_only() }
+pub fn Office.report_draws(self) -> Writable<ReportDraws> { ReportDraws.rows() }
+
+pub type ReportBalances {}
+ReportBalances is tables.Shared { name = "report_balance" }
+
+pub fn report_balances(_: OfficeReading) -> Rows<ReportBalances> {
+  ReportBalances.rows().read_only()
+}
+
+pub fn Office.report_balances(self) -> Writable<ReportBalances> { ReportBalances.rows() }

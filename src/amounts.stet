@@ -16,3 +16,4 @@ pub type CasesOrZero = Int where 0 <= it <= max_cases
 // Invoices and reports can take back what an earlier one said.
 pub type SignedCases = Int where -1_000_000_000 <= it <= 1_000_000_000
 pub type SignedUsd = Usd where -100_000_000_000 <= it <= 100_000_000_000
+pub type SignedPounds = Pounds where -1_000_000_000 <= it <= 1_000_000_000

@@ -186,5 +186,32 @@ pub Migrations is db.Schema {
         create index invoice_line_by_ticket on invoice_line (ticket, product_id)
         """,
     ),
+    db.step(
+      "create_report",
+      """
+        create table report (
+          id bigserial primary key,
+          processor_id bigint not null references processor,
+          month text not null,
+          unique (month, processor_id));
+        create table report_line (
+          report_id bigint not null references report on delete cascade,
+          product_id bigint not null references product,
+          cases bigint not null,
+          primary key (report_id, product_id));
+        create table report_draw (
+          report_id bigint not null,
+          product_id bigint not null,
+          ingredient_id bigint not null references ingredient,
+          pounds numeric(18, 4) not null,
+          primary key (report_id, product_id, ingredient_id),
+          foreign key (report_id, product_id) references report_line on delete cascade);
+        create table report_balance (
+          report_id bigint not null references report on delete cascade,
+          ingredient_id bigint not null references ingredient,
+          pounds numeric(18, 4) not null,
+          primary key (report_id, ingredient_id))
+        """,
+    ),
   ]
 }

@@ -19,6 +19,7 @@ import ./invoices
 import ./matching
 import ./orders
 import ./receipts
+import ./reports
 import ./returns
 
 fn add_routes(edit router: http.Router<Text>) {
@@ -32,6 +33,7 @@ fn add_routes(edit router: http.Router<Text>) {
   invoices.add_routes(edit router)
   matching.add_routes(edit router)
   balance_views.add_routes(edit router)
+  reports.add_routes(edit router)
   router.health("/healthz", () => true)
 }
 

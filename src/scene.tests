@@ -157,6 +157,20 @@ pub fn post_invoice(number: Str, lines: [Text], from: Int = metro) -> Reply {
   admin().post("/invoices", body("<{head},'lines':[{lines.join(",")}]>"))
 }
 
+// Each item is an ingredient and its pounds.
+fn amounts(items: [(Int, Int)]) -> Text {
+  items.map(((id, pounds)) => body("<'ingredient_id':{id},'pounds':{pounds}>")).join(",")
+}
+
+pub fn reported(product_id: Int, cases: Int, drawn: [(Int, Int)]) -> Text {
+  body("<'product_id':{product_id},'cases':{cases},'drawn':[{amounts(drawn)}]>")
+}
+
+pub fn send_report(month: Str, lines: [Text], closing: [(Int, Int)] = []) -> Reply {
+  text = "<'lines':[{lines.join(",")}],'closing_balances':[{amounts(closing)}]>"
+  admin().put("/reports/{acme}/{month}", body(text))
+}
+
 // Shows some members of the object at this path, as in "cases=2 given=20.00".
 pub fn members(reply: Reply, path: Str, names: Str) -> Text {
   names.words().map(name => "{name}={reply.json_at("{path}.{name}")}").join(" ")
