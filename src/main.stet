@@ -19,6 +19,7 @@ import ./invoices
 import ./matching
 import ./orders
 import ./receipts
+import ./report_check
 import ./reports
 import ./returns
 
@@ -34,6 +35,7 @@ fn add_routes(edit router: http.Router<Text>) {
   matching.add_routes(edit router)
   balance_views.add_routes(edit router)
   reports.add_routes(edit router)
+  report_check.add_routes(edit router)
   router.health("/healthz", () => true)
 }
 
