@@ -1,0 +1,69 @@
+// Tests of every route at once, and of failures.
+import sim
+import server/access_test { Customer }
+import server/request_search
+import server/scenarios { Reply }
+import ./scene {
+  acme, added, admin, agree, arrived, billed, cheese, content, hire, melt, members,
+  order_everything, pizza, post_donation, post_invoice, post_order, post_receipt, post_return,
+  receive, reported, send_report, with_catalog,
+}
+
+with scenarios
+
+const kitchen_paths: List<Text> = [
+  "/receipts/*", "/returns/*", "/orders/*", "/products/*", "/processors", "/distributors",
+  "/ingredients", "/healthz",
+]
+
+// Gives every route something to work on.
+fn set_up_staff(name: Str) -> Customer {
+  (cook, clerk) = (hire("cook {name}", "kitchen"), hire("clerk {name}", "office"))
+  order = added(post_order("PO-{name}", "2027-03-05", [(pizza, 5), (melt, 2)]))
+  _ = added(post_donation("D-{name}", "2027-02-01", cheese, "12"))
+  _ = agree(pizza, "2027-02-01", [content(cheese, "4", "2")])
+  line = receive("T-{name}", "2027-02-02", arrived(order, pizza, 4))
+  _ = added(post_return("R-{name}", "2027-02-03", line, 1))
+  _ = added(post_invoice("I-{name}", [billed("T-{name}", pizza, 4, "1")]))
+  _ = send_report("2027-02", [reported(pizza, 4, [(cheese, 12)])], [(cheese, 0)])
+  for path in ["/reports/{acme}/2027-02", "/balances/{acme}/{cheese}"] { _ = admin().get(path) }
+
+  Customer {
+    people: [admin(), clerk, cook],
+    refused: [
+      (clerk, "/accounts/*"),
+      (cook, "PUT PATCH DELETE /*"),
+      (cook, "POST /* except /receipts /returns"),
+      (cook, "/* except {kitchen_paths.join(" ")}"),
+    ],
+  }
+}
+
+// This finds each route by itself, so one that's added later is refused to a kitchen until it's
+// listed above.
+test "each role is refused the routes that aren't its own" {
+  set_time_limit(10m)
+  access_test.run(with_catalog, set_up_staff, [:shared("/*")])
+}
+
+// A search takes most of a minute, so all 128 seeds would take too long.
+type FewSeeds = u8 where it < 4
+
+test "no request panics or gets a 500" (seed: FewSeeds) {
+  set_time_limit(10m)
+  request_search.run(with_catalog, seed, set_up_staff, requests: 400)
+}
+
+test "whatever fails, a receipt that's sent again is credited once" {
+  set_time_limit(10m)
+  with_catalog(() => {
+    lines = [arrived(order_everything(), pizza, 2)]
+    _ = added(post_donation("D-1", "2027-02-01", cheese, "100"))
+    cook = hire("cook", "kitchen").with_header("idempotency-key", "k")
+    _ = simulate(() => post_receipt("T-1", "2027-02-02", lines, client: cook))
+    expect post_receipt("T-1", "2027-02-02", lines, client: cook).status() == 201
+    expect admin().get("/receipts").int_at("items.size") == 1
+    expect members(admin().get("/balances"), "items.0", "remaining_pounds discounts_earned")
+      == "remaining_pounds=90.0000 discounts_earned=20.00"
+  })
+}
