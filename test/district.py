@@ -1,0 +1,155 @@
+#!/usr/bin/env python3
+"""Runs two copies of the built server on one database, with a district's paperwork.
+
+Kitchens write through both at once, until the balances run out. Then every view is checked and
+timed, along with the largest requests and a correction that changes the whole history.
+WEEKS and SCHOOLS set the size.
+"""
+import json, os, subprocess, tempfile, time, urllib.error, urllib.request
+from concurrent.futures import ThreadPoolExecutor
+from datetime import date, timedelta
+from decimal import Decimal
+
+WEEKS = int(os.environ.get("WEEKS", 6))
+SCHOOLS = int(os.environ.get("SCHOOLS", 20))
+PORTS = [int(os.environ["PORT"]) + i for i in range(2)]
+TOKEN = "a-token-for-this-script-only"
+MAX_BODY = 1 << 20
+START = date.today() - timedelta(weeks=WEEKS + 1)
+opener = urllib.request.build_opener(urllib.request.ProxyHandler({}))
+
+
+def encode(body):
+    return json.dumps(body, separators=(",", ":"), default=str).encode()
+
+
+def call(method, path, body=None, copy=0):
+    request = urllib.request.Request(
+        f"http://127.0.0.1:{PORTS[copy]}{path}", None if body is None else encode(body),
+        {"authorization": f"Bearer {TOKEN}", "content-type": "application/json"}, method=method)
+    try:
+        with opener.open(request, timeout=300) as reply:
+            return json.loads(reply.read() or "null", parse_float=Decimal)
+    except urllib.error.HTTPError as e:
+        raise AssertionError(f"{method} {path}: {e.code} {e.read()}") from None
+
+
+def timed(method, path, body=None):
+    began = time.monotonic()
+    reply = call(method, path, body)
+    print(f"{time.monotonic() - began:6.2f} s  {method} {path}", flush=True)
+    return reply
+
+
+def wait_until_up(copy):
+    for _ in range(300):
+        try:
+            return call("GET", "/processors", copy=copy)
+        except OSError:
+            time.sleep(0.1)
+    raise AssertionError("the server didn't start")
+
+
+def add(path, **body):
+    return call("POST", path, body)["id"]
+
+
+def content(ingredient, pounds, price):
+    return {"ingredient_id": ingredient, "pounds_per_case": pounds, "price_per_pound": price}
+
+
+def filled(body, line):
+    """Adds lines until the body is as large as the server allows."""
+    room = MAX_BODY - len(encode(body))
+    while (room := room - len(encode(new := line(len(body["lines"])))) - 1) >= 0:
+        body["lines"].append(new)
+    return body
+
+
+def run():
+    acme = add("/processors", name="Acme")
+    metro = add("/distributors", name="Metro")
+    cheese, chicken = (add("/ingredients", name=name) for name in ["Cheese", "Chicken"])
+    products = [add("/products", processor_id=acme, code=f"P{i}", name=f"P{i}") for i in range(10)]
+    for i, product in enumerate(products):
+        contents = [content([cheese, chicken][i % 2], 5, 2)]
+        call("PUT", f"/products/{product}/agreements/{START}", {"contents": contents})
+
+    # Each ticket needs 50 lb of each ingredient, and there's enough for nine tickets in ten.
+    pounds = WEEKS * SCHOOLS * 45
+
+    def donation(number, ingredient, pounds):
+        return dict(processor_id=acme, ingredient_id=ingredient, number=number, donated_on=START,
+                    pounds=pounds)
+
+    for ingredient in [cheese, chicken]:
+        call("POST", "/donations", donation("D1", ingredient, pounds))
+
+    def deliver(n):
+        day, name = START + timedelta(weeks=n // SCHOOLS), f"N{n}"
+        order = call("POST", "/orders", dict(
+            distributor_id=metro, number=name, due_on=day,
+            lines=[dict(product_id=p, cases=3) for p in products]), n % 2)["id"]
+        call("POST", "/receipts", dict(
+            distributor_id=metro, ticket=name, received_on=day,
+            lines=[dict(order_id=order, product_id=p, cases=2) for p in products]), n % 2)
+        call("POST", "/invoices", dict(
+            distributor_id=metro, number=name, invoiced_on=day,
+            lines=[dict(ticket=name, product_id=p, cases=2, discount=0) for p in products]), n % 2)
+
+    began = time.monotonic()
+    with ThreadPoolExecutor(8) as pool:
+        list(pool.map(deliver, range(WEEKS * SCHOOLS)))
+    print(f"{time.monotonic() - began:6.2f} s  {WEEKS * SCHOOLS} orders, receipts and invoices")
+
+    balances = timed("GET", "/balances")["items"]
+    assert [(b["credited_pounds"], b["remaining_pounds"]) for b in balances] == [(pounds, 0)] * 2
+    assert timed("GET", "/missing-discounts")["total"] == pounds * 4
+    assert len(timed("GET", f"/balances/{acme}/{cheese}")["open_orders"]) == WEEKS * SCHOOLS
+    assert len(timed("GET", "/matches?ticket=N1")["items"]) == 10
+    assert timed("GET", "/matches?finding=excess")["items"] == []
+    timed("GET", f"/balances/{acme}/{cheese}/entries")
+    report = f"/reports/{acme}/{START:%Y-%m}"
+    timed("PUT", report, {"lines": []})
+    assert timed("GET", report)["agrees"] is False
+
+    # A late donation for the first day changes every entry after it.
+    late = timed("POST", "/donations", donation("D2", cheese, 1))["id"]
+    assert call("GET", "/missing-discounts")["total"] == pounds * 4 + 2
+    timed("DELETE", f"/donations/{late}")
+
+    # The largest receipt has the most cases on every line, as substitutes for a range of products.
+    others = [add("/products", processor_id=acme, code=f"Q{i}", name="Q") for i in range(1600)]
+    order = timed("POST", "/orders", dict(
+        distributor_id=metro, number="BIG", due_on=START,
+        lines=[dict(product_id=p, cases=100_000) for p in others]))["id"]
+    receipt = timed("POST", "/receipts", filled(
+        dict(distributor_id=metro, ticket="BIG", received_on=START, lines=[]),
+        lambda i: dict(order_id=order, product_id=products[i % 10], substitute_for=others[i // 10],
+                       cases=100_000)))["id"]
+    invoice = timed("POST", "/invoices", filled(
+        dict(distributor_id=metro, number="BIG", invoiced_on=START, lines=[]),
+        lambda i: dict(ticket="BIG", product_id=products[i % 10], cases=10**9, discount=0)))["id"]
+    assert timed("GET", "/missing-discounts")["total"] == pounds * 4
+    for path in [f"/invoices/{invoice}", f"/receipts/{receipt}"]:
+        assert len(timed("GET", path)["lines"]) > 10_000
+        timed("DELETE", path)
+    assert call("GET", "/missing-discounts")["total"] == pounds * 4
+
+
+log = tempfile.TemporaryFile("a+")
+servers = [
+    subprocess.Popen([os.environ["PROGRAM"]], stdout=log, stderr=log,
+                     env={**os.environ, "PORT": str(port), "ADMIN_TOKEN": TOKEN})
+    for port in PORTS
+]
+try:
+    for copy in range(2):
+        wait_until_up(copy)
+    run()
+finally:
+    for server in servers:
+        server.terminate()
+        server.wait()
+    log.seek(0)
+    print(*(line for line in log if " audit: " not in line), sep="")
