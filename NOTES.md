@@ -21,9 +21,38 @@ SPEC.md doesn't settle these. Each has the answer that the program gives today.
 3. Returning a case restores exactly the weight, and reverses exactly the discount, that it
    carried. No case goes back twice.
 4. Every discount that we've earned and an invoice leaves out is shown to the director.
-5. No donation, delivery or invoice counts twice, and it doesn't matter on which day it's typed in.
+5. No donation, delivery or invoice counts twice, and each counts on its own day, however late it's
+   typed in.
 6. The forecast never promises the same pound to two orders.
 7. Only the office changes donations, agreements, invoices and reports.
 
 ## Other rules
 - One server and its database hold one district.
+- A case's discount is its weight times the agreed price, for each ingredient, to the nearest cent.
+  Half a cent rounds up. An invoice has to match to the cent.
+- A delivery gets the agreement that's in force on the day it arrives. A substitute gets its own
+  agreement, and draws on its own processor's balance.
+- Within a day, donations count first, and then receipts and returns in the order they were entered.
+- Adding or deleting an earlier donation, agreement, receipt or return works out the later credits
+  again. So a discount that has been shown can change.
+- Deleting is permanent, and a receipt's returns go with it. An order with deliveries can only be
+  closed. Names and products can't be changed or deleted.
+- Invoices match receipts by distributor, delivery ticket and product. Numbers, tickets and codes
+  ignore the case of A to Z, and spaces at their ends.
+- A ticket, an invoice's number and an order's number are each used once for a distributor, a
+  donation's once for a balance, and a pickup slip's once for a receipt line.
+- A discount isn't missing until its cases are billed. Too much on one product or ticket doesn't
+  make up for too little on another.
+- A receipt is accepted even if it's more than was ordered, or the order is closed. Each line has to
+  be a product on that order, or a substitute for one.
+- A return doesn't reopen an order. Cases that are sent to replace it go on a new receipt.
+- The forecast takes open orders by due day, and then in the order they were entered. An overdue
+  order stays in it, on today's terms, until it's filled or closed.
+- A processor's report never changes a balance. It needn't list a product that used none of the
+  district's weight, or state a closing balance. It only `agrees` once the month's deliveries of its
+  products have been billed correctly.
+- A donation, a receipt, a return or a report can't be for a day or month that hasn't begun anywhere
+  on Earth. Dates are in the years 2000 to 2999.
+- A line of an order, a receipt or a return has at most 100,000 cases. A case has at most 1,000 lb
+  of an ingredient, at up to $1,000 a pound, and a donation is at most 100,000,000 lb.
+- `ADMIN_TOKEN` can't be revoked by a route. Change the setting and restart.

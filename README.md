@@ -2,3 +2,108 @@
 
 An HTTP service on Postgres that checks whether a school district's invoices for prepared foods give
 full credit for the donated ingredients in them.
+
+Kitchens record what arrives and what goes back. The office records donations, agreed weights,
+orders, invoices and processors' monthly reports. The service works out the discount that each case
+has earned. The food director sees which discounts are missing, where a processor's report
+disagrees, and which open orders will use up each balance.
+
+## Running it
+Build it with `stet release`, which writes the program to out/. It creates its own tables, and any
+number of copies can share a database.
+
+| Setting | |
+|-|-|
+| `DATABASE_URL` | A Postgres database, version 14 or later |
+| `ADMIN_TOKEN` | The first director's token, of at least 16 bytes |
+| `HOST`, `PORT` | Where it listens, by default 127.0.0.1 and 8080 |
+| `HOSTS` | The names that it answers to, if it's called by name |
+
+## An example
+With the server running on a new database, and `ADMIN_TOKEN` set:
+
+```sh
+api() { curl -s -X "$1" "127.0.0.1:${PORT:-8080}$2" -H "Authorization: Bearer $ADMIN_TOKEN" ${3:+--json "$3"}; echo; }
+
+api POST /processors '{"name":"Acme Foods"}'
+api POST /distributors '{"name":"Metro Supply"}'
+api POST /ingredients '{"name":"Mozzarella"}'
+api POST /products '{"processor_id":1,"code":"PZ-16","name":"Cheese pizza"}'
+
+# A case has 5 lb of donated cheese at $2 a pound, and the district has 400 lb with Acme.
+api PUT /products/1/agreements/2026-07-01 \
+  '{"contents":[{"ingredient_id":1,"pounds_per_case":5,"price_per_pound":2}]}'
+api POST /donations \
+  '{"processor_id":1,"ingredient_id":1,"number":"D-1","donated_on":"2026-08-03","pounds":400}'
+
+# 40 of 100 cases arrive, and the invoice discounts only 30 of them.
+api POST /orders \
+  '{"distributor_id":1,"number":"PO-1","due_on":"2026-09-08","lines":[{"product_id":1,"cases":100}]}'
+api POST /receipts \
+  '{"distributor_id":1,"ticket":"T-1","received_on":"2026-09-08","lines":[{"order_id":1,"product_id":1,"cases":40}]}'
+api POST /invoices \
+  '{"distributor_id":1,"number":"I-1","invoiced_on":"2026-09-10","lines":[{"ticket":"T-1","product_id":1,"cases":40,"discount":300}]}'
+api GET /missing-discounts  # $100 is missing.
+api GET /balances           # 200 lb remain, and the rest of PO-1 will use them up.
+
+# Two cases go back, which restores 10 lb. Acme's report leaves that out.
+api POST /returns '{"line_id":1,"number":"R-1","returned_on":"2026-09-11","cases":2}'
+api PUT /reports/1/2026-09 \
+  '{"lines":[{"product_id":1,"cases":40,"drawn":[{"ingredient_id":1,"pounds":200}]}],"closing_balances":[{"ingredient_id":1,"pounds":200}]}'
+api GET /reports/1/2026-09  # It says 200 lb were drawn, and 190 lb were credited.
+```
+
+## Routes
+The roles are `kitchen`, `office` and `director`, and each may do all that the ones before it may.
+The example shows most bodies.
+
+| Route | Least role | |
+|-|-|-|
+| `GET /missing-discounts` | office | The matches that are short, with totals for each distributor |
+| `GET /matches` | office | Each product on each ticket: cases received, returned and billed, and the discount `earned`, `owed` on the billed cases, and `given`. Takes `finding=missing`, `excess`, `unbilled` or `overbilled` |
+| `GET /balances` | office | Each balance, and the order that it's `used_up_by` |
+| `GET /balances/:processor_id/:ingredient_id` | office | The same for one, with each open order's share. Add `/entries` for its statement |
+| `GET /reports`; `PUT`, `GET`, `DELETE /reports/:processor_id/:month` | office | A monthly report, net of returns. `GET` compares it with the receipts and the invoices |
+| `GET`, `POST /receipts`; `GET /receipts/:id` | kitchen | A line's `product_id` is what arrived. For a substitute, add `substitute_for` with the product that was ordered |
+| `POST /returns` | kitchen | `line_id` is a line's id in `GET /receipts/:id`, and `number` is the pickup slip's |
+| `GET`, `POST /invoices`; `GET /invoices/:id` | office | `discount` is the whole line's. A credit memo has negative `cases` and `discount`, and a discount that's paid late has 0 cases |
+| `GET`, `POST /donations` | office | |
+| `GET /orders`, `/orders/:id`; `POST /orders`; `PATCH /orders/:id` | kitchen reads, office writes | `PATCH` takes `due_on` or `is_closed` |
+| `DELETE /receipts/:id`, `/returns/:id`, `/invoices/:id`, `/donations/:id`, `/orders/:id` | office | To correct a mistake, delete the record and enter it again |
+| `GET`, `POST /processors`, `/distributors`, `/ingredients`, `/products` | kitchen reads, office writes | |
+| `GET /products/:id/agreements`; `PUT`, `DELETE /products/:id/agreements/:starts_on` | kitchen reads, office writes | An agreement holds until the product's next one starts |
+| `GET`, `POST /accounts`; `POST`, `DELETE /accounts/:id/token` | director | An account is `{"name":"Ann","role":"kitchen"}` |
+| `GET /healthz` | anyone | |
+
+- `/matches` and `/missing-discounts` take `distributor_id`, `processor_id`, `ticket`, `from` and
+  `to`. `/orders` and `/invoices` take `number`, and `/receipts` takes `ticket`.
+- A long list comes in pages of up to 500. Pass its `next` as `after`.
+- Pounds and prices per pound have up to four places, and dollars have two. A body may be 1 MiB.
+- A write that's repeated with the same `Idempotency-Key` header gets its first reply, except that
+  each request for a token makes a new one.
+
+## What's proved, and what's tested
+These are proved of the arithmetic, for whatever records it's given:
+- Nothing earns a discount or uses weight but a delivery of a product whose agreement, on that day,
+  lists the ingredient. No such delivery is left out of the statement.
+- No line of a statement has a balance below zero, and each balance is the one before plus that
+  line's weight.
+- Crediting a delivery takes its agreed weight, or all that's left if that's less. Its discount is
+  the sum of its cases', each to the nearest cent.
+- Crediting a return restores exactly the weight, and reverses exactly the discount, of its line's
+  last cases. Other cases keep what they carry.
+- The forecast serves orders in the sequence given, and hands out the balance or their total need,
+  whichever is less.
+
+The database checks at every write that no balance is below zero, that a discount belongs to a
+receipt, that no more cases go back than came, and that no document's number is used twice.
+
+The rest is only tested:
+- Loading the right records in the right order, applying each of them, and saving the result.
+  Matching invoices, and so the amount that's missing. Both are compared with a model that follows
+  one case at a time, on generated paperwork with late entries and deletions.
+- Comparing monthly reports, finding what open orders need, and naming the one that uses up a
+  balance.
+- Roles, writes at the same time from two copies, and retries after crashes and lost replies.
+
+NOTES.md has the open questions and the smaller rules.
