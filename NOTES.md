@@ -43,6 +43,9 @@ SPEC.md doesn't settle these. Each has the answer that the program gives today.
   donation's once for a balance, and a pickup slip's once for a receipt line.
 - A discount isn't missing until its cases are billed. Too much on one product or ticket doesn't
   make up for too little on another.
+- If a ticket's invoices bill more of an ordered product than arrived, its substitutes count as
+  billed under that code (`misbilled_cases`), and their own discount is owed. Any discount that was
+  given under the wrong code shows as an excess on that product.
 - A receipt is accepted even if it's more than was ordered, or the order is closed. Each line has to
   be a product on that order, or a substitute for one.
 - A return doesn't reopen an order. Cases that are sent to replace it go on a new receipt.

@@ -27,6 +27,8 @@ pub data Match is Json, Row {
   received_cases: Int,
   returned_cases: Int,
   billed_cases: Int,
+  // Substitutes that were billed under the code of the product that they replaced.
+  misbilled_cases: Int,
   unbilled_cases: Int,
   overbilled_cases: Int,
   earned: Usd,  // The discount that the kept cases carry.
@@ -71,21 +73,53 @@ fn tallies(reader: OfficeReading) -> Rows<Tally> {
     """
 }
 
+data StandIn is Row { receipt_id: Int, product_id: Int, cases: Int }
+
+// For each substitute, how many of its cases the ticket's invoices may have billed as the product
+// that was ordered. That shows as more of that product billed than arrived.
+fn stand_ins(reader: OfficeReading) -> Rows<StandIn> {
+  """
+    select line.receipt_id, line.product_id, least(line.cases, greatest(0,
+      (select coalesce(sum(invoice_line.cases), 0)
+        from {access.invoices(reader)} join {access.invoice_lines(reader)} on invoice_id = invoice.id
+        where invoice.distributor_id = receipt.distributor_id
+          and invoice_line.ticket = receipt.ticket
+          and invoice_line.product_id = line.ordered_product_id)
+      - (select coalesce(sum(receipt_line.cases), 0) from {access.receipt_lines()}
+        where receipt_line.receipt_id = line.receipt_id
+          and receipt_line.product_id = line.ordered_product_id)))::bigint as cases
+    from (
+      select receipt_id, product_id, ordered_product_id, sum(cases) as cases
+      from {access.receipt_lines()} where product_id <> ordered_product_id
+      group by receipt_id, product_id, ordered_product_id
+    ) line
+    join {access.receipts()} on receipt.id = line.receipt_id
+    """
+}
+
 // A case that hasn't been billed yet isn't missing its discount. The first cases of a line are the
 // fully credited ones, so for each ingredient the billed cases carry their full discount, up to
 // what was earned.
 pub fn matches(reader: OfficeReading) -> Rows<Match> {
   """
     select tally.*, distributor.name as distributor, processor_id, product.name as product,
-      greatest(received_cases - returned_cases - billed_cases, 0) as unbilled_cases,
+      misbilled_cases,
+      greatest(received_cases - returned_cases - billed_cases - misbilled_cases, 0) as unbilled_cases,
       greatest(billed_cases - received_cases + returned_cases, 0) as overbilled_cases,
       earned, owed, greatest(owed - given, 0) as missing, greatest(given - owed, 0) as excess
     from {tallies(reader)} tally
     join {access.distributors()} on distributor.id = distributor_id
     join {access.products()} on product.id = product_id
     cross join lateral (
-      select coalesce(sum(earned), 0) as earned,
-        coalesce(sum(least(earned, greatest(tally.billed_cases, 0) * case_discount)), 0) as owed
+      select least(coalesce(sum(stand_in.cases), 0), greatest(0,
+        tally.received_cases - tally.returned_cases - tally.billed_cases))::bigint as misbilled_cases
+      from {stand_ins(reader)} stand_in
+      where stand_in.receipt_id = tally.receipt_id and stand_in.product_id = tally.product_id
+        and tally.billed_cases < tally.received_cases - tally.returned_cases
+    ) swapped
+    cross join lateral (
+      select coalesce(sum(earned), 0) as earned, coalesce(sum(least(earned,
+        greatest(tally.billed_cases + swapped.misbilled_cases, 0) * case_discount)), 0) as owed
       from (
         select sum(discount) as earned, max(case_discount) as case_discount
         from {access.receipt_lines()} join {access.entries()} on line_id = receipt_line.id

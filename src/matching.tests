@@ -1,8 +1,8 @@
 import server/scenarios
 import ./scene {
   added, admin, arrived, billed, birch, bread, cheese, chicken, melt, members, metro,
-  order_everything, patty, pizza, post_donation, post_invoice, post_return, receive, valley,
-  with_catalog,
+  order_everything, patty, pizza, post_donation, post_invoice, post_receipt, post_return, receive,
+  valley, with_catalog,
 }
 
 with scenarios
@@ -51,8 +51,27 @@ test "nothing is owed for a product that was billed but replaced" {
     found = admin().get("/matches?finding=overbilled")
     expect members(found, "items.0", "product overbilled_cases owed excess")
       == `product="Pizza" overbilled_cases=3 owed=0.00 excess=30.00`
-    expect admin().get("/matches?finding=unbilled").text_at("items.0.product") == "Bread"
+    expect first_match("product misbilled_cases unbilled_cases")
+      == `product="Bread" misbilled_cases=3 unbilled_cases=0`
     expect total_missing() == "0.00"
+  })
+}
+
+test "a substitute that's billed as the product that was ordered is missing its discount" {
+  with_cheese("100", order => {
+    lines = [arrived(order, bread, 2), arrived(order, pizza, 3, bread)]
+    _ = added(post_receipt("T-1", "2027-02-02", lines))
+    _ = added(post_invoice("I-1", [billed("T-1", bread, 2, "0")]))
+    expect admin().get("/matches?finding=unbilled").text_at("items.0.product") == "Pizza"
+    expect total_missing() == "0.00"
+
+    _ = added(post_invoice("I-2", [billed("T-1", bread, 2, "0")]))
+    expect first_match("misbilled_cases unbilled_cases missing")
+      == "misbilled_cases=2 unbilled_cases=1 missing=20.00"
+
+    _ = added(post_invoice("C-1", [billed("T-1", bread, -2, "0"), billed("T-1", pizza, 3, "30")]))
+    expect first_match("misbilled_cases unbilled_cases missing")
+      == "misbilled_cases=0 unbilled_cases=0 missing=0.00"
   })
 }
 
