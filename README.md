@@ -59,7 +59,7 @@ The example shows most bodies.
 
 | Route | Least role | |
 |-|-|-|
-| `GET /missing-discounts` | office | The matches that are short, with totals for each distributor |
+| `GET /missing-discounts` | office | The matches that are short, with totals for each distributor. `not_yet_billed` is what's earned on cases that no invoice has billed |
 | `GET /matches` | office | Each product on each ticket: cases received, returned and billed, and the discount `earned`, `owed` on the billed cases, and `given`. Takes `finding=missing`, `excess`, `unbilled` or `overbilled` |
 | `GET /balances` | office | Each balance, and the order that it's `used_up_by` |
 | `GET /balances/:processor_id/:ingredient_id` | office | The same for one, with each open order's share. Add `/entries` for its statement |
@@ -102,8 +102,8 @@ The rest is only tested:
 - Loading the right records in the right order, applying each of them, and saving the result.
   Matching invoices, and so the amount that's missing. Both are compared with a model that follows
   one case at a time, on generated paperwork with late entries and deletions.
-- Comparing monthly reports, finding what open orders need, and naming the one that uses up a
-  balance.
+- Substitutes that are billed under the wrong code, comparing monthly reports, finding what open
+  orders need, and naming the one that uses up a balance.
 - Roles, writes at the same time from two copies, and retries after crashes and lost replies.
 
 NOTES.md has the open questions and the smaller rules.

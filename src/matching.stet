@@ -172,11 +172,13 @@ fn list_matches(
   db.page<Match>(rows, "day, distributor_id, ticket, product_id", paging.page())
 }
 
-data Debt is Json, Row { distributor_id: Int, distributor: Text, missing: Usd }
+data Debt is Json, Row { distributor_id: Int, distributor: Text, missing: Usd, not_yet_billed: Usd }
 
 // The totals cover every page. Too much discount on one line doesn't hide too little on another.
 data MissingDiscounts is Json {
   total: Usd,
+  // Earned on cases that no invoice has billed. If it lingers, a ticket may have been mistyped.
+  not_yet_billed: Usd,
   by_distributor: List<Debt>,
   items: List<Match>,
   next: Text?,
@@ -188,12 +190,21 @@ fn show_missing_discounts(
   scope: Scope,
   paging: Paging,
 ) -> MissingDiscounts {
-  rows = with_finding(matches_in(reader, scope), :missing)
+  rows = matches_in(reader, scope)
   by_distributor = tx.all<Debt>("""
-    select distributor_id, distributor, sum(missing) as missing from {rows} short
-    group by distributor_id, distributor order by distributor_id
+    select distributor_id, distributor, sum(missing) as missing,
+      sum(earned - owed) as not_yet_billed
+    from {rows} matched
+    group by distributor_id, distributor having sum(missing + earned - owed) > 0
+    order by distributor_id
     """)
-  page = tx.page<Match>(rows, "day, distributor_id, ticket, product_id", paging.page())
-  total = by_distributor.sum(debt => debt.missing)
-  MissingDiscounts { total, by_distributor, items: page.items, next: page.next }
+  short = with_finding(rows, :missing)
+  page = tx.page<Match>(short, "day, distributor_id, ticket, product_id", paging.page())
+  MissingDiscounts {
+    total: by_distributor.sum(debt => debt.missing),
+    not_yet_billed: by_distributor.sum(debt => debt.not_yet_billed),
+    by_distributor,
+    items: page.items,
+    next: page.next,
+  }
 }

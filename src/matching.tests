@@ -41,6 +41,7 @@ test "only cases that have been billed can be missing a discount" {
     expect total_missing() == "20.00"
     _ = added(post_invoice("I-2", [billed("T-1", melt, 2, "0")]))
     expect total_missing() == "31.00"
+    expect admin().get("/missing-discounts").json_at("not_yet_billed") == "24.00"
   })
 }
 
