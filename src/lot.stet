@@ -70,17 +70,6 @@ proof fn one_more_case(lot: Lot, number: Int) {
   spec (before, after) = (lot.weight_of_first(number), lot.weight_of_first(number + 1))
   claim after - before == lot.weight_of_case(number)
   claim lot.terms.cents_for(after) - lot.terms.cents_for(before) == lot.cents_of_case(number)
-
-  per_case = lot.terms.pounds_per_case.units
-  if lot.pounds.units >= (number + 1) * per_case {
-    prove before / per_case == number and before % per_case == 0
-    prove after / per_case == number + 1 and after % per_case == 0
-  } else if lot.pounds.units > number * per_case {
-    prove before / per_case == number and before % per_case == 0
-    prove after / per_case == number and after % per_case == after - before
-  } else {
-    prove before == after
-  }
 }
 
 // The code works on a whole lot at once. This shows that it agrees with adding up the cases.
