@@ -4,6 +4,8 @@ import ./agreement { Agreements }
 import ./amounts { Cases, DonatedWeight, Pounds, Usd }
 import ./lot { Lot, Terms }
 
+part proofs/balance
+
 pub data Donation { id: Int, ingredient_id: Int, pounds: DonatedWeight }
 pub data Delivery { line_id: Int, product_id: Int, cases: Cases }
 pub data Return { id: Int, line_id: Int, cases: Cases }
@@ -71,6 +73,9 @@ fn Balance.post(edit self, event: Event, agreements: Agreements) -> Entry? {
       and -entry.discount.units == before.cents_of_cases(before.cases - back.cases, before.cases)
   }
 
+  // This is what `replay`'s proof needs of all that.
+  claim if result is some(entry) { is_step(old self, self, entry, agreements) }
+
   // Other lines keep what they carry.
   claim every id: Int {
     is_about_line(event, id) or @lots.get(id) == (old @lots).get(id)
@@ -106,20 +111,6 @@ fn Balance.post(edit self, event: Event, agreements: Agreements) -> Entry? {
   }
 }
 
-spec fn is_about_line(event: Event, line_id: Int) -> Bool {
-  match event.what {
-    :donated(_) => false
-    :received(delivery) => delivery.line_id == line_id
-    :returned(back) => back.line_id == line_id
-  }
-}
-
-// Whether this is the receipt of a product that contains the ingredient.
-spec fn is_earning(event: Event, ingredient_id: Int, agreements: Agreements) -> Bool {
-  event.what is :received(delivery)
-    and agreements.terms(delivery.product_id, ingredient_id, event.day) is not none
-}
-
 // Returns the statement that follows from these events, taken in the order given.
 pub fn replay(opening: Balance, events: [Event], agreements: Agreements) -> List<Entry> {
   // The balance is never overdrawn, and is always the sum of what came before.
@@ -136,6 +127,24 @@ pub fn replay(opening: Balance, events: [Event], agreements: Agreements) -> List
     }
   }
 
+  // Nothing is skipped, posted twice or taken out of order.
+  claim result.map(entry => entry.event) == postable(opening, events, agreements)
+
+  // Each entry is for exactly the right amounts, and no case goes back twice.
+  claim every at, entry in result { follows(entry, result[..at], opening, agreements) }
+
+  // Returns never give back more than their delivery took, and returning it all leaves no trace.
+  claim every line_id: Int {
+    if not opening.lots.has(line_id) {
+      net_cases(result, line_id) >= 0
+        and net_weight(result, line_id) >= 0
+        and net_cents(result, line_id) >= 0
+        and if net_cases(result, line_id) == 0 {
+          net_weight(result, line_id) == 0 and net_cents(result, line_id) == 0
+        }
+    }
+  }
+
   // No such delivery is left out.
   claim every event in events {
     if is_earning(event, opening.ingredient_id, agreements) {
@@ -144,9 +153,162 @@ pub fn replay(opening: Balance, events: [Event], agreements: Agreements) -> List
   }
 
   var balance = copy opening, entries = List<Entry>()
-  for event in events {
-    if balance.post(event, agreements) is some(entry) { entries.push(entry) }
+  for done, event in events {
+    invariant entries.map(entry => entry.event) == postable(opening, events[..done], agreements)
+    invariant every id: Int {
+      balance.lots.has(id)
+        == (opening.lots.has(id) or any entry in entries { is_about_line(entry.event, id) })
+    }
+
+    invariant balance.ingredient_id == opening.ingredient_id
+    invariant balance.pounds == balance_after(opening, entries)
+    invariant every id: Int { tracks(balance.lots, opening, entries, id) }
+    invariant every at, entry in entries { follows(entry, entries[..at], opening, agreements) }
+    invariant every id: Int {
+      opening.lots.has(id) or adds_up_to(entries, id, balance.lots.get(id))
+    }
+
+    spec was = balance
+    if balance.post(event, agreements) is some(entry) {
+      prove follows(entry, entries, opening, agreements)
+          and every id: Int { tracks(balance.lots, opening, entries + [entry], id) } by {
+        one_more_entry(was, balance, entry, entries, opening, agreements)
+      }
+
+      prove every id: Int {
+        if not opening.lots.has(id) { adds_up_to(entries + [entry], id, balance.lots.get(id)) }
+      } by {
+        still_adds_up(was, balance, entry, entries, agreements, id)
+      }
+
+      entries.push(entry)
+    }
   }
 
   entries
+}
+
+// ## The terms that those claims use
+
+spec fn is_about_line(event: Event, line_id: Int) -> Bool {
+  match event.what {
+    :donated(_) => false
+    :received(delivery) => delivery.line_id == line_id
+    :returned(back) => back.line_id == line_id
+  }
+}
+
+// Whether this is the receipt of a product that contains the ingredient.
+spec fn is_earning(event: Event, ingredient_id: Int, agreements: Agreements) -> Bool {
+  event.what is :received(delivery)
+    and agreements.terms(delivery.product_id, ingredient_id, event.day) is not none
+}
+
+// The events that belong on the statement, each once and in the order given.
+spec fn postable(opening: Balance, events: [Event], agreements: Agreements) -> [Event] {
+  last = events.last() else return []
+  before = postable(opening, events[..events.size - 1], agreements)
+  belongs = match last.what {
+    :donated(donation) => donation.ingredient_id == opening.ingredient_id
+    :received(_) => is_earning(last, opening.ingredient_id, agreements)
+    :returned(back) => opening.lots.has(back.line_id)
+      or any other in before { is_about_line(other, back.line_id) }
+  }
+
+  if belongs { before + [last] } else { before }
+}
+
+// What a line's cases carried when they were credited, or in the opening balance.
+spec fn as_credited(opening: Balance, entries: [Entry], line_id: Int) -> Lot? {
+  last = entries.last() else return opening.lots.get(line_id)
+  before = entries[..entries.size - 1]
+  available = balance_after(opening, before)
+  if last.event.what is :received(delivery)
+      and delivery.line_id == line_id
+      and last.terms is some(terms)
+      and available >= 0 {
+    return Lot.drawn(terms, delivery.cases, available)
+  }
+
+  as_credited(opening, before, line_id)
+}
+
+spec fn balance_after(opening: Balance, entries: [Entry]) -> Pounds {
+  entries.last()?.balance else opening.pounds
+}
+
+spec fn cases_returned(entries: [Entry], line_id: Int) -> Int {
+  entries.sum(entry => match entry.event.what {
+    :returned(back) if back.line_id == line_id => back.cases
+    else => 0
+  })
+}
+
+// What one line's entries add up to, which is how the ledger and the invoice matching read them.
+spec fn net_cases(entries: [Entry], line_id: Int) -> Int {
+  entries.sum(entry => match entry.event.what {
+    :received(delivery) if delivery.line_id == line_id => delivery.cases
+    :returned(back) if back.line_id == line_id => -back.cases
+    else => 0
+  })
+}
+
+spec fn net_weight(entries: [Entry], line_id: Int) -> Int {
+  entries.sum(entry => if is_about_line(entry.event, line_id) { -entry.pounds.units } else { 0 })
+}
+
+spec fn net_cents(entries: [Entry], line_id: Int) -> Int {
+  entries.sum(entry => if is_about_line(entry.event, line_id) { entry.discount.units } else { 0 })
+}
+
+// Whether an entry has the right terms, weight and discount, given the entries before it.
+spec fn follows(entry: Entry, before: [Entry], opening: Balance, agreements: Agreements) -> Bool {
+  match entry.event.what {
+    :donated(donation) => entry.pounds == donation.pounds and entry.discount == 0
+    :received(delivery) => {
+      terms = agreements.terms(delivery.product_id, opening.ingredient_id, entry.event.day)
+        else return false
+      available = balance_after(opening, before)
+      if available < 0 { return false }
+      drawn = Lot.drawn(terms, delivery.cases, available)
+      entry.terms == terms
+        and -entry.pounds.units == drawn.pounds.units
+        and entry.discount.units == drawn.cents_of_cases(0, delivery.cases)
+    }
+    // It takes the last cases that haven't gone back yet, with what they were first credited.
+    :returned(back) => {
+      credited = as_credited(opening, before, back.line_id) else return false
+      had = credited.cases - cases_returned(before, back.line_id)
+      back.cases <= had
+        and entry.terms == credited.terms
+        and entry.pounds.units == credited.weight_of_cases(had - back.cases, had)
+        and -entry.discount.units == credited.cents_of_cases(had - back.cases, had)
+    }
+  }
+}
+
+// How one entry takes a balance's lots from what they were to what they are now.
+spec fn is_step(was: Balance, now: Balance, entry: Entry, agreements: Agreements) -> Bool {
+  (every id: Int {
+    is_about_line(entry.event, id) or now.lots.get(id) == was.lots.get(id)
+  })
+    and match entry.event.what {
+      :donated(donation) => entry.pounds == donation.pounds and entry.discount == 0
+      :received(delivery) => agreements.terms(
+        delivery.product_id, was.ingredient_id, entry.event.day,
+      ) is some(terms)
+        and not was.lots.has(delivery.line_id)
+        and now.lots.get(delivery.line_id) is some(drawn)
+        and drawn == Lot.drawn(terms, delivery.cases, was.pounds)
+        and entry.terms == terms
+        and entry.pounds.units == -drawn.pounds.units
+        and entry.discount.units == drawn.cents_of_cases(0, delivery.cases)
+      :returned(back) => was.lots.get(back.line_id) is some(had)
+        and now.lots.get(back.line_id) is some(left)
+        and left.cases == had.cases - back.cases
+        and left.is_start_of(had)
+        and entry.terms == had.terms
+        and entry.pounds.units == had.weight_of_cases(left.cases, had.cases)
+        and -entry.discount.units == had.cents_of_cases(left.cases, had.cases)
+    }
 }

@@ -50,6 +50,8 @@ pub spec fn Lot.weight_of_cases(self, first: Int, end: Int) -> Int {
 }
 
 pub spec fn Lot.cents_of_cases(self, first: Int, end: Int) -> Int {
+  claim result >= 0
+
   if end <= first { 0 } else { @cents_of_case(first) + @cents_of_cases(first + 1, end) }
 }
 
@@ -113,4 +115,33 @@ pub fn Lot.without(self, returned: Cases) -> Lot {
 
   proof cases_add_up(self, kept, @cases)
   Lot.drawn(@terms, @cases - returned, @pounds)
+}
+
+// Whether these are the first cases of another lot, and still carry what they did in it.
+pub spec fn Lot.is_start_of(self, whole: Lot) -> Bool {
+  @terms == whole.terms and @cases <= whole.cases and @pounds.units == whole.weight_of_first(@cases)
+}
+
+// Earlier returns make no difference to what the remaining cases carry.
+pub proof fn start_carries_the_same(start: Lot, whole: Lot, first: Int, end: Int) {
+  require start.is_start_of(whole), 0 <= first <= end <= start.cases
+
+  claim start.weight_of_cases(first, end) == whole.weight_of_cases(first, end)
+  claim start.cents_of_cases(first, end) == whole.cents_of_cases(first, end)
+
+  cases_add_up(start, first, end)
+  cases_add_up(whole, first, end)
+}
+
+// The first cases and the rest make up the whole lot.
+pub proof fn start_and_rest(start: Lot, whole: Lot) {
+  require start.is_start_of(whole)
+
+  claim start.pounds.units + whole.weight_of_cases(start.cases, whole.cases) == whole.pounds.units
+  claim start.cents_of_cases(0, start.cases) + whole.cents_of_cases(start.cases, whole.cases)
+    == whole.cents_of_cases(0, whole.cases)
+
+  cases_add_up(start, 0, start.cases)
+  cases_add_up(whole, 0, whole.cases)
+  cases_add_up(whole, start.cases, whole.cases)
 }
