@@ -53,7 +53,6 @@ pub fn settle(edit tx: Tx, turn: Turn, processor_id: Int, from: Date) {
 data DonationRow is Row { day: Date, id: Int, ingredient_id: Int, pounds: DonatedWeight }
 data MoveRow is Row { day: Date, line_id: Int, return_id: Int?, product_id: Int, cases: Cases }
 
-// A day's donations come first, and then its receipts and returns in the order they were entered.
 fn load_events(edit tx: Tx, processor_id: Int, from: Date) -> List<Event> {
   donations = tx.all<DonationRow>("""
     select donated_on as day, id, ingredient_id, pounds from {access.donations()}
@@ -73,7 +72,22 @@ fn load_events(edit tx: Tx, processor_id: Int, from: Date) -> List<Event> {
     order by coalesce(return_id, line_id)
     """)
 
-  var events = donations.map(each => each.event()) + moves.map(each => each.event())
+  by_day(donations.map(each => each.event()), moves.map(each => each.event()))
+}
+
+// Both lists are in the order they were entered. A day's donations come first, and then its
+// receipts and returns.
+fn by_day(take donations: List<Event>, take moves: List<Event>) -> List<Event> {
+  spec given = old donations + old moves
+  claim is_permutation(result, given)
+  claim every at in 1..result.size { result[at - 1].day <= result[at].day }
+  claim every later in 0..result.size {
+    every at in 0..later {
+      if result[at].day == result[later].day { appears_before(given, result[at], result[later]) }
+    }
+  }
+
+  var events = donations + moves
   events.sort_by_int(event => event.day.day_number())
   events
 }
@@ -113,6 +127,23 @@ pub data StoredEntry is Json, Row {
 data EntryRow is Row { key: BalanceKey, entry: StoredEntry }
 
 fn to_stored(entry: Entry, position: Int) -> StoredEntry {
+  claim result.position == position and result.day == entry.event.day
+  claim (result.pounds, result.discount, result.balance)
+    == (entry.pounds, entry.discount, entry.balance)
+
+  // `load_lots` starts again from these, and matching relies on `case_discount`.
+  claim if entry.terms is some(terms) {
+    result.pounds_per_case == terms.pounds_per_case
+      and result.price_per_pound == terms.price_per_pound
+      and result.case_discount == terms.case_discount()
+  }
+
+  claim match entry.event.what {
+    :donated(_) => result.line_id is none and result.cases == 0
+    :received(delivery) => result.line_id == delivery.line_id and result.cases == delivery.cases
+    :returned(back) => result.line_id == back.line_id and result.cases == -back.cases
+  }
+
   common = StoredEntry {
     position,
     day: entry.event.day,
