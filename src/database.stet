@@ -213,5 +213,124 @@ pub Migrations is db.Schema {
           primary key (report_id, ingredient_id))
         """,
     ),
+    // The ledger starts again from stored entries, so a wrong one would carry on into every later
+    // credit. A statement only grows or shrinks at its end, and each new entry is checked against
+    // the one before it and against its record.
+    //
+    // These triggers run once for all of a write's rows. As db_rules, which run for each row, they
+    // made a correction to an early day six times as slow.
+    db_rules.on_update("entries_are_only_replaced", "entry", "false").ignorable(),
+    db.step(
+      "delete_entries_from_the_end",
+      """
+        create function check_deleted_entries() returns trigger language plpgsql as $$ begin
+          if exists (
+            select 1 from (
+              select processor_id, ingredient_id, min(position) as first from deleted group by 1, 2
+            ) gap
+            where first < (
+              select max(position) from entry
+              where processor_id = gap.processor_id and ingredient_id = gap.ingredient_id)
+          ) then raise check_violation using message = 'A deleted entry has others after it.';
+          end if;
+          return null;
+        end $$;
+        create trigger deleted_from_the_end after delete on entry referencing old table as deleted
+          for each statement execute function check_deleted_entries()
+        """,
+    ).ignorable(),
+    db.step(
+      "balances_add_up",
+      """
+        create function check_added_balances() returns trigger language plpgsql as $$ begin
+          if exists (
+            select 1 from (
+              select *, lag(position) over statement as last_position,
+                lag(day) over statement as last_day, lag(balance) over statement as last_balance
+              from added
+              window statement as (partition by processor_id, ingredient_id order by position)
+            ) this
+            where case
+              when position = 1 then balance = pounds
+              when last_position = position - 1 then
+                balance = last_balance + pounds and day >= last_day
+              else (
+                select this.balance = balance + this.pounds and this.day >= day from entry
+                where processor_id = this.processor_id and ingredient_id = this.ingredient_id
+                  and position = this.position - 1)
+            end is not true
+          ) then raise check_violation using message = 'An entry does not follow from the last.';
+          end if;
+          return null;
+        end $$;
+        create trigger balances_add_up after insert on entry referencing new table as added
+          for each statement execute function check_added_balances()
+        """,
+    ).ignorable(),
+    // The triggers only see new writes, so this checks what's stored already.
+    db.step(
+      "check_stored_balances",
+      """
+        do $$ begin
+          if exists (
+            select 1 from (
+              select position, balance, row_number() over statement as expected_position,
+                sum(pounds) over statement as expected_balance
+              from entry
+              window statement as (partition by processor_id, ingredient_id order by day, position)
+            ) stored where position <> expected_position or balance <> expected_balance
+          ) then raise check_violation using message = 'A stored balance does not add up.';
+          end if;
+        end $$
+        """,
+    ).ignorable(),
+    // After a return, the line's remaining cases keep as much of its weight as they can hold. A
+    // plan that's made while the tables are small is kept, so it mustn't be one that scans them.
+    db.step(
+      "entries_match_their_records",
+      """
+        create function check_added_weights() returns trigger language plpgsql
+        set enable_seqscan = off as $$ begin
+          if exists (
+            select 1 from added where case
+              when return_id is not null then (
+                select line_id = added.line_id and returned_on = added.day and cases = -added.cases
+                from case_return where id = added.return_id
+              ) and (
+                select -sum(pounds) - added.pounds
+                  = least(-sum(pounds), (sum(cases) + added.cases) * added.pounds_per_case)
+                from entry
+                where line_id = added.line_id and ingredient_id = added.ingredient_id
+                  and position < added.position and pounds_per_case = added.pounds_per_case
+                  and price_per_pound = added.price_per_pound)
+              when line_id is not null then (
+                select received_on = added.day and cases = added.cases
+                from receipt_line join receipt on receipt.id = receipt_id
+                where receipt_line.id = added.line_id
+              ) and pounds_per_case is not null
+                and -pounds = least(cases * pounds_per_case, balance - pounds)
+              else (
+                select processor_id = added.processor_id and ingredient_id = added.ingredient_id
+                  and donated_on = added.day and pounds = added.pounds
+                from donation where id = added.donation_id)
+            end is not true
+          ) then raise check_violation using message = 'An entry does not match its record.';
+          end if;
+          return null;
+        end $$;
+        create trigger entries_match_their_records after insert on entry
+          referencing new table as added for each statement execute function check_added_weights()
+        """,
+    ).ignorable(),
+    db.step(
+      "post_each_record_once",
+      """
+        create unique index one_entry_for_a_donation on entry (donation_id)
+          where donation_id is not null;
+        create unique index one_entry_for_a_move
+          on entry (line_id, ingredient_id, coalesce(return_id, 0));
+        drop index entry_by_donation, entry_by_line
+        """,
+    ).ignorable(),
   ]
 }

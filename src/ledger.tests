@@ -1,8 +1,9 @@
 import tasks
 import server/scenarios
 import ./scene {
-  added, admin, agree, arrived, bread, cheese, content, database_accepts, melt, order_everything,
-  patty, pizza, post_donation, post_receipt, post_return, receive, with_catalog,
+  added, admin, agree, arrived, birch, body, bread, cheese, chicken, content, database_accepts,
+  database_accepts_all, melt, order_everything, patty, pizza, post_donation, post_receipt,
+  post_return, receive, with_catalog, with_old_database,
 }
 
 with scenarios
@@ -72,13 +73,140 @@ test "kitchens that receive at the same time share the balance, and don't overdr
   })
 }
 
-test "the database refuses an overdrawn balance, and a discount with no receipt" {
+// ## What the database checks by itself
+
+// The statement is 25 lb in, 10 lb out, 5 lb back, and the last 20 lb out.
+fn with_four_entries(steps: fn()) {
   with_catalog(() => {
+    order = order_everything()
     _ = added(post_donation("D-1", "2027-02-01", cheese, "25"))
-    _ = receive("T-1", "2027-02-02", arrived(order_everything(), pizza, 1))
-    expect database_accepts("update entry set balance = balance")
-    expect not database_accepts("update entry set balance = -1")
-    expect not database_accepts("update entry set line_id = null")
+    line = receive("T-1", "2027-02-02", arrived(order, pizza, 2))
+    _ = added(post_return("R-1", "2027-02-03", line, 1))
+    _ = receive("T-2", "2027-02-04", arrived(order, pizza, 5))
+    steps()
+  })
+}
+
+// Writes the entries from `first` to `last` again, with changes to the last, as a faulty ledger
+// might.
+fn accepts_rewritten(first: Int, last: Int, changes: Str) -> Bool {
+  rows = scene.select("select jsonb_agg(entry)::text from entry")[0][0] else panic("there are some")
+  changed = body("<{changes}>")
+  database_accepts_all([
+    "delete from entry where position between {first} and {last}",
+    """
+      insert into entry
+      select again.* from jsonb_populate_recordset(null::entry, {rows}::jsonb) saved,
+        jsonb_populate_record(saved, case when position = {last} then {changed}::jsonb
+          else jsonb_build_object() end) again
+      where saved.position between {first} and {last}
+      """,
+  ])
+}
+
+// Ends the statement at this entry, and changes it, first by itself and then in a larger write.
+fn accepts_as_last(position: Int, changes: Str) -> Bool {
+  expect database_accepts("delete from entry where position > {position}")
+  expect accepts_rewritten(position, position, "") and accepts_rewritten(1, position, "")
+  accepts_rewritten(position, position, changes) or accepts_rewritten(1, position, changes)
+}
+
+test "the database refuses an overdrawn balance, and a discount with no receipt" {
+  with_four_entries(() => {
     expect not database_accepts("delete from receipt")
+    expect not accepts_as_last(4, "'pounds':-25,'balance':-5")
+    expect not accepts_as_last(4, "'line_id':null")
+    expect not accepts_as_last(1, "'discount':1")
+  })
+}
+
+test "the database refuses a balance that isn't the one before plus its weight" {
+  with_four_entries(() => {
+    expect not database_accepts("update entry set balance = balance + 1")
+    expect not database_accepts("delete from entry where position = 3")
+    expect not database_accepts("delete from entry where position = 1")
+
+    // This entry would be right by itself, on other terms, but those after it wouldn't.
+    expect not accepts_rewritten(2, 2, "'pounds_per_case':4,'pounds':-8,'balance':17")
+
+    expect not accepts_as_last(4, "'position':5")
+    expect not accepts_as_last(2, "'balance':16")
+    expect accepts_as_last(2, "'pounds_per_case':4,'pounds':-8,'balance':17")
+    expect not accepts_as_last(1, "'balance':26")
+  })
+}
+
+test "the database refuses an entry that's out of its day's order" {
+  with_four_entries(() => {
+    expect database_accepts("update receipt set received_on = '2027-02-02'")
+    for first in [1, 4] { expect not accepts_rewritten(first, 4, "'day':'2027-02-02'") }
+    expect database_accepts("update receipt set received_on = '2027-02-03' where ticket = 'T-2'")
+    expect accepts_rewritten(1, 4, "'day':'2027-02-03'")
+  })
+}
+
+test "the database refuses an entry whose day, cases or weight aren't its record's" {
+  with_four_entries(() => {
+    for (position, changes) in [
+      (4, "'day':'2027-02-05'"),
+      (4, "'cases':6"),
+      (4, "'pounds':-15,'balance':5"),
+      (4, "'pounds_per_case':null"),
+      (3, "'day':'2027-02-04'"),
+      (3, "'cases':-2,'pounds':10,'balance':25"),
+      (3, "'pounds':6,'balance':21"),
+      (3, "'pounds':0,'balance':15"),
+      (3, "'price_per_pound':3"),
+      (2, "'pounds':-11,'balance':14"),
+      (1, "'day':'2027-01-31'"),
+      (1, "'pounds':26,'balance':26"),
+      (1, "'ingredient_id':{chicken}"),
+      (1, "'processor_id':{birch}"),
+      (1, "'donation_id':null"),
+    ] {
+      expect not accepts_as_last(position, changes)
+    }
+  })
+}
+
+test "the database refuses a second entry for a donation, a delivery or a return" {
+  with_four_entries(() => {
+    for position in reverse 1..=3 {
+      expect database_accepts("delete from entry where position > {position}")
+      expect not database_accepts("""
+        insert into entry select again.* from entry, jsonb_populate_record(null::entry, to_jsonb(entry)
+          || jsonb_build_object('position', entry.position + 1, 'balance', entry.balance + entry.pounds)) again
+        where entry.position = {position}
+        """)
+    }
+  })
+}
+
+const first_release = 15  // migrations
+
+const old_records: Sql = """
+  insert into processor (name) values ('Acme');
+  insert into ingredient (name) values ('Cheese');
+  insert into donation (processor_id, ingredient_id, number, donated_on, pounds)
+  values (1, 1, 'D-1', '2027-02-01', 10), (1, 1, 'D-2', '2027-02-02', 5);
+  insert into entry
+    (processor_id, ingredient_id, position, day, donation_id, cases, pounds, discount, balance)
+  values (1, 1, 1, '2027-02-01', 1, 0, 10, 0, 10), (1, 1, 2, '2027-02-02', 2, 0, 5, 0, 15)
+  """
+
+test "an upgrade carries on from a statement that adds up" {
+  with_old_database(first_release, [old_records], () => {
+    scenarios.start([])
+    scenarios.wait(10s)  // for the migrations
+    _ = added(post_donation("D-3", "2027-02-03", cheese, "1"))
+    expect statement() == ["10 lb, $0, 10 left", "5 lb, $0, 15 left", "1 lb, $0, 16 left"]
+  })
+}
+
+test "an upgrade stops at a stored balance that's wrong" {
+  damage: Sql = "update entry set balance = 16 where position = 2"
+  with_old_database(first_release, [old_records, damage], () => {
+    run = scenarios.run_command("")
+    expect run.exit_code == 2 and run.stderr.contains("check_stored_balances")
   })
 }

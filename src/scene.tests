@@ -20,6 +20,15 @@ pub fn with_server(scene: fn()) {
   with Keys, KeyChecks = fake_keys() { test_db.run(main.main, database.Migrations.steps, scene) }
 }
 
+// Begins with rows that were left by an older build, which had this many migrations. The scene
+// starts the server.
+pub fn with_old_database(count: Int, inserts: [Sql], scene: fn()) {
+  steps = database.Migrations.steps
+  with Keys, KeyChecks = fake_keys() {
+    test_db.run(main.main, steps[..count], autostart: false, inserts: inserts, scene)
+  }
+}
+
 pub fn with_token(name: Str, token: Str) -> TestClient {
   as_user(name).with_header("authorization", "Bearer {token}")
 }
@@ -181,9 +190,15 @@ pub fn select(query: Sql) -> List<List<Text?>> {
 }
 
 // Whether the database itself accepts a write that no route would send.
-pub fn database_accepts(statement: sql.Statement) -> Bool {
+pub fn database_accepts(statement: sql.Statement) -> Bool { database_accepts_all([statement]) }
+
+pub fn database_accepts_all(statements: [sql.Statement]) -> Bool {
   with Keys, KeyChecks = fake_keys(), db.Pool = db.new_pool(), db.Db = test_db.of_scene() {
-    db.transaction(tx => tx.execute(statement)) catch _ { return false }
+    db.transaction(tx => {
+      for statement in statements { tx.execute(statement) }
+    }) catch _ {
+      return false
+    }
   }
 
   true
