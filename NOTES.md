@@ -13,6 +13,12 @@ SPEC.md doesn't settle these. Each has the answer that the program gives today.
    its true date, does credit the deliveries since that date.
 4. **Do balances expire, or move between processors?** No. They carry over from year to year, and
    only donations, deliveries and returns move them.
+5. **Which cases did an invoice bill, when a ticket with substitutes can be read in two ways?** We
+   go by the counts, as the rules below say. So a substitute can stay `unbilled`, with its discount
+   in `not_yet_billed` and not in the missing total, in three rare cases. The invoice left out
+   returned cases of the ordered product, with no credit memo. Or the ordered product also arrived
+   as a substitute for another. Or two substitutes each replaced several products, and were billed
+   partly under their own codes. A product on that ticket then shows as `overbilled`.
 
 ## Rules that must always hold
 1. A case earns a discount only if a kitchen received it, and the product that arrived contains
@@ -46,6 +52,9 @@ SPEC.md doesn't settle these. Each has the answer that the program gives today.
 - If a ticket's invoices bill more of an ordered product than arrived, its substitutes count as
   billed under that code (`misbilled_cases`), and their own discount is owed. Any discount that was
   given under the wrong code shows as an excess on that product.
+- In that count, a returned case stops counting as arrived once a credit memo takes it back. Each
+  spare billed case counts for one substitute: first those that replaced the fewest products on the
+  ticket, and then in the order of its lines.
 - A receipt is accepted even if it's more than was ordered, or the order is closed. Each line has to
   be a product on that order, or a substitute for one.
 - A return doesn't reopen an order. Cases that are sent to replace it go on a new receipt.

@@ -47,6 +47,8 @@ data Tally is Row {
   received_cases: Int,
   returned_cases: Int,
   billed_cases: Int,
+  taken_back_cases: Int,  // By credit memos. `billed_cases` is net of these.
+  has_substitutes: Bool,
   given: Usd,
 }
 
@@ -55,18 +57,20 @@ fn tallies(reader: OfficeReading) -> Rows<Tally> {
     select coalesce(min(received_on), min(invoiced_on)) as day, distributor_id, ticket, product_id,
       min(receipt_id) as receipt_id, sum(received)::bigint as received_cases,
       sum(returned)::bigint as returned_cases, sum(billed)::bigint as billed_cases,
-      sum(given) as given
+      sum(greatest(-billed, 0))::bigint as taken_back_cases,
+      bool_or(is_substitute) as has_substitutes, sum(given) as given
     from (
       select distributor_id, ticket, product_id, receipt_id, received_on, null::date as invoiced_on,
-        cases as received, 0 as returned, 0 as billed, 0 as given
+        cases as received, 0 as returned, 0 as billed, 0 as given,
+        product_id <> ordered_product_id as is_substitute
       from {access.receipts()} join {access.receipt_lines()} on receipt_id = receipt.id
       union all
       select distributor_id, ticket, product_id, receipt_id, received_on, null,
-        0, case_return.cases, 0, 0
+        0, case_return.cases, 0, 0, false
       from {access.receipts()} join {access.receipt_lines()} on receipt_id = receipt.id
       join {access.returns()} on line_id = receipt_line.id
       union all
-      select distributor_id, ticket, product_id, null, null, invoiced_on, 0, 0, cases, discount
+      select distributor_id, ticket, product_id, null, null, invoiced_on, 0, 0, cases, discount, false
       from {access.invoices(reader)} join {access.invoice_lines(reader)} on invoice_id = invoice.id
     ) paper
     group by distributor_id, ticket, product_id
@@ -76,24 +80,36 @@ fn tallies(reader: OfficeReading) -> Rows<Tally> {
 data StandIn is Row { receipt_id: Int, product_id: Int, cases: Int }
 
 // For each substitute, how many of its cases the ticket's invoices may have billed as the product
-// that was ordered. That shows as more of that product billed than arrived.
+// that was ordered. That shows as more of that product billed than arrived, leaving out returns
+// that a credit memo has taken back.
+//
+// Each of those spare cases counts for one substitute. They go first to a product that replaced
+// fewer others, since fewer codes could have billed it, and then in the order of the lines.
 fn stand_ins(reader: OfficeReading) -> Rows<StandIn> {
   """
-    select line.receipt_id, line.product_id, least(line.cases, greatest(0,
-      (select coalesce(sum(invoice_line.cases), 0)
-        from {access.invoices(reader)} join {access.invoice_lines(reader)} on invoice_id = invoice.id
-        where invoice.distributor_id = receipt.distributor_id
-          and invoice_line.ticket = receipt.ticket
-          and invoice_line.product_id = line.ordered_product_id)
-      - (select coalesce(sum(receipt_line.cases), 0) from {access.receipt_lines()}
-        where receipt_line.receipt_id = line.receipt_id
-          and receipt_line.product_id = line.ordered_product_id)))::bigint as cases
-    from (
-      select receipt_id, product_id, ordered_product_id, sum(cases) as cases
-      from {access.receipt_lines()} where product_id <> ordered_product_id
-      group by receipt_id, product_id, ordered_product_id
-    ) line
-    join {access.receipts()} on receipt.id = line.receipt_id
+    select receipt.id as receipt_id, shared.product_id, shared.cases
+    from {access.receipts()} cross join lateral (
+      select product_id, greatest(0, least(wanted, spare + wanted - sum(wanted) over (
+        partition by ordered_product_id order by codes, first_line)))::bigint as cases
+      from (
+        select line.product_id, ordered_product_id, first_line,
+          count(*) over (partition by line.product_id) as codes,
+          least(line.cases, greatest(0,
+            arrived.received_cases - arrived.returned_cases - arrived.billed_cases)) as wanted,
+          coalesce(ordered.billed_cases - ordered.received_cases
+            + least(ordered.returned_cases, ordered.taken_back_cases), 0) as spare
+        from (
+          select product_id, ordered_product_id, min(id) as first_line, sum(cases) as cases
+          from {access.receipt_lines()}
+          where receipt_id = receipt.id and product_id <> ordered_product_id
+          group by product_id, ordered_product_id
+        ) line
+        join {tallies(reader)} arrived on arrived.product_id = line.product_id
+          and arrived.distributor_id = receipt.distributor_id and arrived.ticket = receipt.ticket
+        left join {tallies(reader)} ordered on ordered.product_id = line.ordered_product_id
+          and ordered.distributor_id = receipt.distributor_id and ordered.ticket = receipt.ticket
+      ) swap
+    ) shared
     """
 }
 
@@ -115,6 +131,7 @@ pub fn matches(reader: OfficeReading) -> Rows<Match> {
         tally.received_cases - tally.returned_cases - tally.billed_cases))::bigint as misbilled_cases
       from {stand_ins(reader)} stand_in
       where stand_in.receipt_id = tally.receipt_id and stand_in.product_id = tally.product_id
+        and tally.has_substitutes
         and tally.billed_cases < tally.received_cases - tally.returned_cases
     ) swapped
     cross join lateral (

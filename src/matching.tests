@@ -76,6 +76,56 @@ test "a substitute that's billed as the product that was ordered is missing its 
   })
 }
 
+// Each product's cases that count as billed under another's code, and its missing discount.
+fn misbilled() -> List<Text> {
+  shown = admin().get("/matches")
+  List.filled_by(shown.int_at("items.size"), at => {
+    (name, cases) =
+      (shown.text_at("items.{at}.product"), shown.int_at("items.{at}.misbilled_cases"))
+    "{name} {cases} ${shown.json_at("items.{at}.missing")}"
+  })
+}
+
+test "a billed case counts for only one of a product's substitutes" {
+  with_cheese("100", order => {
+    lines = [arrived(order, melt, 2, bread), arrived(order, pizza, 2, bread)]
+    _ = added(post_receipt("T-1", "2027-02-02", lines))
+    _ = added(post_invoice("I-1", [billed("T-1", bread, 3, "0")]))
+    expect misbilled() == ["Pizza 1 $10.00", "Melt 2 $8.00", "Bread 0 $0.00"]
+
+    // A substitute that's billed under its own code leaves those cases for the other.
+    _ = added(post_invoice("I-2", [billed("T-1", melt, 2, "8")]))
+    expect misbilled() == ["Pizza 2 $20.00", "Melt 0 $0.00", "Bread 0 $0.00"]
+  })
+}
+
+test "a substitute that no other code could have billed goes first" {
+  with_cheese("100", order => {
+    _ = added(post_receipt("T-1", "2027-02-02", [
+      arrived(order, pizza, 2, bread),
+      arrived(order, pizza, 2, patty),
+      arrived(order, melt, 2, patty),
+    ]))
+    _ = added(post_invoice("I-1", [bread, pizza, patty].map(code => billed("T-1", code, 2, "0"))))
+    expect misbilled()[..2] == ["Pizza 2 $40.00", "Melt 2 $8.00"]
+  })
+}
+
+test "a credit memo for the ordered product's own cases doesn't hide a substitute's discount" {
+  with_cheese("100", order => {
+    lines = [arrived(order, bread, 2), arrived(order, pizza, 3, bread)]
+    receipt = admin().get("/receipts/{added(post_receipt("T-1", "2027-02-02", lines))}")
+    _ = added(post_invoice("I-1", [billed("T-1", bread, 2, "0")]))
+    _ = added(post_return("R-1", "2027-02-03", receipt.int_at("lines.0.id"), 2))
+    expect total_missing() == "0.00"
+
+    _ = added(post_invoice("I-2", [billed("T-1", bread, 3, "0")]))
+    expect total_missing() == "30.00"
+    _ = added(post_invoice("C-1", [billed("T-1", bread, -2, "0")]))
+    expect total_missing() == "30.00"
+  })
+}
+
 test "a return waits for its credit memo, which mustn't take back more than the cases carried" {
   with_cheese("40", order => {
     line = receive("T-1", "2027-02-02", arrived(order, pizza, 10))
