@@ -145,3 +145,14 @@ pub proof fn start_and_rest(start: Lot, whole: Lot) {
   cases_add_up(whole, 0, whole.cases)
   cases_add_up(whole, start.cases, whole.cases)
 }
+
+// Matching relies on this to find what's owed on a line's first cases, without listing them.
+pub proof fn first_cases_carry(lot: Lot, count: Int) {
+  require 0 <= count <= lot.cases
+
+  claim lot.cents_of_cases(0, count)
+    == min(lot.discount().units, count * lot.terms.case_discount().units)
+
+  cases_add_up(lot, 0, count)
+  cases_add_up(lot, count, lot.cases)
+}
