@@ -1,126 +1,117 @@
-// Sends the server generated paperwork, in any order of days and with deletions, and compares it
-// with a model that starts from nothing and follows one case at a time. The model uses none of the
-// server's code.
-import server/scenarios
+// Sends the server generated paperwork, in any order of days and with deletions, and compares what
+// it shows with the model in paperwork.tests.
+import random { Rng }
+import server/scenarios { Reply }
+import ./paperwork { Charge, Fact, Line, Paper, Recipe, TicketId, last_day, pantry_after }
 import ./scene {
-  acme, added, admin, agree, arrived, billed, bread, cheese, chicken, content, melt, members,
-  order_everything, pizza, post_donation, post_invoice, post_receipt, post_return, with_catalog,
+  acme, added, admin, agree, arrived, billed, birch, bread, cheese, chicken, content, melt, members,
+  metro, patty, pizza, post_donation, post_invoice, post_order, post_receipt, post_return, valley,
+  with_catalog,
 }
 
 with scenarios
 
-type Day = Int where 1 <= it <= 4
+type Day = Int where 1 <= it <= last_day
 type Few = Int where 1 <= it <= 4
 type Weight = Int where 1 <= it <= 30
-type Product = Int where pizza <= it <= bread
+type Product = Int where pizza <= it <= patty
+type Processor = Int where acme <= it <= birch
 type Ingredient = Int where cheese <= it <= chicken
 type Pick = Int where 0 <= it <= 5
 
+// A `Pick` counts back from the latest of its kind, so that actions tend to meet on one ticket.
+data Arrival { order: Pick, ordered: Product, product: Product, cases: Few }
+type MoreArrivals = List<Arrival> where it.size <= 3
+
+// Which code an invoice uses for a receipt's line.
+type Code = own | ordered | other(Product)
+
 type Action =
-  | donate(Day, Ingredient, Weight)
+  | donate(Day, Processor, Ingredient, Weight)
   | change_terms(Day, Product, Few?, Few?)
-  | receive(Day, Product, Few)
+  | receive(Day, Arrival, MoreArrivals)
   | send_back(Day, Pick, Few)
-  | bill(Pick, Few, Weight)
-  | credit(Pick, Few, Weight)
+  | bill(Pick, Code, Few, Weight)
+  | credit(Pick, Code, Few, Weight)
+  | bill_as_ordered(Pick)
   | delete(Pick)
 
 type Actions = List<Action> where it.size <= 14
 
-// Weights are in whole pounds, and prices in tenths of a cent.
-data Recipe { ingredient: Int, pounds: Int, mills: Int }
-
-type Fact =
-  | gift(ingredient: Int, pounds: Int)
-  | terms(product: Int, recipes: List<Recipe>)
-  | delivery(line: Int, product: Int, cases: Int)
-  | pickup(line: Int, cases: Int)
-  | invoice(line: Int, cases: Int, cents: Int)
-
-// Deleting `path` removes it.
-data Paper { day: Int, path: Text, fact: Fact }
-data Sent { line: Int, ticket: Text, product: Int }
-data Office { order: Int, papers: List<Paper> = [], sent: List<Sent> = [], count: Int = 0 }
-
-// ## The model
-
-data Carried { ingredient: Int, pounds: Int, cents: Int }
-data Case { line: Int, carried: List<Carried> }
-data Pantry { balances: Map<Int, Int>, cases: List<Case> = [] }
-
-fn recipes_on(papers: [Paper], wanted: Int, day: Int) -> List<Recipe> {
-  var found: List<Recipe> = []
-  if wanted == pizza {
-    found = [Recipe { ingredient: cheese, pounds: 5, mills: 2_000 }]
-  }
-
-  if wanted == melt {
-    found = [
-      Recipe { ingredient: cheese, pounds: 2, mills: 2_000 },
-      Recipe { ingredient: chicken, pounds: 4, mills: 1_500 },
-    ]
-  }
-
-  for paper in papers.sorted_by(each => each.day) {
-    if paper.day <= day and paper.fact is :terms(product, recipes) and product == wanted {
-      found = recipes
-    }
-  }
-
-  found
-}
-
-fn Pantry.take_in(edit self, line: Int, recipes: [Recipe]) {
-  var carried = List<Carried>()
-  for recipe in recipes {
-    pounds = min(recipe.pounds, @balances[recipe.ingredient])
-    @balances[recipe.ingredient] -= pounds
-    cents = (pounds * recipe.mills + 5) / 10
-    carried.push(Carried { ingredient: recipe.ingredient, pounds, cents })
-  }
-
-  @cases.push(Case { line, carried })
-}
-
-fn Pantry.send_out(edit self, line: Int) {
-  at = @cases.find_last_where(case => case.line == line) else panic("the server took this return")
-  for part in @cases.remove(at).carried { @balances[part.ingredient] += part.pounds }
-}
-
-fn pantry_after(papers: [Paper]) -> Pantry {
-  var pantry = Pantry { balances: Map.of_pairs([(cheese, 0), (chicken, 0)]) }
-  for day in 1..=4 {
-    todays = papers.filter(paper => paper.day == day)
-    for paper in todays {
-      if paper.fact is :gift(ingredient, pounds) { pantry.balances[ingredient] += pounds }
-    }
-
-    for paper in todays {
-      match paper.fact {
-        :delivery(line, product, cases) => for _ in 0..cases {
-          pantry.take_in(line, recipes_on(papers, product, day))
-        }
-        :pickup(line, cases) => for _ in 0..cases { pantry.send_out(line) }
-        else => {}
-      }
-    }
-  }
-
-  pantry
-}
-
 // ## Driving the server
 
-fn date(day: Int) -> Text { "2027-02-0{day}" }
-fn dollars(cents: Int) -> Text { "{cents / 100}.{(cents % 100).zero_pad(2)}" }
+data Order { id: Int, distributor: Int }
+data Sent { ticket: TicketId, line: Line }
 
-fn Office.pick(self, pick: Int) -> Sent? {
-  if @sent.is_empty() { none } else { @sent[pick % @sent.size] }
+// `sent` keeps the lines of deleted receipts too, so that invoices can still name them.
+data Office {
+  orders: List<Order> = [],
+  papers: List<Paper> = [],
+  sent: List<Sent> = [],
+  tickets: List<TicketId> = [],
+  count: Int = 0,
+}
+
+const dates: List<Text> = ["2027-01-30", "2027-01-31", "2027-02-01", "2027-02-02"]
+const products = [pizza, melt, bread, patty]
+
+fn date(day: Int) -> Text { dates[day - 1] }
+
+fn dollars(cents: Int) -> Text {
+  "{if cents < 0 { "-" } else { "" }}{cents.abs() / 100}.{(cents.abs() % 100).zero_pad(2)}"
+}
+
+fn picked<T: Copy>(items: [T], pick: Int) -> T? {
+  if items.is_empty() { none } else { items[items.size - 1 - pick % items.size] }
+}
+
+fn Office.order(edit self, distributor: Int) {
+  lines = products.map(product => (product, 100))
+  id = added(post_order("O-{@orders.size}", "2027-03-05", lines, distributor))
+  @orders.push(Order { id, distributor })
+}
+
+// The first line's order says whose ticket it is.
+fn Office.receive(edit self, day: Int, arrivals: [Arrival]) {
+  distributor = (picked(@orders, arrivals[0].order) else return).distributor
+  theirs = @orders.filter(order => order.distributor == distributor)
+  var lines = List<Line>()
+  for each in arrivals {
+    order = (picked(theirs, each.order) else return).id
+    if not lines.any(line => {
+      (line.order, line.ordered, line.product) == (order, each.ordered, each.product)
+    }) {
+      lines.push(Line {
+        id: 0,
+        order,
+        ordered: each.ordered,
+        product: each.product,
+        cases: each.cases,
+      })
+    }
+  }
+
+  ticket = TicketId {
+    distributor,
+    number: @tickets.count(other => other.distributor == distributor),
+  }
+
+  listed = lines.map(line => arrived(line.order, line.product, line.cases, line.ordered))
+  path = "/receipts/{added(post_receipt("T-{ticket.number}", date(day), listed, distributor))}"
+  shown = admin().get(path)
+  for at in 0..lines.size {
+    lines[at].id = shown.int_at("lines.{at}.id")
+    @sent.push(Sent { ticket, line: lines[at] })
+  }
+
+  @tickets.push(ticket)
+  @papers.push(Paper { day, path, fact: :receipt(ticket, lines) })
 }
 
 fn Office.can_return(self, wanted: Int, day: Int, count: Int) -> Bool {
   left = @papers.sum(paper => match paper.fact {
-    :delivery(line, _, cases) if line == wanted and paper.day <= day => cases
+    :receipt(_, lines) if paper.day <= day =>
+      lines.sum(line => if line.id == wanted { line.cases } else { 0 })
     :pickup(line, cases) if line == wanted => -cases
     else => 0
   })
@@ -128,20 +119,33 @@ fn Office.can_return(self, wanted: Int, day: Int, count: Int) -> Bool {
   count <= left
 }
 
-fn Office.invoice(edit self, pick: Int, cases: Int, whole_dollars: Int) {
-  sent = @pick(pick) else return
-  line = billed(sent.ticket, sent.product, cases, "{whole_dollars}")
-  path = "/invoices/{added(post_invoice("N-{@count}", [line]))}"
-  @papers.push(Paper { day: 1, path, fact: :invoice(sent.line, cases, whole_dollars * 100) })
+fn Office.invoice(edit self, take charges: List<Charge>) {
+  lines = charges.map(each => {
+    billed("t-{each.ticket.number}", each.product, each.cases, dollars(each.cents))
+  })
+
+  id = added(post_invoice("N-{@count}", lines, charges[0].ticket.distributor))
+  @papers.push(Paper { day: last_day, path: "/invoices/{id}", fact: :invoice(charges) })
+}
+
+fn Office.charge(edit self, pick: Int, code: Code, cases: Int, whole_dollars: Int) {
+  sent = picked(@sent, pick) else return
+  product = match code {
+    :own => sent.line.product
+    :ordered => sent.line.ordered
+    :other(other) => other
+  }
+
+  @invoice([Charge { ticket: sent.ticket, product, cases, cents: whole_dollars * 100 }])
 }
 
 fn Office.act(edit self, action: Action) {
   @count += 1
   number = "N-{@count}"
   match action {
-    :donate(day, ingredient, pounds) => {
-      path = "/donations/{added(post_donation(number, date(day), ingredient, "{pounds}"))}"
-      @papers.push(Paper { day, path, fact: :gift(ingredient, pounds) })
+    :donate(day, to, ingredient, pounds) => {
+      path = "/donations/{added(post_donation(number, date(day), ingredient, "{pounds}", to))}"
+      @papers.push(Paper { day, path, fact: :gift(to, ingredient, pounds) })
     }
     :change_terms(day, product, of_cheese, of_chicken) => {
       var recipes = List<Recipe>()
@@ -155,15 +159,9 @@ fn Office.act(edit self, action: Action) {
       @papers.retain(paper => paper.path != path)
       @papers.push(Paper { day, path, fact: :terms(product, recipes) })
     }
-    :receive(day, product, cases) => {
-      id = added(post_receipt(number, date(day), [arrived(@order, product, cases, pizza)]))
-      path = "/receipts/{id}"
-      line = admin().get(path).int_at("lines.0.id")
-      @sent.push(Sent { line, ticket: number, product })
-      @papers.push(Paper { day, path, fact: :delivery(line, product, cases) })
-    }
+    :receive(day, first, more) => @receive(day, [first] + more)
     :send_back(day, pick, cases) => {
-      line = (@pick(pick) else return).line
+      line = (picked(@sent, pick) else return).line.id
       reply = post_return(number, date(day), line, cases)
       if @can_return(line, day, cases) {
         @papers.push(Paper { day, path: "/returns/{added(reply)}", fact: :pickup(line, cases) })
@@ -171,69 +169,166 @@ fn Office.act(edit self, action: Action) {
         expect reply.text_at("code") is "unknown_line" | "before_receipt" | "too_many_cases"
       }
     }
-    :bill(pick, cases, discount) => @invoice(pick, cases, discount - 1)
-    :credit(pick, cases, discount) => @invoice(pick, 1 - cases, -discount)
+    :bill(pick, code, cases, discount) => @charge(pick, code, cases, discount - 1)
+    :credit(pick, code, cases, discount) => @charge(pick, code, 1 - cases, -discount)
+    :bill_as_ordered(pick) => {
+      ticket = (picked(@sent, pick) else return).ticket
+      @invoice(@sent.filter(sent => sent.ticket == ticket).map(sent => {
+        Charge { ticket, product: sent.line.ordered, cases: sent.line.cases, cents: 0 }
+      }))
+    }
     :delete(pick) => if not @papers.is_empty() {
       gone = @papers.remove(@papers.size - 1 - pick % @papers.size)
       expect admin().delete(gone.path).status() == 204
-      if gone.fact is :delivery(line, _, _) {
-        @papers.retain(paper => not (paper.fact is :pickup(other, _) and other == line))
+      if gone.fact is :receipt(_, lines) {
+        @papers.retain(paper => {
+          not (paper.fact is :pickup(id, _) and lines.any(line => line.id == id))
+        })
       }
     }
   }
 }
 
-fn cents_of(cases: [Case]) -> Int { cases.sum(case => case.carried.sum(part => part.cents)) }
+// ## Comparing
 
-fn Office.compare(self) {
+// Shows some members of each object in the list at this path.
+fn each_of(reply: Reply, path: Str, names: Str) -> List<Text> {
+  List.filled_by(reply.int_at("{path}.size"), at => {
+    names.words().map(name => reply.json_at("{path}.{at}.{name}")).join(" ")
+  })
+}
+
+fn Office.compare_balances(self) {
   pantry = pantry_after(@papers)
-  balances = admin().get("/balances")
-  for ingredient, pounds in pantry.balances {
-    expect members(balances, "items.{ingredient - 1}", "processor_id remaining_pounds")
-      == "processor_id={acme} remaining_pounds={pounds}.0000"
+  shown = admin().get("/balances")
+  var unseen = copy pantry.balances
+  for at in 0..shown.int_at("items.size") {
+    key = (shown.int_at("items.{at}.processor_id"), shown.int_at("items.{at}.ingredient_id"))
+    left = unseen.swap_remove(key) else 0
+    parts = pantry.cases
+      .filter(case => paperwork.maker_of(case.product) == key.0)
+      .flat_map(case => case.carried.filter(part => part.ingredient == key.1))
+    (credited, cents) = (parts.sum(part => part.pounds), parts.sum(part => part.cents))
+    expect members(shown, "items.{at}", "donated_pounds credited_pounds remaining_pounds")
+      == "donated_pounds={credited + left}.0000 credited_pounds={credited}.0000 remaining_pounds={left}.0000"
+    expect shown.json_at("items.{at}.discounts_earned") == dollars(cents)
   }
 
-  var total = 0
-  for sent in @sent {
-    kept = pantry.cases.filter(case => case.line == sent.line)
-    bills = @papers.filter_map(paper => match paper.fact {
-      :invoice(line, cases, cents) if line == sent.line => some((cases, cents))
-      else => none
-    })
+  expect unseen.is_empty()
+}
 
-    billed_cases = bills.sum(bill => bill.0)
-    owed = cents_of(kept.first_items(max(billed_cases, 0)))
-    missing = max(owed - bills.sum(bill => bill.1), 0)
-    total += missing
+const match_members: Str = """
+  distributor_id ticket product_id received_cases returned_cases billed_cases misbilled_cases
+  unbilled_cases overbilled_cases earned owed given missing excess
+  """
 
-    if kept.is_empty() and bills.is_empty() { continue }
-    shown = admin().get("/matches?ticket={sent.ticket}")
-    expect members(shown, "items.0", "earned owed missing")
-      == "earned={dollars(cents_of(kept))} owed={dollars(owed)} missing={dollars(missing)}"
-    expect shown.int_at("items.0.unbilled_cases") - shown.int_at("items.0.overbilled_cases")
-      == kept.size - billed_cases
+fn Office.compare_matches(self) {
+  var all = List<Text>(), short = List<Text>(), missing = 0, not_yet_billed = 0
+  for id, ticket in paperwork.tickets_of(@papers) {
+    for product, tally in ticket.tallies {
+      found = ticket.verdict(product) else panic("it has a tally")
+      cases = [
+        tally.received,
+        tally.received - tally.kept.size,
+        tally.billed,
+        found.misbilled,
+        found.unbilled,
+        found.overbilled,
+      ]
+      money = [found.earned, found.owed, tally.given, found.missing, found.excess]
+      numbers = cases.map(count => "{count}") + money.map(cents => dollars(cents))
+      row = "{id.distributor} \"T-{id.number}\" {product} {numbers.join(" ")}"
+      all.push(row)
+      if found.missing > 0 { short.push(row) }
+      missing += found.missing
+      not_yet_billed += found.earned - found.owed
+    }
   }
 
-  expect admin().get("/missing-discounts").json_at("total") == dollars(total)
+  expect each_of(admin().get("/matches?limit=500"), "items", match_members).sorted() == all.sorted()
+  shown = admin().get("/missing-discounts?limit=500")
+  expect each_of(shown, "items", match_members).sorted() == short.sorted()
+  expect shown.json_at("total") == dollars(missing)
+  expect shown.json_at("not_yet_billed") == dollars(not_yet_billed)
 }
 
 // Each run begins with balances that are nearly used up, so that a few actions reach their ends.
 const opening: List<Action> = [
-  :donate(1, cheese, 17),
-  :donate(2, chicken, 9),
-  :receive(2, melt, 3),
-  :receive(3, pizza, 3),
-  :bill(0, 2, 1),
+  :donate(1, acme, cheese, 17),
+  :donate(2, acme, chicken, 9),
+  :donate(1, birch, chicken, 25),
+  :receive(2, Arrival { order: 0, ordered: pizza, product: melt, cases: 3 }, []),
+  :receive(3, Arrival { order: 1, ordered: pizza, product: pizza, cases: 3 }, [
+    Arrival { order: 1, ordered: pizza, product: patty, cases: 2 },
+  ]),
+  :bill(2, :own, 2, 1),
 ]
 
-test "the server agrees with following each case by hand" (actions: Actions) {
-  set_time_limit(5m)
+fn run(actions: [Action]) {
   with_catalog(() => {
-    var office = Office { order: order_everything() }
+    var office = Office {}
+    for distributor in [metro, metro, valley] { office.order(distributor) }
     for action in opening { office.act(action) }
     for action in actions {
       office.act(action)
-      office.compare()
+      office.compare_balances()
+      office.compare_matches()
     }
   })
+}
+
+test "the server agrees with following each case by hand" (actions: Actions) {
+  set_time_limit(5m)
+  run(actions)
+}
+
+// ## Busy paperwork
+// Generated lists are short, and lean toward the ends of their ranges. These runs crowd each ticket
+// with substitutes, returns, invoices and credit memos.
+
+fn any_of(edit rng: Rng, low: Int, high: Int) -> Int { low + rng.below(high - low + 1) }
+
+fn any_receipt(edit rng: Rng) -> Action {
+  usual = any_of(edit rng, pizza, patty)
+  var arrivals = List<Arrival>()
+  for _ in 0..any_of(edit rng, 2, 4) {
+    ordered = if rng.chance(0.7) { usual } else { any_of(edit rng, pizza, patty) }
+    product = if rng.chance(0.3) { ordered } else { any_of(edit rng, pizza, patty) }
+    arrivals.push(Arrival { order: rng.below(6), ordered, product, cases: any_of(edit rng, 1, 4) })
+  }
+
+  :receive(any_of(edit rng, 1, last_day), arrivals[0], copy arrivals[1..])
+}
+
+fn any_action(edit rng: Rng) -> Action {
+  (day, pick) = (any_of(edit rng, 1, last_day), rng.below(4))
+  (few, weight) = (any_of(edit rng, 1, 4), any_of(edit rng, 1, 30))
+  product = any_of(edit rng, pizza, patty)
+  code: Code = match rng.below(6) {
+    0 => :other(product)
+    1 | 2 => :own
+    else => :ordered
+  }
+
+  match rng.below(14) {
+    0 | 1 | 2 =>
+      :donate(day, paperwork.maker_of(product), any_of(edit rng, cheese, chicken), weight)
+    3 => :change_terms(day, product, Few.of(rng.below(5)), Few.of(rng.below(5)))
+    4 | 5 | 6 => :send_back(any_of(edit rng, day, last_day), pick, any_of(edit rng, 1, few))
+    7 | 8 | 9 => :bill(pick, code, few, any_of(edit rng, 1, weight))
+    10 | 11 => :credit(pick, code, few, weight)
+    12 => :bill_as_ordered(pick)
+    else => :delete(rng.below(6))
+  }
+}
+
+test "the server agrees with the model on crowded tickets" {
+  set_time_limit(5m)
+  var rng = random.new(each(0..32)), actions = List<Action>()
+  for _ in 0..6 {
+    actions.push(any_receipt(edit rng))
+    for _ in 0..9 { actions.push(any_action(edit rng)) }
+  }
+
+  run(actions)
 }

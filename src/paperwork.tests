@@ -1,0 +1,150 @@
+// A district's paperwork, and what follows from it when each case is followed by hand from the
+// first day. This uses none of the server's code. model.tests compares the server with it.
+import ./plain_matching { Swap, Tally, Ticket }
+import ./scene { acme, birch, cheese, chicken, melt, patty, pizza }
+
+// Days count from 1. The first two end January 2027, and the next two begin February.
+pub const last_day = 4
+
+// Weights are in whole pounds, and prices in tenths of a cent.
+pub data Recipe { ingredient: Int, pounds: Int, mills: Int }
+
+// The two distributors use the same ticket numbers.
+pub data TicketId { distributor: Int, number: Int }
+pub data Line { id: Int, order: Int, ordered: Int, product: Int, cases: Int }
+pub data Charge { ticket: TicketId, product: Int, cases: Int, cents: Int }
+
+pub type Fact =
+  | gift(processor: Int, ingredient: Int, pounds: Int)
+  | terms(product: Int, recipes: List<Recipe>)
+  | receipt(ticket: TicketId, lines: List<Line>)
+  | pickup(line: Int, cases: Int)
+  | invoice(charges: List<Charge>)
+
+// Deleting `path` removes it. Papers are kept in the order they were entered.
+pub data Paper { day: Int, path: Text, fact: Fact }
+
+pub fn maker_of(product: Int) -> Int {
+  if product == patty { birch } else { acme }
+}
+
+pub fn recipes_on(papers: [Paper], wanted: Int, day: Int) -> List<Recipe> {
+  var found = List<Recipe>()
+  for (product, ingredient, pounds, mills) in [
+    (pizza, cheese, 5, 2_000),
+    (melt, cheese, 2, 2_000),
+    (melt, chicken, 4, 1_500),
+    (patty, chicken, 10, 1_500),
+  ] {
+    if product == wanted { found.push(Recipe { ingredient, pounds, mills }) }
+  }
+
+  for paper in papers.sorted_by(each => each.day) {
+    if paper.day <= day and paper.fact is :terms(product, recipes) and product == wanted {
+      found = recipes
+    }
+  }
+
+  found
+}
+
+// ## Following each case
+
+pub data Carried { ingredient: Int, pounds: Int, cents: Int }
+pub data Case { ticket: TicketId, line: Int, product: Int, carried: List<Carried> }
+
+// `balances` is by processor and ingredient. `cases` are the ones that haven't gone back.
+pub data Pantry { balances: Map<(Int, Int), Int> = Map(), cases: List<Case> = [] }
+
+pub fn Pantry.balance(self, processor: Int, ingredient: Int) -> Int {
+  @balances.get((processor, ingredient)) else 0
+}
+
+fn Pantry.add(edit self, processor: Int, ingredient: Int, pounds: Int) {
+  @balances.get_or_insert((processor, ingredient), 0) += pounds
+}
+
+fn Pantry.take_in(edit self, ticket: TicketId, line: Line, recipes: [Recipe]) {
+  var carried = List<Carried>()
+  for recipe in recipes {
+    pounds = min(recipe.pounds, @balance(maker_of(line.product), recipe.ingredient))
+    @add(maker_of(line.product), recipe.ingredient, -pounds)
+    cents = (pounds * recipe.mills + 5) / 10
+    carried.push(Carried { ingredient: recipe.ingredient, pounds, cents })
+  }
+
+  @cases.push(Case { ticket, line: line.id, product: line.product, carried })
+}
+
+fn Pantry.send_out(edit self, line: Int) {
+  at = @cases.find_last_where(case => case.line == line) else panic("the server took this return")
+  gone = @cases.remove(at)
+  for part in gone.carried { @add(maker_of(gone.product), part.ingredient, part.pounds) }
+}
+
+pub fn pantry_after(papers: [Paper], end: Int = last_day) -> Pantry {
+  var pantry = Pantry {}
+  for day in 1..=end {
+    todays = papers.filter(paper => paper.day == day)
+    for paper in todays {
+      if paper.fact is :gift(to, ingredient, pounds) { pantry.add(to, ingredient, pounds) }
+    }
+
+    for paper in todays {
+      match paper.fact {
+        :receipt(ticket, lines) => for line in lines {
+          recipes = recipes_on(papers, line.product, day)
+          for _ in 0..line.cases { pantry.take_in(ticket, line, recipes) }
+        }
+        :pickup(line, cases) => for _ in 0..cases { pantry.send_out(line) }
+        else => {}
+      }
+    }
+  }
+
+  pantry
+}
+
+// ## Matching
+
+// Every ticket that a receipt or an invoice names.
+pub fn tickets_of(papers: [Paper]) -> Map<TicketId, Ticket> {
+  var tickets = Map<TicketId, Ticket>()
+  for paper in papers {
+    match paper.fact {
+      :receipt(id, lines) => {
+        edit ticket = tickets.get_or_insert(id, Ticket {})
+        ticket.swaps = swaps_of(lines)
+        for line in lines {
+          ticket.tallies.get_or_insert(line.product, Tally {}).received += line.cases
+        }
+      }
+      :invoice(charges) => for charge in charges {
+        edit ticket = tickets.get_or_insert(charge.ticket, Ticket {})
+        edit tally = ticket.tallies.get_or_insert(charge.product, Tally {})
+        tally.billed += charge.cases
+        tally.taken_back += max(-charge.cases, 0)
+        tally.given += charge.cents
+      }
+      else => {}
+    }
+  }
+
+  for case in pantry_after(papers).cases {
+    tickets[case.ticket].tallies[case.product].kept.push(case.carried.sum(part => part.cents))
+  }
+
+  tickets
+}
+
+fn swaps_of(lines: [Line]) -> List<Swap> {
+  var totals = Map<(Int, Int), Int>()
+  for line in lines {
+    if line.product != line.ordered {
+      totals.get_or_insert((line.product, line.ordered), 0) += line.cases
+    }
+  }
+
+  swaps = totals.map(((product, ordered), cases) => Swap { product, ordered, cases })
+  swaps.sorted_by(swap => swaps.count(other => other.product == swap.product))
+}
