@@ -8,10 +8,9 @@ import server/db { Page, Tx }
 import server/http
 import server/verbs { Verbs }
 import ./access { OfficeReading }
-import ./agreement { Agreements }
 import ./agreement_store
-import ./amounts { Cases, Pounds, Usd }
-import ./forecast { Draw, Need, Weight }
+import ./amounts { Pounds, Usd }
+import ./forecast { Awaited, Forecast, Need, Outlook, Weight }
 import ./ledger { BalanceKey, StoredEntry }
 import ./orders
 import ./wire { Items, Paging }
@@ -60,11 +59,6 @@ fn find_totals(edit tx: Tx, processor_id: Int, ingredient_id: Int) -> Totals {
 
 // ## The forecast
 
-data Awaited is Row { order_id: Int, number: Text, due_on: Date, product_id: Int, cases: Cases }
-
-// What one processor still has to make.
-data Outlook { lines: List<Awaited>, agreements: Agreements, today: Date }
-
 fn load_outlook(edit tx: Tx, processor_id: Int) -> Outlook {
   lines = tx.all<Awaited>("""
     select order_id, number, due_on, product_id, cases - delivered_cases as cases
@@ -76,20 +70,6 @@ fn load_outlook(edit tx: Tx, processor_id: Int) -> Outlook {
     """)
   agreements = agreement_store.load(edit tx, processor_id)
   Outlook { lines, agreements, today: time.date(Clock.now()) }
-}
-
-// Returns one need for each order that uses the ingredient, soonest first. An overdue order can't
-// arrive before today, so it gets today's terms.
-fn Outlook.needs(self, ingredient_id: Int) -> List<Need> {
-  var needs = Map<Int, Need>()
-  for line in @lines {
-    day = max(line.due_on, @today)
-    terms = @agreements.terms(line.product_id, ingredient_id, day) else continue
-    nothing = Need { order_id: line.order_id, number: line.number, due_on: line.due_on, pounds: 0 }
-    needs.get_or_insert(line.order_id, nothing).pounds += terms.pounds_per_case * line.cases
-  }
-
-  needs.values()
 }
 
 data OrderRef is Json { order_id: Int, number: Text, due_on: Date }
@@ -108,19 +88,18 @@ data Summary {
 
 Summary is Json { writes_null = true }
 
-fn summarize(sums: Totals, draws: [Draw]) -> Summary {
-  (needed, covered) = (draws.sum(draw => draw.need.pounds), draws.sum(draw => draw.covered))
+fn summarize(sums: Totals, coming: Forecast) -> Summary {
   Summary {
     totals: format.Flat(sums),
-    pounds_on_order: needed,
-    pounds_left_after_orders: sums.remaining_pounds - covered,
-    pounds_short: needed - covered,
-    used_up_by: forecast.used_up_by(draws).map(need => OrderRef.of(need)),
+    pounds_on_order: coming.on_order,
+    pounds_left_after_orders: coming.left,
+    pounds_short: coming.short,
+    used_up_by: coming.used_up_by.map(need => OrderRef.of(need)),
   }
 }
 
-fn Outlook.draws(self, sums: Totals) -> List<Draw> {
-  forecast.share_out(sums.remaining_pounds, @needs(sums.ingredient_id))
+fn Totals.forecast(self, outlook: Outlook) -> Forecast {
+  Forecast.of(@remaining_pounds, outlook.needs(@ingredient_id))
 }
 
 fn list_balances(_: OfficeReading, edit tx: Tx) -> Items<Summary> {
@@ -128,7 +107,7 @@ fn list_balances(_: OfficeReading, edit tx: Tx) -> Items<Summary> {
   var items = List<Summary>()
   for processor_id, balances in all.group_by(sums => sums.processor_id) {
     outlook = load_outlook(edit tx, processor_id)
-    for sums in balances { items.push(summarize(sums, outlook.draws(sums))) }
+    for sums in balances { items.push(summarize(sums, sums.forecast(outlook))) }
   }
 
   Items { items }
@@ -145,15 +124,15 @@ data Detail is Json { summary: format.Flat<Summary>, open_orders: List<OrderDraw
 
 fn show_balance(_: OfficeReading, edit tx: Tx, processor_id: Int, ingredient_id: Int) -> Detail {
   sums = find_totals(edit tx, processor_id, ingredient_id)
-  draws = load_outlook(edit tx, processor_id).draws(sums)
-  open_orders = draws.map(draw => OrderDraw {
+  coming = sums.forecast(load_outlook(edit tx, processor_id))
+  open_orders = coming.draws.map(draw => OrderDraw {
     order: format.Flat(OrderRef.of(draw.need)),
     needed_pounds: draw.need.pounds,
     covered_pounds: draw.covered,
     pounds_left: draw.left,
   })
 
-  Detail { summary: format.Flat(summarize(sums, draws)), open_orders }
+  Detail { summary: format.Flat(summarize(sums, coming)), open_orders }
 }
 
 // ## The statement

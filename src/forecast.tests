@@ -1,5 +1,5 @@
 // The orders' ids count from 1.
-fn draws_for(balance: Weight, weights: [Weight]) -> List<Draw> {
+fn forecast_for(balance: Weight, weights: [Weight]) -> Forecast {
   due_on = Date.of(2027, 3, 1) else panic("that's a date")
   needs = List.filled_by(weights.size, at => Need {
     order_id: at + 1,
@@ -8,18 +8,18 @@ fn draws_for(balance: Weight, weights: [Weight]) -> List<Draw> {
     pounds: weights[at],
   })
 
-  share_out(balance, needs)
+  Forecast.of(balance, needs)
 }
 
 test "the order that takes the last pound uses the balance up" {
-  draws = draws_for(25, [10, 20, 5])
-  expect draws.map(draw => draw.covered) == [10, 15, 0]
-  expect used_up_by(draws)?.order_id == 2
-  expect used_up_by(draws_for(30, [10, 20, 5]))?.order_id == 2
+  coming = forecast_for(25, [10, 20, 5])
+  expect coming.draws.map(draw => draw.covered) == [10, 15, 0]
+  expect coming.used_up_by?.order_id == 2
+  expect forecast_for(30, [10, 20, 5]).used_up_by?.order_id == 2
 }
 
 test "no order uses up a balance that's ample, or already empty" {
-  expect used_up_by(draws_for(36, [10, 20, 5])) is none
-  expect used_up_by(draws_for(0, [10])) is none
-  expect used_up_by(draws_for(10, [])) is none
+  expect forecast_for(36, [10, 20, 5]).used_up_by is none
+  expect forecast_for(0, [10]).used_up_by is none
+  expect forecast_for(10, []).used_up_by is none
 }

@@ -2,20 +2,24 @@
 // it shows with the model in paperwork.tests.
 import random { Rng }
 import server/scenarios { Reply }
-import ./paperwork { Charge, Fact, Line, Paper, Recipe, TicketId, last_day, pantry_after }
+import ./paperwork {
+  Charge, Fact, Line, Order, Paper, Recipe, TicketId, dates, last_day, pantry_after,
+}
 import ./scene {
-  acme, added, admin, agree, arrived, billed, birch, bread, cheese, chicken, content, melt, members,
-  metro, patty, pizza, post_donation, post_invoice, post_order, post_receipt, post_return, valley,
-  with_catalog,
+  acme, added, admin, agree, arrived, billed, birch, body, bread, cheese, chicken, content, melt,
+  members, metro, patty, pizza, post_donation, post_invoice, post_order, post_receipt, post_return,
+  valley, with_catalog,
 }
 
 with scenarios
 
 type Day = Int where 1 <= it <= last_day
+type AnyDay = Int where 1 <= it <= 7
 type Few = Int where 1 <= it <= 4
 type Weight = Int where 1 <= it <= 30
 type Product = Int where pizza <= it <= patty
 type Processor = Int where acme <= it <= birch
+type Distributor = Int where metro <= it <= valley
 type Ingredient = Int where cheese <= it <= chicken
 type Pick = Int where 0 <= it <= 5
 
@@ -28,7 +32,11 @@ type Code = own | ordered | other(Product)
 
 type Action =
   | donate(Day, Processor, Ingredient, Weight)
-  | change_terms(Day, Product, Few?, Few?)
+  | order(Distributor, AnyDay, Few)
+  | reschedule(Pick, AnyDay)
+  | close_or_reopen(Pick)
+  | cancel(Pick)
+  | change_terms(AnyDay, Product, Few?, Few?)
   | receive(Day, Arrival, MoreArrivals)
   | send_back(Day, Pick, Few)
   | bill(Pick, Code, Few, Weight)
@@ -40,7 +48,6 @@ type Actions = List<Action> where it.size <= 14
 
 // ## Driving the server
 
-data Order { id: Int, distributor: Int }
 data Sent { ticket: TicketId, line: Line }
 
 // `sent` keeps the lines of deleted receipts too, so that invoices can still name them.
@@ -52,7 +59,6 @@ data Office {
   count: Int = 0,
 }
 
-const dates: List<Text> = ["2027-01-30", "2027-01-31", "2027-02-01", "2027-02-02"]
 const products = [pizza, melt, bread, patty]
 
 fn date(day: Int) -> Text { dates[day - 1] }
@@ -61,14 +67,23 @@ fn dollars(cents: Int) -> Text {
   "{if cents < 0 { "-" } else { "" }}{cents.abs() / 100}.{(cents.abs() % 100).zero_pad(2)}"
 }
 
+fn in_pounds(weights: [Int]) -> Text { weights.map(pounds => "{pounds}.0000").join(" ") }
+
 fn picked<T: Copy>(items: [T], pick: Int) -> T? {
   if items.is_empty() { none } else { items[items.size - 1 - pick % items.size] }
 }
 
-fn Office.order(edit self, distributor: Int) {
-  lines = products.map(product => (product, 100))
-  id = added(post_order("O-{@orders.size}", "2027-03-05", lines, distributor))
-  @orders.push(Order { id, distributor })
+fn Office.order(edit self, distributor: Int, due: Int, size: Int) {
+  lines = products.map(product => (product, 1 + (size + product) % 4))
+  id = added(post_order("N-{@count}", date(due), lines, distributor))
+  @orders.push(Order { id, distributor, due, lines: Map.of_pairs(lines) })
+}
+
+fn Office.cancel(edit self, pick: Int) {
+  id = (picked(@orders, pick) else return).id
+  has_deliveries = paperwork.received_lines(@papers).any(line => line.order == id)
+  expect admin().delete("/orders/{id}").status() == if has_deliveries { 409 } else { 204 }
+  if not has_deliveries { @orders.retain(order => order.id != id) }
 }
 
 // The first line's order says whose ticket it is.
@@ -147,6 +162,19 @@ fn Office.act(edit self, action: Action) {
       path = "/donations/{added(post_donation(number, date(day), ingredient, "{pounds}", to))}"
       @papers.push(Paper { day, path, fact: :gift(to, ingredient, pounds) })
     }
+    :order(distributor, due, size) => @order(distributor, due, size)
+    :reschedule(pick, due) => if not @orders.is_empty() {
+      edit order = @orders[pick % @orders.size]
+      order.due = due
+      expect admin().patch("/orders/{order.id}", body("<'due_on':'{date(due)}'>")).status() == 204
+    }
+    :close_or_reopen(pick) => if not @orders.is_empty() {
+      edit order = @orders[pick % @orders.size]
+      order.is_closed = not order.is_closed
+      expect admin().patch("/orders/{order.id}", body("<'is_closed':{order.is_closed}>")).status()
+        == 204
+    }
+    :cancel(pick) => @cancel(pick)
     :change_terms(day, product, of_cheese, of_chicken) => {
       var recipes = List<Recipe>()
       for (ingredient, weight) in [(cheese, of_cheese), (chicken, of_chicken)] {
@@ -209,12 +237,43 @@ fn Office.compare_balances(self) {
       .filter(case => paperwork.maker_of(case.product) == key.0)
       .flat_map(case => case.carried.filter(part => part.ingredient == key.1))
     (credited, cents) = (parts.sum(part => part.pounds), parts.sum(part => part.cents))
-    expect members(shown, "items.{at}", "donated_pounds credited_pounds remaining_pounds")
-      == "donated_pounds={credited + left}.0000 credited_pounds={credited}.0000 remaining_pounds={left}.0000"
+    expect each_of(shown, "items", "donated_pounds credited_pounds remaining_pounds")[at]
+      == in_pounds([credited + left, credited, left])
     expect shown.json_at("items.{at}.discounts_earned") == dollars(cents)
+    @compare_forecast(key.0, key.1, left, shown, "items.{at}.")
   }
 
   expect unseen.is_empty()
+}
+
+// `listed` is the reply to GET /balances, and `place` is where this balance is in it.
+fn Office.compare_forecast(
+  self,
+  processor: Int,
+  ingredient: Int,
+  balance: Int,
+  listed: Reply,
+  place: Str,
+) {
+  shares = paperwork.shares(@papers, @orders, processor, ingredient)
+  detail = admin().get("/balances/{processor}/{ingredient}")
+  expect each_of(detail, "open_orders", "order_id due_on needed_pounds covered_pounds pounds_left")
+    == shares.map(share => {
+      "{share.order.id} \"{date(share.order.due)}\" {in_pounds([share.needed, share.covered, share.left])}"
+    })
+
+  (needed, covered) = (shares.sum(share => share.needed), shares.sum(share => share.covered))
+  last_served = shares.last_where(share => share.covered > 0)
+  for (reply, prefix) in [(listed, place), (detail, "")] {
+    totals = ["pounds_on_order", "pounds_left_after_orders", "pounds_short"]
+    expect totals.map(name => reply.json_at("{prefix}{name}")).join(" ")
+      == in_pounds([needed, balance - covered, needed - covered])
+    if covered == balance and last_served is some(share) {
+      expect reply.int_at("{prefix}used_up_by.order_id") == share.order.id
+    } else {
+      expect reply.json_at("{prefix}used_up_by") == "null"
+    }
+  }
 }
 
 const match_members: Str = """
@@ -254,6 +313,9 @@ fn Office.compare_matches(self) {
 
 // Each run begins with balances that are nearly used up, so that a few actions reach their ends.
 const opening: List<Action> = [
+  :order(metro, 6, 1),
+  :order(metro, 2, 2),
+  :order(valley, 6, 3),
   :donate(1, acme, cheese, 17),
   :donate(2, acme, chicken, 9),
   :donate(1, birch, chicken, 25),
@@ -267,7 +329,6 @@ const opening: List<Action> = [
 fn run(actions: [Action]) {
   with_catalog(() => {
     var office = Office {}
-    for distributor in [metro, metro, valley] { office.order(distributor) }
     for action in opening { office.act(action) }
     for action in actions {
       office.act(action)
@@ -330,5 +391,27 @@ test "the server agrees with the model on crowded tickets" {
     for _ in 0..9 { actions.push(any_action(edit rng)) }
   }
 
+  run(actions)
+}
+
+fn any_order_action(edit rng: Rng) -> Action {
+  (due, pick) = (any_of(edit rng, 1, 7), rng.below(6))
+  product = any_of(edit rng, pizza, patty)
+  match rng.below(12) {
+    0 | 1 => :order(any_of(edit rng, metro, valley), due, any_of(edit rng, 1, 4))
+    2 | 3 => :reschedule(pick, due)
+    4 => :close_or_reopen(pick)
+    5 => :cancel(pick)
+    6 => :change_terms(due, product, Few.of(rng.below(5)), Few.of(rng.below(5)))
+    7 | 8 => :donate(last_day, paperwork.maker_of(product), any_of(edit rng, cheese, chicken), 30)
+    9 => any_receipt(edit rng)
+    else => any_action(edit rng)
+  }
+}
+
+test "the server agrees with the model as orders are placed, moved, filled and closed" {
+  set_time_limit(5m)
+  var rng = random.new(each(0..8)), actions = List<Action>()
+  for _ in 0..40 { actions.push(any_order_action(edit rng)) }
   run(actions)
 }

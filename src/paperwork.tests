@@ -3,8 +3,14 @@
 import ./plain_matching { Swap, Tally, Ticket }
 import ./scene { acme, birch, cheese, chicken, melt, patty, pizza }
 
-// Days count from 1. The first two end January 2027, and the next two begin February.
+// Days count from 1. The first two end January 2027, and the next two begin February. Only orders
+// and agreements are for today or later.
+pub const dates: List<Text> = [
+  "2027-01-30", "2027-01-31", "2027-02-01", "2027-02-02", "2027-03-01", "2027-03-02", "2027-03-03",
+]
+
 pub const last_day = 4
+const today = 5
 
 // Weights are in whole pounds, and prices in tenths of a cent.
 pub data Recipe { ingredient: Int, pounds: Int, mills: Int }
@@ -147,4 +153,47 @@ fn swaps_of(lines: [Line]) -> List<Swap> {
 
   swaps = totals.map(((product, ordered), cases) => Swap { product, ordered, cases })
   swaps.sorted_by(swap => swaps.count(other => other.product == swap.product))
+}
+
+// ## Open orders
+
+// `lines` has the cases that were ordered of each product.
+pub data Order {
+  id: Int,
+  distributor: Int,
+  due: Int,
+  is_closed: Bool = false,
+  lines: Map<Int, Int>,
+}
+
+pub data Share { order: Order, needed: Int, covered: Int, left: Int }
+
+pub fn received_lines(papers: [Paper]) -> List<Line> {
+  papers.flat_map(paper => if paper.fact is :receipt(_, lines) { copy lines } else { List<Line>() })
+}
+
+// Hands out a balance a pound at a time. The orders are given as they were entered.
+pub fn shares(papers: [Paper], orders: [Order], processor: Int, ingredient: Int) -> List<Share> {
+  var left = pantry_after(papers).balance(processor, ingredient), found = List<Share>()
+  for order in orders.sorted_by(each => each.due) {
+    var needed = 0, covered = 0
+    for product, cases in order.lines {
+      if order.is_closed or maker_of(product) != processor { continue }
+      came =
+        received_lines(papers).filter(line => line.order == order.id and line.ordered == product)
+      per_case = recipes_on(papers, product, max(order.due, today))
+        .sum(recipe => if recipe.ingredient == ingredient { recipe.pounds } else { 0 })
+      for _ in 0..(cases - came.sum(line => line.cases)) * per_case {
+        needed += 1
+        if left > 0 {
+          left -= 1
+          covered += 1
+        }
+      }
+    }
+
+    if needed > 0 { found.push(Share { order, needed, covered, left }) }
+  }
+
+  found
 }
