@@ -61,8 +61,10 @@ SPEC.md doesn't settle these. Each has the answer that the program gives today.
 - The forecast takes open orders by due day, and then in the order they were entered. An overdue
   order stays in it, on today's terms, until it's filled or closed.
 - A processor's report never changes a balance. It needn't list a product that used none of the
-  district's weight, or state a closing balance. It only `agrees` once the month's deliveries of its
-  products have been billed correctly.
+  district's weight, or state a closing balance. Its products are the ones that it lists, and the ones
+  that used that weight. It only `agrees` once the month's deliveries of its products have been
+  billed correctly: every kept case once, under its own code, with neither too little discount nor
+  too much.
 - A donation, a receipt, a return or a report can't be for a day or month that hasn't begun anywhere
   on Earth. Dates are in the years 2000 to 2999.
 - A line of an order, a receipt or a return has at most 100,000 cases. A case has at most 1,000 lb

@@ -17,7 +17,7 @@ pub fn add_routes(edit router: http.Router<Text>) {
   router.query("GET /reports/:processor_id/:month", show_comparison)
 }
 
-// `received_cases` is net of the month's returns. The last three fields are about the invoices so
+// `received_cases` is net of the month's returns. The fields after it are about the invoices so
 // far for the month's deliveries, so that one which is dated next month still matches.
 data Counts is Json, Row {
   product_id: Int,
@@ -26,7 +26,9 @@ data Counts is Json, Row {
   received_cases: Int,
   unbilled_cases: Int,
   overbilled_cases: Int,
+  misbilled_cases: Int,
   missing_discount: Usd,
+  excess_discount: Usd,
 }
 
 data Weights is Row { product_id: Int, drawn: Drawn }
@@ -35,16 +37,30 @@ data Drawn is Json, Row { ingredient_id: Int, reported_pounds: Pounds, credited_
 // `reported_pounds` is none if the report doesn't state this balance.
 data Closing is Json, Row { ingredient_id: Int, reported_pounds: Pounds?, district_pounds: Pounds }
 
-type Finding = cases_differ | weight_differs | unbilled | overbilled | missing_discount
+type Finding =
+  | cases_differ
+  | weight_differs
+  | unbilled
+  | overbilled
+  | misbilled
+  | missing_discount
+  | excess_discount
+
 Finding is Json
 
 fn findings(counts: Counts, drawn: [Drawn]) -> List<Finding> {
+  claim result.is_empty()
+    == (counts.is_settled()
+      and every each in drawn { each.reported_pounds == each.credited_pounds })
+
   Finding.all.filter(finding => match finding {
     :cases_differ => counts.reported_cases != counts.received_cases
     :weight_differs => drawn.any(each => each.reported_pounds != each.credited_pounds)
     :unbilled => counts.unbilled_cases > 0
     :overbilled => counts.overbilled_cases > 0
+    :misbilled => counts.misbilled_cases > 0
     :missing_discount => counts.missing_discount > 0
+    :excess_discount => counts.excess_discount > 0
   })
 }
 
@@ -54,6 +70,42 @@ fn Closing.agrees(self) -> Bool {
 
 data Line is Json { counts: format.Flat<Counts>, drawn: List<Drawn>, findings: List<Finding> }
 data Comparison is Json { agrees: Bool, lines: List<Line>, closing_balances: List<Closing> }
+
+spec fn Counts.is_settled(self) -> Bool {
+  @reported_cases == @received_cases
+    and max(max(@unbilled_cases, @overbilled_cases), @misbilled_cases) <= 0
+    and max(@missing_discount.units, @excess_discount.units) <= 0
+}
+
+// `products` has each product that's in `weights`.
+fn Comparison.of(
+  products: [Counts],
+  weights: [Weights],
+  take closings: List<Closing>,
+) -> Comparison {
+  // It agrees just when nothing that's compared differs.
+  spec products_agree = every counts in products {
+    counts.is_settled() and every each in weights {
+      each.product_id != counts.product_id
+        or each.drawn.reported_pounds == each.drawn.credited_pounds
+    }
+  }
+
+  spec closings_agree = every closing in old closings {
+    closing.reported_pounds is none or closing.reported_pounds == closing.district_pounds
+  }
+
+  claim result.agrees == (products_agree and closings_agree)
+
+  by_product = weights.group_by(each => each.product_id)
+  lines = products.map(counts => {
+    drawn = (by_product.get(counts.product_id) else []).map(each => each.drawn)
+    Line { counts: format.Flat(counts), drawn, findings: findings(counts, drawn) }
+  })
+
+  agrees = lines.all(line => line.findings.is_empty()) and closings.all(closing => closing.agrees())
+  Comparison { agrees, lines, closing_balances: closings }
+}
 
 data Period { report_id: Int, processor_id: Int, first: Date, last: Date }
 
@@ -69,16 +121,9 @@ fn show_comparison(
     )
   )
   period = Period { report_id, processor_id, first: month.first_day(), last: month.last_day() }
-  weights = load_weights(edit tx, reader, period).group_by(each => each.product_id)
-  lines = load_counts(edit tx, reader, period, weights.keys()).map(counts => {
-    drawn = (weights.get(counts.product_id) else []).map(each => each.drawn)
-    Line { counts: format.Flat(counts), drawn, findings: findings(counts, drawn) }
-  })
-
-  closing_balances = load_closings(edit tx, reader, period)
-  agrees = lines.all(line => line.findings.is_empty())
-    and closing_balances.all(closing => closing.agrees())
-  Comparison { agrees, lines, closing_balances }
+  weights = load_weights(edit tx, reader, period)
+  products = load_counts(edit tx, reader, period, weights.map(each => each.product_id))
+  Comparison.of(products, weights, load_closings(edit tx, reader, period))
 }
 
 fn load_weights(edit tx: Tx, reader: OfficeReading, period: Period) -> List<Weights> {
@@ -103,17 +148,19 @@ fn load_counts(edit tx: Tx, reader: OfficeReading, period: Period, drawing: [Int
   tx.all<Counts>("""
     select product_id, product.name as product, sum(reported)::bigint as reported_cases,
       sum(received)::bigint as received_cases, sum(unbilled)::bigint as unbilled_cases,
-      sum(overbilled)::bigint as overbilled_cases, sum(missing) as missing_discount
+      sum(overbilled)::bigint as overbilled_cases, sum(misbilled)::bigint as misbilled_cases,
+      sum(missing) as missing_discount, sum(excess) as excess_discount
     from (
       select product_id, true as is_listed, cases as reported, 0 as received, 0 as unbilled,
-        0 as overbilled, 0 as missing
+        0 as overbilled, 0 as misbilled, 0 as missing, 0 as excess
       from {access.report_lines(reader)} where report_id = {period.report_id}
       union all
-      select product_id, false, 0, received_cases, unbilled_cases, overbilled_cases, missing
+      select product_id, false, 0, received_cases, unbilled_cases, overbilled_cases,
+        misbilled_cases, missing, excess
       from {matching.matches(reader)} matched
       where processor_id = {period.processor_id} and day between {period.first} and {period.last}
       union all
-      select product_id, false, 0, -case_return.cases, 0, 0, 0
+      select product_id, false, 0, -case_return.cases, 0, 0, 0, 0, 0
       from {access.returns()} join {access.receipt_lines()} on receipt_line.id = line_id
       where returned_on between {period.first} and {period.last}
     ) counted

@@ -72,3 +72,25 @@ test "weight that was drawn but never discounted is found, and so is a product t
       == `received_cases=-2 findings=["cases_differ","weight_differs"]`
   })
 }
+
+test "a report doesn't agree while an invoice gives too much discount" {
+  with_deliveries(() => {
+    _ = added(post_invoice("I-1", [billed("T-1", pizza, 8, "80.01")]))
+    _ = send_report("2027-01", [reported(pizza, 10, [(cheese, 50)])])
+    expect compared("2027-01").json_at("agrees") == "false"
+    expect members(compared("2027-01"), "lines.0", "excess_discount findings")
+      == `excess_discount=0.01 findings=["excess_discount"]`
+  })
+}
+
+test "a report doesn't agree while a substitute is billed as the product that was ordered" {
+  with_catalog(() => {
+    _ = added(post_donation("D-1", "2027-01-01", cheese, "100"))
+    _ = receive("T-1", "2027-01-31", arrived(order_everything(), bread, 3, pizza))
+    _ = added(post_invoice("I-1", [billed("T-1", pizza, 3, "30")]))
+    _ = send_report("2027-01", [reported(bread, 3, [])])
+    expect compared("2027-01").json_at("agrees") == "false"
+    expect members(compared("2027-01"), "lines.0", "misbilled_cases findings")
+      == `misbilled_cases=3 findings=["misbilled"]`
+  })
+}
