@@ -3,12 +3,12 @@
 import random { Rng }
 import server/scenarios { Reply }
 import ./paperwork {
-  Charge, Fact, Line, Order, Paper, Recipe, TicketId, dates, last_day, pantry_after,
+  Charge, Fact, Line, Order, Paper, Recipe, Report, TicketId, dates, last_day, pantry_after,
 }
 import ./scene {
   acme, added, admin, agree, arrived, billed, birch, body, bread, cheese, chicken, content, melt,
   members, metro, patty, pizza, post_donation, post_invoice, post_order, post_receipt, post_return,
-  valley, with_catalog,
+  reported, send_report, valley, with_catalog,
 }
 
 with scenarios
@@ -21,6 +21,7 @@ type Product = Int where pizza <= it <= patty
 type Processor = Int where acme <= it <= birch
 type Distributor = Int where metro <= it <= valley
 type Ingredient = Int where cheese <= it <= chicken
+type Month = Int where 1 <= it <= 2
 type Pick = Int where 0 <= it <= 5
 
 // A `Pick` counts back from the latest of its kind, so that actions tend to meet on one ticket.
@@ -29,6 +30,15 @@ type MoreArrivals = List<Arrival> where it.size <= 3
 
 // Which code an invoice uses for a receipt's line.
 type Code = own | ordered | other(Product)
+
+// How a processor's report differs from the truth on the day that it's entered.
+type Slip =
+  | honest
+  | no_closing
+  | omitted(Product)
+  | extra_case(Product)
+  | extra_pound(Product, Ingredient)
+  | short_closing(Ingredient)
 
 type Action =
   | donate(Day, Processor, Ingredient, Weight)
@@ -42,6 +52,8 @@ type Action =
   | bill(Pick, Code, Few, Weight)
   | credit(Pick, Code, Few, Weight)
   | bill_as_ordered(Pick)
+  | put_invoices_right
+  | report(Processor, Month, Slip)
   | delete(Pick)
 
 type Actions = List<Action> where it.size <= 14
@@ -154,6 +166,49 @@ fn Office.charge(edit self, pick: Int, code: Code, cases: Int, whole_dollars: In
   @invoice([Charge { ticket: sent.ticket, product, cases, cents: whole_dollars * 100 }])
 }
 
+fn Office.put_invoices_right(edit self) {
+  var charges = List<Charge>()
+  for ticket, papers in paperwork.tickets_of(@papers) {
+    for product, tally in papers.tallies {
+      charges.push(Charge { ticket, product, cases: tally.kept.size - tally.billed, cents: 0 })
+      charges.push(Charge { ticket, product, cases: 0, cents: tally.kept.sum() - tally.given })
+    }
+  }
+
+  for _, theirs in charges.group_by(charge => charge.ticket.distributor) { @invoice(theirs) }
+}
+
+fn Office.report(edit self, processor: Int, month: Int, slip: Slip) {
+  var stated = paperwork.true_report(@papers, processor, month)
+  match slip {
+    :honest => {}
+    :no_closing => stated.closing = Map()
+    :omitted(product) => _ = stated.cases.swap_remove(product)
+    :extra_case(product) => stated.cases.get_or_insert(product, 0) += 1
+    :extra_pound(product, ingredient) => stated.drawn.get_or_insert((product, ingredient), 0) += 1
+    :short_closing(ingredient) => stated.closing[ingredient] -= 1
+  }
+
+  stated.cases.retain((product, _) => paperwork.maker_of(product) == processor)
+  listed = stated.cases.keys()
+  stated.drawn.retain((key, _) => listed.has(key.0))
+  lines = stated.cases.map((product, cases) => {
+    drawn = stated.drawn.filter_map((key, pounds) => if key.0 == product {
+      (key.1, pounds)
+    } else {
+      none
+    })
+
+    reported(product, cases, drawn)
+  })
+
+  closing = stated.closing.map((ingredient, pounds) => (ingredient, pounds))
+  expect send_report("2027-0{month}", lines, closing, processor).status() == 204
+  path = "/reports/{processor}/2027-0{month}"
+  @papers.retain(paper => paper.path != path)
+  @papers.push(Paper { day: last_day, path, fact: :report(processor, month, stated) })
+}
+
 fn Office.act(edit self, action: Action) {
   @count += 1
   number = "N-{@count}"
@@ -205,6 +260,8 @@ fn Office.act(edit self, action: Action) {
         Charge { ticket, product: sent.line.ordered, cases: sent.line.cases, cents: 0 }
       }))
     }
+    :put_invoices_right => @put_invoices_right()
+    :report(processor, month, slip) => @report(processor, month, slip)
     :delete(pick) => if not @papers.is_empty() {
       gone = @papers.remove(@papers.size - 1 - pick % @papers.size)
       expect admin().delete(gone.path).status() == 204
@@ -311,6 +368,91 @@ fn Office.compare_matches(self) {
   expect shown.json_at("not_yet_billed") == dollars(not_yet_billed)
 }
 
+// Checks one line of a report's comparison, and returns whether it has no findings.
+fn Office.compare_product(
+  self,
+  shown: Reply,
+  at: Int,
+  product: Int,
+  month: Int,
+  stated: Report,
+) -> Bool {
+  truth = paperwork.true_report(@papers, paperwork.maker_of(product), month)
+  weights = [cheese, chicken].filter_map(ingredient => {
+    (said, credited) =
+      (stated.drawn.get((product, ingredient)), truth.drawn.get((product, ingredient)))
+    if said is none and credited is none {
+      none
+    } else {
+      (ingredient, said else 0, credited else 0)
+    }
+  })
+
+  expect each_of(shown, "lines.{at}.drawn", "ingredient_id reported_pounds credited_pounds")
+    == weights.map(each => "{each.0} {in_pounds([each.1, each.2])}")
+
+  (said, came) = (stated.cases.get(product) else 0, truth.cases.get(product) else 0)
+  verdicts = paperwork.verdicts_in(@papers, product, month)
+  (unbilled, overbilled, misbilled, missing, excess) = (
+    verdicts.sum(each => each.unbilled),
+    verdicts.sum(each => each.overbilled),
+    verdicts.sum(each => each.misbilled),
+    verdicts.sum(each => each.missing),
+    verdicts.sum(each => each.excess),
+  )
+  findings = [
+    ("cases_differ", said != came),
+    ("weight_differs", weights.any(each => each.1 != each.2)),
+    ("unbilled", unbilled > 0),
+    ("overbilled", overbilled > 0),
+    ("misbilled", misbilled > 0),
+    ("missing_discount", missing > 0),
+    ("excess_discount", excess > 0),
+  ]
+    .filter(each => each.1)
+    .map(each => "\"{each.0}\"")
+  expect each_of(shown, "lines", report_members)[at]
+    == [
+      "{product} {said} {came} {unbilled} {overbilled} {misbilled}",
+      "{dollars(missing)} {dollars(excess)} [{findings.join(",")}]",
+    ].join(" ")
+  findings.is_empty()
+}
+
+const report_members: Str = """
+  product_id reported_cases received_cases unbilled_cases overbilled_cases misbilled_cases
+  missing_discount excess_discount findings
+  """
+
+// Returns how many of the reports agree.
+fn Office.compare_reports(self) -> Int {
+  var agreeing = 0
+  for paper in @papers {
+    :report(processor, month, stated) = paper.fact else continue
+    (shown, truth) = (admin().get(paper.path), paperwork.true_report(@papers, processor, month))
+    compared = products.filter(product => {
+      stated.cases.has(product) or truth.drawn.any((key, _) => key.0 == product)
+    })
+
+    expect shown.int_at("lines.size") == compared.size
+    var agrees = stated.closing.all((ingredient, pounds) => truth.closing[ingredient] == pounds)
+    for at, product in compared {
+      if not @compare_product(shown, at, product, month, stated) { agrees = false }
+    }
+
+    balances = [cheese, chicken].filter(ingredient => {
+      stated.closing.has(ingredient) or paperwork.has_balance(@papers, processor, ingredient)
+    })
+
+    expect each_of(shown, "closing_balances", "ingredient_id district_pounds")
+      == balances.map(ingredient => "{ingredient} {in_pounds([truth.closing[ingredient]])}")
+    expect shown.json_at("agrees") == "{agrees}"
+    if agrees { agreeing += 1 }
+  }
+
+  agreeing
+}
+
 // Each run begins with balances that are nearly used up, so that a few actions reach their ends.
 const opening: List<Action> = [
   :order(metro, 6, 1),
@@ -326,7 +468,9 @@ const opening: List<Action> = [
   :bill(2, :own, 2, 1),
 ]
 
-fn run(actions: [Action]) {
+// Returns how many times a report was seen to agree.
+fn run(actions: [Action]) -> Int {
+  var agreeing = 0
   with_catalog(() => {
     var office = Office {}
     for action in opening { office.act(action) }
@@ -334,13 +478,16 @@ fn run(actions: [Action]) {
       office.act(action)
       office.compare_balances()
       office.compare_matches()
+      agreeing += office.compare_reports()
     }
   })
+
+  agreeing
 }
 
 test "the server agrees with following each case by hand" (actions: Actions) {
   set_time_limit(5m)
-  run(actions)
+  _ = run(actions)
 }
 
 // ## Busy paperwork
@@ -391,7 +538,7 @@ test "the server agrees with the model on crowded tickets" {
     for _ in 0..9 { actions.push(any_action(edit rng)) }
   }
 
-  run(actions)
+  _ = run(actions)
 }
 
 fn any_order_action(edit rng: Rng) -> Action {
@@ -413,5 +560,33 @@ test "the server agrees with the model as orders are placed, moved, filled and c
   set_time_limit(5m)
   var rng = random.new(each(0..8)), actions = List<Action>()
   for _ in 0..40 { actions.push(any_order_action(edit rng)) }
-  run(actions)
+  _ = run(actions)
+}
+
+fn any_report(edit rng: Rng) -> Action {
+  (product, ingredient) = (any_of(edit rng, pizza, patty), any_of(edit rng, cheese, chicken))
+  slip: Slip = match rng.below(7) {
+    0 => :no_closing
+    1 => :omitted(product)
+    2 => :extra_case(product)
+    3 => :extra_pound(product, ingredient)
+    4 => :short_closing(ingredient)
+    else => :honest
+  }
+
+  :report(paperwork.maker_of(product), any_of(edit rng, 1, 2), slip)
+}
+
+test "the server agrees with the model on reports, as the paperwork behind them changes" {
+  set_time_limit(5m)
+  var rng = random.new(each(0..8)), actions = List<Action>()
+  for _ in 0..4 {
+    actions.push(any_receipt(edit rng))
+    for _ in 0..6 { actions.push(any_action(edit rng)) }
+    actions.push(:put_invoices_right)
+    for _ in 0..3 { actions.push(any_report(edit rng)) }
+  }
+
+  actions.push(:report(acme, 1, :honest))
+  expect run(actions) > 0
 }

@@ -1,6 +1,6 @@
 // A district's paperwork, and what follows from it when each case is followed by hand from the
 // first day. This uses none of the server's code. model.tests compares the server with it.
-import ./plain_matching { Swap, Tally, Ticket }
+import ./plain_matching { Swap, Tally, Ticket, Verdict }
 import ./scene { acme, birch, cheese, chicken, melt, patty, pizza }
 
 // Days count from 1. The first two end January 2027, and the next two begin February. Only orders
@@ -20,12 +20,20 @@ pub data TicketId { distributor: Int, number: Int }
 pub data Line { id: Int, order: Int, ordered: Int, product: Int, cases: Int }
 pub data Charge { ticket: TicketId, product: Int, cases: Int, cents: Int }
 
+// `cases` is by product, `drawn` by product and ingredient, and `closing` by ingredient.
+pub data Report {
+  cases: Map<Int, Int> = Map(),
+  drawn: Map<(Int, Int), Int> = Map(),
+  closing: Map<Int, Int> = Map(),
+}
+
 pub type Fact =
   | gift(processor: Int, ingredient: Int, pounds: Int)
   | terms(product: Int, recipes: List<Recipe>)
   | receipt(ticket: TicketId, lines: List<Line>)
   | pickup(line: Int, cases: Int)
   | invoice(charges: List<Charge>)
+  | report(processor: Int, month: Int, stated: Report)
 
 // Deleting `path` removes it. Papers are kept in the order they were entered.
 pub data Paper { day: Int, path: Text, fact: Fact }
@@ -59,8 +67,13 @@ pub fn recipes_on(papers: [Paper], wanted: Int, day: Int) -> List<Recipe> {
 pub data Carried { ingredient: Int, pounds: Int, cents: Int }
 pub data Case { ticket: TicketId, line: Int, product: Int, carried: List<Carried> }
 
-// `balances` is by processor and ingredient. `cases` are the ones that haven't gone back.
-pub data Pantry { balances: Map<(Int, Int), Int> = Map(), cases: List<Case> = [] }
+// `balances` is by processor and ingredient. `cases` are the ones that haven't gone back. `moves`
+// has each case that came, with 1, and each that went back, with -1.
+pub data Pantry {
+  balances: Map<(Int, Int), Int> = Map(),
+  cases: List<Case> = [],
+  moves: List<(Case, Int)> = [],
+}
 
 pub fn Pantry.balance(self, processor: Int, ingredient: Int) -> Int {
   @balances.get((processor, ingredient)) else 0
@@ -79,13 +92,16 @@ fn Pantry.take_in(edit self, ticket: TicketId, line: Line, recipes: [Recipe]) {
     carried.push(Carried { ingredient: recipe.ingredient, pounds, cents })
   }
 
-  @cases.push(Case { ticket, line: line.id, product: line.product, carried })
+  case = Case { ticket, line: line.id, product: line.product, carried }
+  @cases.push(case)
+  @moves.push((case, 1))
 }
 
 fn Pantry.send_out(edit self, line: Int) {
   at = @cases.find_last_where(case => case.line == line) else panic("the server took this return")
   gone = @cases.remove(at)
   for part in gone.carried { @add(maker_of(gone.product), part.ingredient, part.pounds) }
+  @moves.push((gone, -1))
 }
 
 pub fn pantry_after(papers: [Paper], end: Int = last_day) -> Pantry {
@@ -196,4 +212,51 @@ pub fn shares(papers: [Paper], orders: [Order], processor: Int, ingredient: Int)
   }
 
   found
+}
+
+// ## Monthly reports
+// The months are 1 and 2, and each has two days.
+
+// What a processor should say. It lists every product that came or went in the month.
+pub fn true_report(papers: [Paper], processor: Int, month: Int) -> Report {
+  (before, after) = (pantry_after(papers, month * 2 - 2), pantry_after(papers, month * 2))
+  var report = Report {}
+  for (case, sign) in after.moves[before.moves.size..] {
+    if maker_of(case.product) != processor { continue }
+    report.cases.get_or_insert(case.product, 0) += sign
+    for part in case.carried {
+      if part.pounds > 0 {
+        report.drawn.get_or_insert((case.product, part.ingredient), 0) += sign * part.pounds
+      }
+    }
+  }
+
+  for ingredient in [cheese, chicken] {
+    report.closing[ingredient] = after.balance(processor, ingredient)
+  }
+
+  report
+}
+
+// A product on a ticket belongs to the month that it arrived in. If it didn't, it belongs to its
+// invoices' month, and every invoice is dated February.
+pub fn verdicts_in(papers: [Paper], product: Int, month: Int) -> List<Verdict> {
+  tickets_of(papers).filter_map((id, ticket) => {
+    arrival = papers.first_where(paper => {
+      paper.fact is :receipt(other, lines)
+        and other == id
+        and lines.any(line => line.product == product)
+    })
+
+    if (arrival?.day else last_day).ceil_div(2) == month { ticket.verdict(product) } else { none }
+  })
+}
+
+// Whether a donation or an agreement names this processor and this ingredient.
+pub fn has_balance(papers: [Paper], processor: Int, ingredient: Int) -> Bool {
+  (processor, ingredient) != (birch, cheese) or papers.any(paper => match paper.fact {
+    :gift(to, given, _) => to == birch and given == cheese
+    :terms(product, recipes) => product == patty and recipes.any(each => each.ingredient == cheese)
+    else => false
+  })
 }

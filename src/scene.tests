@@ -175,9 +175,14 @@ pub fn reported(product_id: Int, cases: Int, drawn: [(Int, Int)]) -> Text {
   body("<'product_id':{product_id},'cases':{cases},'drawn':[{amounts(drawn)}]>")
 }
 
-pub fn send_report(month: Str, lines: [Text], closing: [(Int, Int)] = []) -> Reply {
+pub fn send_report(
+  month: Str,
+  lines: [Text],
+  closing: [(Int, Int)] = [],
+  from: Int = acme,
+) -> Reply {
   text = "<'lines':[{lines.join(",")}],'closing_balances':[{amounts(closing)}]>"
-  admin().put("/reports/{acme}/{month}", body(text))
+  admin().put("/reports/{from}/{month}", body(text))
 }
 
 // Shows some members of the object at this path, as in "cases=2 given=20.00".
