@@ -41,6 +41,10 @@ pub fn sign_in(request: http.SignInRequest, admin_token: keys.Key) -> auth.SignI
 
 // Shows that this transaction holds the district's lock. Writes take turns, so what a handler has
 // read is still true when it commits, whichever copy of the server the other writes go to.
+//
+// A caller that takes a turn has to say `never_refuses`, which leaves its `role` in force.
+// Otherwise the library may also admit it ahead of the body, in a transaction that can't take a
+// lock.
 pub check Turn {}
 
 fn take_turn(edit tx: Tx) -> Turn {
@@ -53,6 +57,7 @@ pub check Kitchen { pub turn: Turn, pub account_id: Int }
 
 pub Kitchen is verbs.Caller<Text> {
   checks = ["kitchen"]
+  never_refuses = true
 
   fn admit(take by: SignedIn<Text>, _given: (), edit tx: Tx) -> Kitchen {
     account_id = by.id.to_int() else panic("sign_in gives an account's number")
@@ -66,6 +71,7 @@ pub check Office { pub turn: Turn }
 pub Office is verbs.Caller<Text> {
   checks = ["office"]
   role = Int(Role.office)
+  never_refuses = true
 
   fn admit(take _by: SignedIn<Text>, _given: (), edit tx: Tx) -> Office {
     Office { turn: take_turn(edit tx) }
@@ -78,6 +84,7 @@ pub check Director { turn: Turn }
 pub Director is verbs.Caller<Text> {
   checks = ["director"]
   role = Int(Role.director)
+  never_refuses = true
 
   fn admit(take _by: SignedIn<Text>, _given: (), edit tx: Tx) -> Director {
     Director { turn: take_turn(edit tx) }

@@ -4,7 +4,7 @@ import server/access_test { Customer }
 import server/request_search
 import server/scenarios { Reply }
 import ./scene {
-  acme, added, admin, agree, arrived, billed, cheese, content, hire, melt, members,
+  acme, added, admin, agree, arrived, billed, body, cheese, content, hire, melt, members,
   order_everything, pizza, post_donation, post_invoice, post_order, post_receipt, post_return,
   receive, reported, send_report, with_catalog,
 }
@@ -65,5 +65,40 @@ test "whatever fails, a receipt that's sent again is credited once" {
     expect admin().get("/receipts").int_at("items.size") == 1
     expect members(admin().get("/balances"), "items.0", "remaining_pounds discounts_earned")
       == "remaining_pounds=90.0000 discounts_earned=20.00"
+  })
+}
+
+// Pads a JSON body with spaces, to this many bytes.
+fn padded(text: Str, size: Int) -> Text { text + " ".repeat(size - text.size) }
+
+test "a body may be 1 MiB, and one that's a byte longer is refused and saves nothing" {
+  with_catalog(() => {
+    line = billed("T-1", pizza, 1, "0")
+    invoice =
+      body("<'distributor_id':1,'number':'I-1','invoiced_on':'2027-02-28','lines':[{line}]>")
+    expect admin().post("/invoices", padded(invoice, 1_048_577)).status() == 413
+    expect admin().get("/invoices").int_at("items.size") == 0
+    expect admin().post("/invoices", padded(invoice, 1_048_576)).status() == 201
+  })
+}
+
+test "a body that's too long is refused for each kind of writer, once their role is checked" {
+  with_catalog(() => {
+    (cook, too_long) = (hire("cook", "kitchen"), padded(body("<>"), 1_048_577))
+    for path in ["/receipts", "/donations", "/accounts"] {
+      expect admin().post(path, too_long).status() == 413
+      expect cook.post(path, too_long).status() == if path == "/receipts" { 413 } else { 403 }
+      expect scenarios.anonymous().post(path, too_long).status() == 401
+    }
+  })
+}
+
+test "a day can be used from the moment that it begins in the earliest time zone" {
+  with_catalog(() => {
+    // The clock starts just after 09:00 UTC, and that zone's midnight is at 10:00.
+    scenarios.wait(58m)
+    expect post_donation("D-1", "2027-03-02", cheese, "1").text_at("code") == "future_day"
+    scenarios.wait(2m)
+    expect post_donation("D-1", "2027-03-02", cheese, "1").status() == 201
   })
 }

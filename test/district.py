@@ -2,10 +2,11 @@
 """Runs two copies of the built server on one database, with a district's paperwork.
 
 Kitchens write through both at once, until the balances run out. Then every view is checked and
-timed, along with the largest requests and a correction that changes the whole history.
+timed, along with the largest requests, ones that are too large, and a correction that changes the
+whole history.
 WEEKS and SCHOOLS set the size.
 """
-import json, os, subprocess, tempfile, time, urllib.error, urllib.request
+import http.client, json, os, subprocess, tempfile, time, urllib.error, urllib.request
 from concurrent.futures import ThreadPoolExecutor
 from datetime import date, timedelta
 from decimal import Decimal
@@ -64,6 +65,27 @@ def filled(body, line):
     while (room := room - len(encode(new := line(len(body["lines"])))) - 1) >= 0:
         body["lines"].append(new)
     return body
+
+
+def status_of_padded(size, is_chunked):
+    """Adds an ingredient by a body of this many bytes. If it's chunked, no header gives its size."""
+    body = encode({"name": f"{size} {is_chunked}"}).ljust(size)
+    connection = http.client.HTTPConnection("127.0.0.1", PORTS[0], timeout=60)
+    try:
+        connection.request("POST", "/ingredients", iter([body]) if is_chunked else body,
+                           {"authorization": f"Bearer {TOKEN}", "content-type": "application/json"})
+    except (BrokenPipeError, ConnectionResetError):
+        pass  # The server may answer before it has read everything.
+    with connection.getresponse() as reply:
+        return reply.status
+
+
+def check_body_limit():
+    before = len(call("GET", "/ingredients")["items"])
+    for is_chunked in [False, True]:
+        statuses = [status_of_padded(size, is_chunked) for size in [MAX_BODY, MAX_BODY + 1]]
+        assert statuses == [201, 413], (is_chunked, statuses)
+    assert len(call("GET", "/ingredients")["items"]) == before + 2
 
 
 def run():
@@ -147,6 +169,7 @@ try:
     for copy in range(2):
         wait_until_up(copy)
     run()
+    check_body_limit()
 finally:
     for server in servers:
         server.terminate()
