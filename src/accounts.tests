@@ -1,5 +1,5 @@
 import server/scenarios
-import ./scene { hire, admin, with_server }
+import ./scene { added, admin, hire, with_server, with_token }
 
 with scenarios
 
@@ -23,5 +23,22 @@ test "a token stops working once it's replaced or revoked" {
     expect ann.get("/accounts").status() == 401 and bo.get("/accounts").status() == 200
     expect admin().delete("/accounts/3/token").status() == 204
     expect bo.get("/accounts").status() == 401
+  })
+}
+
+test "a token is shown once, and is in no other reply, stored row or log line" {
+  with_server(() => {
+    since = scenarios.checkpoint()
+    id = added(admin().post("/accounts", `{"name":"ann","role":"director"}`))
+    retrying = admin().with_header("idempotency-key", "k")
+    token = retrying.post("/accounts/{id}/token", "").text_at("token")
+    ann = with_token("ann", token)
+    expect ann.get("/accounts").json_at("items.1") == `{"id":2,"name":"ann","role":"director"}`
+    expect not ann.post("/accounts/99/token", "").contains(token)
+
+    stored = scene.select("select database_to_xml(true, true, '')::text")[0][0] else ""
+    expect stored.contains("<name>ann</name>") and not stored.contains(token)
+    expect not retrying.post("/accounts/{id}/token", "").contains(token)
+    expect not since.was_logged(token)
   })
 }

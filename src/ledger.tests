@@ -1,3 +1,4 @@
+import sim
 import tasks
 import server/scenarios
 import ./scene {
@@ -70,6 +71,36 @@ test "kitchens that receive at the same time share the balance, and don't overdr
     _ = tasks.map_index(4, i => added(post_receipt("T-{i}", "2027-02-02", lines)))
     expect statement()[1..]
       == ["-10 lb, $20, 15 left", "-10 lb, $20, 5 left", "-5 lb, $10, 0 left", "0 lb, $0, 0 left"]
+  })
+}
+
+test "the office's corrections and the kitchens' paperwork can overlap in any order" {
+  set_time_limit(3m)
+  with_catalog(() => {
+    order = order_everything()
+    _ = added(post_donation("D-1", "2027-02-01", cheese, "12"))
+    mistake = added(post_donation("D-2", "2027-02-01", cheese, "100"))
+    line = receive("T-1", "2027-02-02", arrived(order, pizza, 4))
+    statuses = simulate(only: [], () => tasks.map_index(5, i => {
+      reply = match i {
+        0 => admin().delete("/donations/{mistake}")
+        1 => post_return("R-1", "2027-02-03", line, 2)
+        2 => post_donation("D-3", "2027-02-04", cheese, "7")
+        3 => agree(pizza, "2027-02-04", [content(cheese, "4", "3")])
+        else => post_receipt("T-2", "2027-02-05", [arrived(order, pizza, 2)])
+      }
+
+      reply.status()
+    }))
+
+    expect statuses == [204, 201, 201, 204, 201]
+    expect statement() == [
+      "12 lb, $0, 12 left",
+      "-12 lb, $24, 0 left",
+      "2 lb, $-4, 2 left",
+      "7 lb, $0, 9 left",
+      "-8 lb, $24, 1 left",
+    ]
   })
 }
 
