@@ -151,6 +151,22 @@ test "the database refuses an overdrawn balance, and a discount with no receipt"
   })
 }
 
+test "the constraints refuse those by themselves, with the triggers off" {
+  with_four_entries(() => {
+    expect database_accepts("alter table entry disable trigger user")
+    expect database_accepts("update entry set balance = balance")
+    expect not database_accepts("update entry set balance = -1")
+    expect not database_accepts("update entry set line_id = null")
+  })
+}
+
+test "the database refuses a return's entry that's on another line" {
+  with_four_entries(() => {
+    expect database_accepts("update case_return set line_id = (select max(id) from receipt_line)")
+    expect not accepts_rewritten(1, 4, "")
+  })
+}
+
 test "the database refuses a balance that isn't the one before plus its weight" {
   with_four_entries(() => {
     expect not database_accepts("update entry set balance = balance + 1")
@@ -188,6 +204,7 @@ test "the database refuses an entry whose day, cases or weight aren't its record
       (3, "'pounds':6,'balance':21"),
       (3, "'pounds':0,'balance':15"),
       (3, "'price_per_pound':3"),
+      (3, "'pounds_per_case':4,'pounds':6,'balance':21"),
       (2, "'pounds':-11,'balance':14"),
       (1, "'day':'2027-01-31'"),
       (1, "'pounds':26,'balance':26"),
