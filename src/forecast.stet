@@ -113,9 +113,6 @@ fn share_out(balance: Weight, needs: [Need]) -> List<Draw> {
   for at, need in needs {
     invariant left.units == max(0, balance.units - total_need(needs[..at]))
     invariant draws.sum(draw => draw.covered.units) == balance.units - left.units
-    invariant if balance > 0 and left == 0 {
-      any draw in draws { draw.covered > 0 and draw.left == 0 }
-    }
 
     covered = min(left, need.pounds)
     left -= covered

@@ -128,9 +128,6 @@ pub proof fn start_carries_the_same(start: Lot, whole: Lot, first: Int, end: Int
 
   claim start.weight_of_cases(first, end) == whole.weight_of_cases(first, end)
   claim start.cents_of_cases(first, end) == whole.cents_of_cases(first, end)
-
-  cases_add_up(start, first, end)
-  cases_add_up(whole, first, end)
 }
 
 // The first cases and the rest make up the whole lot.

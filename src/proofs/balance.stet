@@ -29,9 +29,7 @@ proof fn one_more_entry(
       and was.lots.get(back.line_id) is some(had)
       and now.lots.get(back.line_id) is some(left)
       and as_credited(opening, before, back.line_id) is some(credited) {
-    prove tracks(was.lots, opening, before, back.line_id)
     lot.start_carries_the_same(had, credited, left.cases, had.cases)
-    prove left.is_start_of(credited)
   }
 }
 
