@@ -25,6 +25,14 @@ fn Ticket.not_billed(self, product: Int) -> Int {
 
 // The cases billed under this code that its own deliveries don't explain.
 fn Ticket.spare(self, ordered: Int) -> Int {
+  // A case that pays for one of the product's own is never spare, and one beyond all that arrived
+  // always is.
+  claim if @tallies.get(ordered) is some(own) and own.kept.size <= own.received {
+    max(own.billed - own.received, 0) <= result <= max(own.billed - own.kept.size, 0)
+  }
+
+  claim @tallies.has(ordered) or result == 0
+
   tally = @tallies.get(ordered) else return 0
   credited_returns = min(tally.received - tally.kept.size, tally.taken_back)
   max(tally.billed + credited_returns - tally.received, 0)
@@ -114,5 +122,7 @@ pub fn Ticket.verdict(self, product: Int) -> Verdict? {
 }
 
 fn Ticket.stood_in(self, product: Int) -> Size {
+  claim result == @stand_ins().filter(part => part.product == product).sum(part => part.cases)
+
   @stand_ins().sum(part => if part.product == product { part.cases } else { 0 })
 }
