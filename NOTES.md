@@ -15,7 +15,7 @@ SPEC.md doesn't settle these. Each has the answer that the program gives today.
    only donations, deliveries and returns move them.
 5. **Which cases did an invoice bill, when a ticket with substitutes can be read in two ways?** We
    go by the counts, as the rules below say. So a substitute can stay `unbilled`, with its discount
-   in `not_yet_billed` and not in the missing total, in three rare cases. The invoice left out
+   in `not_yet_billed` and not in the missing total, in three cases. The invoice left out
    returned cases of the ordered product, with no credit memo. Or the ordered product also arrived
    as a substitute for another. Or two substitutes each replaced several products, and were billed
    partly under their own codes. A product on that ticket then shows as `overbilled`.

@@ -78,32 +78,62 @@ The example shows most bodies.
 - `/matches` and `/missing-discounts` take `distributor_id`, `processor_id`, `ticket`, `from` and
   `to`. `/orders` and `/invoices` take `number`, and `/receipts` takes `ticket`.
 - A long list comes in pages of up to 500. Pass its `next` as `after`.
-- Pounds and prices per pound have up to four places, and dollars have two. A body may be 1 MiB.
+- Pounds and prices per pound have up to four places, and dollars have two. A body may be 1 MiB, and
+  a longer one gets 413.
 - A write that's repeated with the same `Idempotency-Key` header gets its first reply, except that
   each request for a token makes a new one.
 
 ## What's proved, and what's tested
-These are proved of the arithmetic, for whatever records it's given:
-- Nothing earns a discount or uses weight but a delivery of a product whose agreement, on that day,
-  lists the ingredient. No such delivery is left out of the statement.
-- No line of a statement has a balance below zero, and each balance is the one before plus that
-  line's weight.
-- Crediting a delivery takes its agreed weight, or all that's left if that's less. Its discount is
-  the sum of its cases', each to the nearest cent.
-- Crediting a return restores exactly the weight, and reverses exactly the discount, of its line's
-  last cases. Other cases keep what they carry.
-- The forecast serves orders in the sequence given, and hands out the balance or their total need,
-  whichever is less.
+A proof can't see into SQL. So each proof covers a calculation, for whatever records it's given, and
+loading and saving those records is checked or tested.
 
-The database checks at every write that no balance is below zero, that a discount belongs to a
-receipt, that no more cases go back than came, and that no document's number is used twice.
+### Proved
+These hold whenever the calculation returns. If it's given a line twice, or more returns than cases,
+the request fails and saves nothing.
 
-The rest is only tested:
-- Loading the right records in the right order, applying each of them, and saving the result.
-  Matching invoices, and so the amount that's missing. Both are compared with a model that follows
-  one case at a time, on generated paperwork with late entries and deletions.
-- Substitutes that are billed under the wrong code, comparing monthly reports, finding what open
-  orders need, and naming the one that uses up a balance.
-- Roles, writes at the same time from two copies, and retries after crashes and lost replies.
+- **A balance's statement** has each of its donations, each delivery of a product that contains the
+  ingredient on that day, and each return from those deliveries. Each appears once, in the order
+  given, and nothing else does. That order is by day, with donations first, and otherwise as loaded.
+- Nothing earns a discount or uses weight but such a delivery. It takes its agreed weight, or all
+  that's left if that's less, and its discount is the sum of its cases', each to the nearest cent.
+- No balance is below zero, and each is the one before plus that line's weight.
+- A return restores exactly the weight, and reverses exactly the discount, that its cases were
+  credited with. They're the line's last cases that haven't gone back, so none goes twice, and a
+  delivery that's all returned nets to nothing.
+- **The forecast** has each open order that uses the ingredient once. It needs the agreed weight of
+  its awaited cases, on its due day's terms, or today's if it's overdue. Orders that are loaded by
+  due day are served that way. They share the balance or their total need, whichever is less, and
+  `used_up_by` is the one that takes the last pound.
+- **A report** `agrees` just when the cases, weights and stated balances that were loaded for it all
+  match, and their invoices have nothing to correct.
+
+**The amount that's missing is worked out in SQL, so it isn't proved.** Its rule is, in the plain
+version in src/plain_matching.stet, and the server is tested against that. There, a billed case
+counts for at most one substitute. Every cent that's earned was given, is shown as missing, or is on
+a case that's shown as unbilled. No more is asked for than was earned.
+
+### Checked by the database, at every write
+- No balance is below zero. Each new line of a statement has the balance before it plus its own
+  weight, and isn't for an earlier day. Lines are only added and removed at the end.
+- A new line has its record's day, and its donation's weight or its cases. The weight of a delivery
+  or a return follows from the line's terms. Nothing is on a statement twice.
+- A discount belongs to a receipt, no more cases go back than came, and no document's number is used
+  twice.
+
+It doesn't check that a line's terms are the agreement's, that its discount is right, or that no
+record is left off. The upgrade that adds these checks adds up the stored balances once, and the
+server doesn't start if one is wrong.
+
+### Only tested
+- Loading the right records, starting again from a stored line, and saving after each change.
+  Matching invoices. Finding the cases that orders await, and a report's figures. All of these are
+  compared with a model that follows one case at a time. Its paperwork is generated, with two
+  processors, two distributors, several orders, tickets of several lines, substitutes, returns,
+  credit memos, wrong codes, late entries and deletions.
+- That with ample balances, a distributor that bills correctly is never shown as owing anything, and
+  each discount that's kept back is shown. On some tickets with substitutes, that's as
+  `not_yet_billed` (NOTES.md, question 5).
+- Roles, that a token is shown only once, and the limit on a body.
+- Writes at the same time, from one copy or two, and retries after crashes and lost replies.
 
 NOTES.md has the open questions and the smaller rules.
