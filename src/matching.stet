@@ -10,7 +10,7 @@ import ./amounts { Usd }
 import ./wire { Day, Paging, Reference }
 
 pub fn add_routes(edit router: http.Router<Text>) {
-  router.read("GET /matches", list_matches)
+  router.query("GET /matches", list_matches)
   router.query("GET /missing-discounts", show_missing_discounts)
 }
 
@@ -148,6 +148,10 @@ pub fn matches(reader: OfficeReading) -> Rows<Match> {
     """
 }
 
+// On a long history Postgres would compile `matches` to machine code, which takes about a second
+// more than it saves. This turns that off until the transaction ends.
+fn skip_compiling(edit tx: Tx) { _ = tx.one<Text>("select set_config('jit', 'off', true)") }
+
 data Scope is http.Query {
   distributor_id: Int? = none,
   processor_id: Int? = none,
@@ -180,13 +184,15 @@ fn with_finding(rows: Rows<Match>, finding: Finding) -> Rows<Match> {
 
 fn list_matches(
   reader: OfficeReading,
+  edit tx: Tx,
   scope: Scope,
   having: Having,
   paging: Paging,
 ) -> Page<Match> {
+  skip_compiling(edit tx)
   var rows = matches_in(reader, scope)
   if having.finding is some(finding) { rows = with_finding(rows, finding) }
-  db.page<Match>(rows, "day, distributor_id, ticket, product_id", paging.page())
+  tx.page<Match>(rows, "day, distributor_id, ticket, product_id", paging.page())
 }
 
 data Debt is Json, Row { distributor_id: Int, distributor: Text, missing: Usd, not_yet_billed: Usd }
@@ -207,6 +213,7 @@ fn show_missing_discounts(
   scope: Scope,
   paging: Paging,
 ) -> MissingDiscounts {
+  skip_compiling(edit tx)
   rows = matches_in(reader, scope)
   by_distributor = tx.all<Debt>("""
     select distributor_id, distributor, sum(missing) as missing,
