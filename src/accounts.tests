@@ -1,3 +1,4 @@
+import tasks
 import server/scenarios
 import ./scene { added, admin, hire, with_server, with_token }
 
@@ -23,6 +24,21 @@ test "a token stops working once it's replaced or revoked" {
     expect ann.get("/accounts").status() == 401 and bo.get("/accounts").status() == 200
     expect admin().delete("/accounts/3/token").status() == 204
     expect bo.get("/accounts").status() == 401
+  })
+}
+
+test "a director whose token is revoked can't get a new one by a request that was under way" {
+  with_server(() => {
+    ann = hire("ann", "director").with_slow_body(400ms)
+    (renewed, revoked) = tasks.all(
+      () => ann.post("/accounts/2/token", "    "),
+      () => {
+        scenarios.wait(100ms)
+        admin().delete("/accounts/2/token")
+      },
+    )
+
+    expect revoked.status() == 204 and renewed.status() == 401
   })
 }
 
