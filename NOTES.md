@@ -31,6 +31,7 @@ SPEC.md doesn't settle these. Each has the answer that the program gives today.
    typed in.
 6. The forecast never promises the same pound to two orders.
 7. Only the office changes donations, agreements, invoices and reports.
+8. A token that's been revoked or replaced changes nothing, even by a request that it had begun.
 
 ## Other rules
 - One server and its database hold one district.

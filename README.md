@@ -133,7 +133,8 @@ server doesn't start if one is wrong.
 - That with ample balances, a distributor that bills correctly is never shown as owing anything, and
   each discount that's kept back is shown. On some tickets with substitutes, that's as
   `not_yet_billed` (NOTES.md, question 5).
-- Roles, that a token is shown only once, and the limit on a body.
+- Roles, that a token is shown only once, that a revoked one can't finish a write, and the limit on
+  a body.
 - Writes at the same time, from one copy or two, and retries after crashes and lost replies.
 
 NOTES.md has the open questions and the smaller rules.

@@ -1,6 +1,7 @@
 // Who is calling, and which tables they may reach. A statement takes each table from one of these
 // functions, so a handler can't write without the role and the lock that the table needs.
 
+import error
 import json { Json }
 import keys
 import sql { Row, Rows }
@@ -19,81 +20,97 @@ pub Role is Json
 pub Role is Row
 
 // The first migration adds this account, which is a director's.
-const admin_id: Str = "1"
+const admin_id = 1
+
+// `token_hash` is that of the stored token that they sent. It's none for the admin's token, which
+// is a setting.
+pub type Identity { account_id: Int, token_hash: [u8; 32]? }
+
+pub type Router = http.Router<Identity>
 
 data TokenOwner is Row { id: Int, role: Role }
 
-// The admin's token is a setting. Every other is stored, as its hash.
-pub fn sign_in(request: http.SignInRequest, admin_token: keys.Key) -> auth.SignIn<Text> {
+pub fn sign_in(request: http.SignInRequest, admin_token: keys.Key) -> auth.SignIn<Identity> {
   proof = auth.verify_key("ADMIN_TOKEN", request.bearer(), admin_token) catch e {
     return auth.key_unavailable(e)
   }
 
   if proof is not none {
-    return auth.by_proof_lookup(proof, _ => :found(copy admin_id, Int(Role.director)))
+    admin = Identity { account_id: admin_id, token_hash: none }
+    return auth.by_proof_lookup_with_id(proof, _ => :found(admin, Int(Role.director)), id_of)
   }
 
-  auth.by_hash(request.bearer(), hash => {
+  auth.by_hash_with_id(request.bearer(), hash => {
     owner = Accounts.whole().find_by_token<TokenOwner>("token_hash", hash) else return :unknown
-    :found("{owner.id}", Int(owner.role))
-  })
+    :found(Identity { account_id: owner.id, token_hash: hash }, Int(owner.role))
+  }, id_of)
 }
 
-// Shows that this transaction holds the district's lock. Writes take turns, so what a handler has
-// read is still true when it commits, whichever copy of the server the other writes go to.
+fn id_of(identity: Identity) -> Text { "{identity.account_id}" }
+
+// Shows that this transaction holds the district's lock, and that its caller's token still works.
+// Writes take turns, so what a handler has read is still true when it commits, whichever copy of
+// the server the other writes go to.
 //
 // A caller that takes a turn has to say `never_refuses`, which leaves its `role` in force.
 // Otherwise the library may also admit it ahead of the body, in a transaction that can't take a
-// lock.
+// lock. `sign_in` has checked the token by then, so nothing is lost by skipping that.
 pub check Turn {}
 
-fn take_turn(edit tx: Tx) -> Turn {
+fn take_turn(edit tx: Tx, identity: Identity) -> Turn {
   _ = row.required(tx.one<Int>("select id from {District.rows()} for update"))
+
+  // The token may have been revoked while the request waited for its body or for the lock.
+  if identity.token_hash is some(hash) {
+    _ = tx.one<Int>("select id from {Accounts.whole().shared()} where token_hash = {hash}")
+      else fail error.new(401, code: "token_revoked")
+  }
+
   Turn {}
 }
 
 // Anyone who's signed in, whose turn it is to write.
 pub check Kitchen { pub turn: Turn, pub account_id: Int }
 
-pub Kitchen is verbs.Caller<Text> {
+pub Kitchen is verbs.Caller<Identity> {
   checks = ["kitchen"]
   never_refuses = true
 
-  fn admit(take by: SignedIn<Text>, _given: (), edit tx: Tx) -> Kitchen {
-    account_id = by.id.to_int() else panic("sign_in gives an account's number")
-    Kitchen { turn: take_turn(edit tx), account_id }
+  fn admit(take by: SignedIn<Identity>, _given: (), edit tx: Tx) -> Kitchen {
+    Kitchen { turn: take_turn(edit tx, by.id), account_id: by.id.account_id }
   }
 }
 
 // Someone in the office, or a director, whose turn it is to write.
 pub check Office { pub turn: Turn }
 
-pub Office is verbs.Caller<Text> {
+pub Office is verbs.Caller<Identity> {
   checks = ["office"]
   role = Int(Role.office)
   never_refuses = true
 
-  fn admit(take _by: SignedIn<Text>, _given: (), edit tx: Tx) -> Office {
-    Office { turn: take_turn(edit tx) }
+  fn admit(take by: SignedIn<Identity>, _given: (), edit tx: Tx) -> Office {
+    Office { turn: take_turn(edit tx, by.id) }
   }
 }
 
 // A director whose turn it is to write.
 pub check Director { turn: Turn }
 
-pub Director is verbs.Caller<Text> {
+pub Director is verbs.Caller<Identity> {
   checks = ["director"]
   role = Int(Role.director)
   never_refuses = true
 
-  fn admit(take _by: SignedIn<Text>, _given: (), edit tx: Tx) -> Director {
-    Director { turn: take_turn(edit tx) }
+  fn admit(take by: SignedIn<Identity>, _given: (), edit tx: Tx) -> Director {
+    Director { turn: take_turn(edit tx, by.id) }
   }
 }
 
 // A caller who only reads takes no turn.
-pub type OfficeReading = verbs.HasRole<Text, 1>
-pub type DirectorReading = verbs.HasRole<Text, 2>
+pub type KitchenReading = SignedIn<Identity>
+pub type OfficeReading = verbs.HasRole<Identity, 1>
+pub type DirectorReading = verbs.HasRole<Identity, 2>
 expect Int(Role.office) == 1 and Int(Role.director) == 2
 
 // ## Tables

@@ -4,16 +4,15 @@ import json { Json }
 import sql { Row }
 import time { Date }
 import server/db { Tx }
-import server/http { SignedIn }
 import server/row
 import server/verbs { Verbs }
-import ./access { Office }
+import ./access { KitchenReading, Office }
 import ./agreement { Agreement, Agreements, Content }
 import ./catalog { Product }
 import ./ledger
 import ./wire { Items }
 
-pub fn add_routes(edit router: http.Router<Text>) {
+pub fn add_routes(edit router: access.Router) {
   router.query("GET /products/:id/agreements", list_agreements)
   router.change("PUT /products/:id/agreements/:starts_on", put_agreement)
   router.change("DELETE /products/:id/agreements/:starts_on", delete_agreement)
@@ -47,7 +46,7 @@ pub fn load(edit tx: Tx, processor_id: Int) -> Agreements {
   loaded
 }
 
-fn list_agreements(_: SignedIn<Text>, edit tx: Tx, id: Int) -> Items<Agreement> {
+fn list_agreements(_: KitchenReading, edit tx: Tx, id: Int) -> Items<Agreement> {
   product = error.found(tx.find<Product>(access.products(), id))
   Items { items: load(edit tx, product.processor_id).by_product.get(id) else [] }
 }

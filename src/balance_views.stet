@@ -5,7 +5,6 @@ import json { Json }
 import sql { Row, Rows }
 import time { Date }
 import server/db { Page, Tx }
-import server/http
 import server/verbs { Verbs }
 import ./access { OfficeReading }
 import ./agreement_store
@@ -15,7 +14,7 @@ import ./ledger { BalanceKey, StoredEntry }
 import ./orders
 import ./wire { Items, Paging }
 
-pub fn add_routes(edit router: http.Router<Text>) {
+pub fn add_routes(edit router: access.Router) {
   router.query("GET /balances", list_balances)
   router.query("GET /balances/:processor_id/:ingredient_id", show_balance)
   router.query("GET /balances/:processor_id/:ingredient_id/entries", list_entries)

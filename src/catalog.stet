@@ -3,12 +3,12 @@ import error
 import json { Json }
 import sql { Row }
 import server/db { Page, Tx }
-import server/http { Created, SignedIn }
+import server/http { Created }
 import server/verbs { Verbs }
-import ./access { Office }
+import ./access { KitchenReading, Office }
 import ./wire { Added, Name, Paging, Reference }
 
-pub fn add_routes(edit router: http.Router<Text>) {
+pub fn add_routes(edit router: access.Router) {
   router.read("GET /processors", list_processors)
   router.change("POST /processors", add_processor)
   router.read("GET /distributors", list_distributors)
@@ -22,7 +22,7 @@ pub fn add_routes(edit router: http.Router<Text>) {
 data Named is Json, Row { id: Int, name: Text }
 data NewName is Json { name: Name }
 
-fn list_processors(_: SignedIn<Text>, paging: Paging) -> Page<Named> {
+fn list_processors(_: KitchenReading, paging: Paging) -> Page<Named> {
   db.page<Named>(access.processors(), "id", paging.page())
 }
 
@@ -32,7 +32,7 @@ fn add_processor(office: Office, edit tx: Tx, new: NewName) -> Created<Added> {
     """))
 }
 
-fn list_distributors(_: SignedIn<Text>, paging: Paging) -> Page<Named> {
+fn list_distributors(_: KitchenReading, paging: Paging) -> Page<Named> {
   db.page<Named>(access.distributors(), "id", paging.page())
 }
 
@@ -43,7 +43,7 @@ fn add_distributor(office: Office, edit tx: Tx, new: NewName) -> Created<Added> 
     """))
 }
 
-fn list_ingredients(_: SignedIn<Text>, paging: Paging) -> Page<Named> {
+fn list_ingredients(_: KitchenReading, paging: Paging) -> Page<Named> {
   db.page<Named>(access.ingredients(), "id", paging.page())
 }
 
@@ -60,7 +60,7 @@ fn named(added: Added?) -> Created<Added> {
 
 pub data Product is Json, Row { id: Int, processor_id: Int, code: Text, name: Text }
 
-fn list_products(_: SignedIn<Text>, paging: Paging) -> Page<Product> {
+fn list_products(_: KitchenReading, paging: Paging) -> Page<Product> {
   db.page<Product>(access.products(), "id", paging.page())
 }
 

@@ -12,7 +12,7 @@ import ./catalog
 import ./ledger
 import ./wire { Added, Day, Paging, Reference }
 
-pub fn add_routes(edit router: http.Router<Text>) {
+pub fn add_routes(edit router: access.Router) {
   router.read("GET /donations", list_donations)
   router.change("POST /donations", add_donation)
   router.change("DELETE /donations/:id", delete_donation)

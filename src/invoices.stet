@@ -12,7 +12,7 @@ import ./amounts { SignedCases, SignedUsd, Usd }
 import ./catalog
 import ./wire { Added, Day, Paging, Reference }
 
-pub fn add_routes(edit router: http.Router<Text>) {
+pub fn add_routes(edit router: access.Router) {
   router.read("GET /invoices", list_invoices)
   router.query("GET /invoices/:id", show_invoice)
   router.change("POST /invoices", add_invoice)

@@ -23,7 +23,7 @@ import ./report_check
 import ./reports
 import ./returns
 
-fn add_routes(edit router: http.Router<Text>) {
+fn add_routes(edit router: access.Router) {
   accounts.add_routes(edit router)
   catalog.add_routes(edit router)
   agreement_store.add_routes(edit router)

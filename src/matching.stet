@@ -9,7 +9,7 @@ import ./access { OfficeReading }
 import ./amounts { Usd }
 import ./wire { Day, Paging, Reference }
 
-pub fn add_routes(edit router: http.Router<Text>) {
+pub fn add_routes(edit router: access.Router) {
   router.query("GET /matches", list_matches)
   router.query("GET /missing-discounts", show_missing_discounts)
 }

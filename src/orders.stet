@@ -5,14 +5,14 @@ import json { Json }
 import sql { Row }
 import time { Date }
 import server/db { Page, Tx }
-import server/http { Created, SignedIn }
+import server/http { Created }
 import server/verbs { Verbs }
-import ./access { Office }
+import ./access { KitchenReading, Office }
 import ./amounts { Cases }
 import ./catalog
 import ./wire { Added, Day, Paging, Reference }
 
-pub fn add_routes(edit router: http.Router<Text>) {
+pub fn add_routes(edit router: access.Router) {
   router.read("GET /orders", list_orders)
   router.query("GET /orders/:id", show_order)
   router.change("POST /orders", add_order)
@@ -30,7 +30,7 @@ data Order is Json, Row {
 
 data Filter is http.Query { number: Reference? = none }
 
-fn list_orders(_: SignedIn<Text>, filter: Filter, paging: Paging) -> Page<Order> {
+fn list_orders(_: KitchenReading, filter: Filter, paging: Paging) -> Page<Order> {
   var rows = access.orders()
   if filter.number is some(number) { rows = rows.where("number = {wire.canonical(number)}") }
   db.page<Order>(rows, "id", paging.page())
@@ -51,7 +51,7 @@ pub fn lines_with_deliveries() -> sql.Rows<Line> {
 
 data OrderView is Json { order: format.Flat<Order>, lines: List<Line> }
 
-fn show_order(_: SignedIn<Text>, edit tx: Tx, id: Int) -> OrderView {
+fn show_order(_: KitchenReading, edit tx: Tx, id: Int) -> OrderView {
   order = error.found(tx.find<Order>(access.orders(), id))
   lines = tx.all<Line>(
     "select * from {lines_with_deliveries()} line where order_id = {id} order by product_id"

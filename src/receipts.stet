@@ -5,16 +5,16 @@ import json { Json }
 import sql { Row }
 import time { Date }
 import server/db { Page, Tx }
-import server/http { Created, SignedIn }
+import server/http { Created }
 import server/verbs { Verbs }
-import ./access { Kitchen, Office }
+import ./access { Kitchen, KitchenReading, Office }
 import ./amounts { Cases }
 import ./catalog
 import ./ledger
 import ./returns { Return }
 import ./wire { Added, Day, Paging, Reference }
 
-pub fn add_routes(edit router: http.Router<Text>) {
+pub fn add_routes(edit router: access.Router) {
   router.read("GET /receipts", list_receipts)
   router.query("GET /receipts/:id", show_receipt)
   router.change("POST /receipts", add_receipt)
@@ -31,7 +31,7 @@ data Receipt is Json, Row {
 
 data Filter is http.Query { ticket: Reference? = none }
 
-fn list_receipts(_: SignedIn<Text>, filter: Filter, paging: Paging) -> Page<Receipt> {
+fn list_receipts(_: KitchenReading, filter: Filter, paging: Paging) -> Page<Receipt> {
   var rows = access.receipts()
   if filter.ticket is some(ticket) { rows = rows.where("ticket = {wire.canonical(ticket)}") }
   db.page<Receipt>(rows, "id", paging.page())
@@ -40,7 +40,7 @@ fn list_receipts(_: SignedIn<Text>, filter: Filter, paging: Paging) -> Page<Rece
 data Line is Json, Row { id: Int, order_id: Int, product_id: Int, substitute_for: Int?, cases: Int }
 data ReceiptView is Json { receipt: format.Flat<Receipt>, lines: List<Line>, returns: List<Return> }
 
-fn show_receipt(_: SignedIn<Text>, edit tx: Tx, id: Int) -> ReceiptView {
+fn show_receipt(_: KitchenReading, edit tx: Tx, id: Int) -> ReceiptView {
   receipt = error.found(tx.find<Receipt>(access.receipts(), id))
   lines = tx.all<Line>("""
     select id, order_id, product_id, nullif(ordered_product_id, product_id) as substitute_for, cases

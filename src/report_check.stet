@@ -5,7 +5,6 @@ import json { Json }
 import sql { Row }
 import time { Date }
 import server/db { Tx }
-import server/http
 import server/verbs { Verbs }
 import ./access { OfficeReading }
 import ./amounts { Pounds, Usd }
@@ -13,7 +12,7 @@ import ./ledger
 import ./matching
 import ./reports { Month }
 
-pub fn add_routes(edit router: http.Router<Text>) {
+pub fn add_routes(edit router: access.Router) {
   router.query("GET /reports/:processor_id/:month", show_comparison)
 }
 

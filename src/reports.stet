@@ -3,7 +3,6 @@ import json { Json }
 import sql { Row }
 import time { Date, YearMonth }
 import server/db { Page, Tx }
-import server/http
 import server/row
 import server/verbs { Verbs }
 import ./access { Office, OfficeReading }
@@ -11,7 +10,7 @@ import ./amounts { Pounds, SignedCases, SignedPounds }
 import ./catalog
 import ./wire { Paging }
 
-pub fn add_routes(edit router: http.Router<Text>) {
+pub fn add_routes(edit router: access.Router) {
   router.read("GET /reports", list_reports)
   router.change("PUT /reports/:processor_id/:month", put_report)
   router.change("DELETE /reports/:processor_id/:month", delete_report)

@@ -12,7 +12,7 @@ import ./amounts { Cases }
 import ./ledger
 import ./wire { Added, Day, Reference }
 
-pub fn add_routes(edit router: http.Router<Text>) {
+pub fn add_routes(edit router: access.Router) {
   router.change("POST /returns", add_return)
   router.change("DELETE /returns/:id", delete_return)
 }
