@@ -94,3 +94,27 @@ test "a report doesn't agree while a substitute is billed as the product that wa
       == `misbilled_cases=3 findings=["misbilled"]`
   })
 }
+
+test "a ticket that's billed for a product which never came counts against its own month" {
+  with_catalog(() => {
+    order = order_everything()
+    _ = added(post_donation("D-1", "2027-01-01", cheese, "100"))
+    _ = receive("T-1", "2027-01-31", arrived(order, melt, 3, pizza))
+    _ = receive("T-2", "2027-01-31", arrived(order, pizza, 1))
+    _ = receive("T-3", "2027-02-01", arrived(order, pizza, 1))
+
+    // This is dated February, and bills January's melts twice: as melts, and as pizzas.
+    _ = added(post_invoice("I-1", [
+      billed("T-1", melt, 3, "12"),
+      billed("T-1", pizza, 3, "30"),
+      billed("T-2", pizza, 1, "10"),
+      billed("T-3", pizza, 1, "10"),
+    ]))
+    one_pizza = reported(pizza, 1, [(cheese, 5)])
+    _ = send_report("2027-01", [one_pizza, reported(melt, 3, [(cheese, 6)])])
+    _ = send_report("2027-02", [one_pizza])
+    expect compared("2027-01").json_at("agrees") == "false"
+    expect compared("2027-01").json_at("lines.0.findings") == `["overbilled","excess_discount"]`
+    expect compared("2027-02").json_at("agrees") == "true"
+  })
+}
