@@ -7,8 +7,8 @@ import ./paperwork {
 }
 import ./scene {
   acme, added, admin, agree, arrived, billed, birch, body, bread, cheese, chicken, content, melt,
-  members, metro, patty, pizza, post_donation, post_invoice, post_order, post_receipt, post_return,
-  reported, send_report, valley, with_catalog,
+  invoice_day, members, metro, patty, pizza, post_donation, post_invoice, post_order, post_receipt,
+  post_return, reported, send_report, valley, with_catalog,
 }
 
 with scenarios
@@ -334,13 +334,14 @@ fn Office.compare_forecast(
 }
 
 const match_members: Str = """
-  distributor_id ticket product_id received_cases returned_cases billed_cases misbilled_cases
+  day distributor_id ticket product_id received_cases returned_cases billed_cases misbilled_cases
   unbilled_cases overbilled_cases earned owed given missing excess
   """
 
 fn Office.compare_matches(self) {
   var all = List<Text>(), short = List<Text>(), missing = 0, not_yet_billed = 0
   for id, ticket in paperwork.tickets_of(@papers) {
+    day = paperwork.receipt_for(@papers, id).map(paper => date(paper.day)) else invoice_day
     for product, tally in ticket.tallies {
       found = ticket.verdict(product) else panic("it has a tally")
       cases = [
@@ -353,7 +354,7 @@ fn Office.compare_matches(self) {
       ]
       money = [found.earned, found.owed, tally.given, found.missing, found.excess]
       numbers = cases.map(count => "{count}") + money.map(cents => dollars(cents))
-      row = "{id.distributor} \"T-{id.number}\" {product} {numbers.join(" ")}"
+      row = "\"{day}\" {id.distributor} \"T-{id.number}\" {product} {numbers.join(" ")}"
       all.push(row)
       if found.missing > 0 { short.push(row) }
       missing += found.missing

@@ -159,6 +159,10 @@ pub fn tickets_of(papers: [Paper]) -> Map<TicketId, Ticket> {
   tickets
 }
 
+pub fn receipt_for(papers: [Paper], ticket: TicketId) -> Paper? {
+  papers.first_where(paper => paper.fact is :receipt(id, _) and id == ticket)
+}
+
 fn swaps_of(lines: [Line]) -> List<Swap> {
   var totals = Map<(Int, Int), Int>()
   for line in lines {
@@ -238,17 +242,12 @@ pub fn true_report(papers: [Paper], processor: Int, month: Int) -> Report {
   report
 }
 
-// A product on a ticket belongs to the month that it arrived in. If it didn't, it belongs to its
-// invoices' month, and every invoice is dated February.
+// A ticket belongs to the month that it arrived in. If it didn't, it belongs to its invoices'
+// month, and every invoice is dated February.
 pub fn verdicts_in(papers: [Paper], product: Int, month: Int) -> List<Verdict> {
   tickets_of(papers).filter_map((id, ticket) => {
-    arrival = papers.first_where(paper => {
-      paper.fact is :receipt(other, lines)
-        and other == id
-        and lines.any(line => line.product == product)
-    })
-
-    if (arrival?.day else last_day).ceil_div(2) == month { ticket.verdict(product) } else { none }
+    day = receipt_for(papers, id)?.day else last_day
+    if day.ceil_div(2) == month { ticket.verdict(product) } else { none }
   })
 }
 

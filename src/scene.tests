@@ -161,8 +161,10 @@ pub fn billed(ticket: Str, product_id: Int, cases: Int, discount: Str) -> Text {
   body("<'ticket':'{ticket}','product_id':{product_id},'cases':{cases},'discount':{discount}>")
 }
 
+pub const invoice_day: Str = "2027-02-28"
+
 pub fn post_invoice(number: Str, lines: [Text], from: Int = metro) -> Reply {
-  head = "'distributor_id':{from},'number':'{number}','invoiced_on':'2027-02-28'"
+  head = "'distributor_id':{from},'number':'{number}','invoiced_on':'{invoice_day}'"
   admin().post("/invoices", body("<{head},'lines':[{lines.join(",")}]>"))
 }
 
