@@ -46,6 +46,8 @@ SPEC.md doesn't settle these. Each has the answer that the program gives today.
   closed. Names and products can't be changed or deleted.
 - Invoices match receipts by distributor, delivery ticket and product. Numbers, tickets and codes
   ignore the case of A to Z, and spaces at their ends.
+- All that's billed on a ticket belongs to the day of its receipt, in searches and in reports, even a
+  product that never came. Until there's a receipt, a product has the day of its first invoice.
 - A ticket, an invoice's number and an order's number are each used once for a distributor, a
   donation's once for a balance, and a pickup slip's once for a receipt line.
 - A discount isn't missing until its cases are billed. Too much on one product or ticket doesn't

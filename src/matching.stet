@@ -16,7 +16,7 @@ pub fn add_routes(edit router: access.Router) {
 
 // One product on one delivery ticket, by every receipt, return and invoice that names it.
 pub data Match is Json, Row {
-  day: Date,  // The receipt's, or if there's none, the first invoice's.
+  day: Date,  // That of the ticket's receipt, or if it has none, the first invoice's.
   distributor_id: Int,
   distributor: Text,
   ticket: Text,
@@ -70,8 +70,10 @@ fn tallies(reader: OfficeReading) -> Rows<Tally> {
       from {access.receipts()} join {access.receipt_lines()} on receipt_id = receipt.id
       join {access.returns()} on line_id = receipt_line.id
       union all
-      select distributor_id, ticket, product_id, null, null, invoiced_on, 0, 0, cases, discount, false
+      select distributor_id, ticket, product_id, receipt.id, received_on, invoiced_on,
+        0, 0, cases, discount, false
       from {access.invoices(reader)} join {access.invoice_lines(reader)} on invoice_id = invoice.id
+      left join {access.receipts()} using (distributor_id, ticket)
     ) paper
     group by distributor_id, ticket, product_id
     """

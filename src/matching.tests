@@ -52,7 +52,8 @@ test "nothing is owed for a product that was billed but replaced" {
     found = admin().get("/matches?finding=overbilled")
     expect members(found, "items.0", "product overbilled_cases owed excess")
       == `product="Pizza" overbilled_cases=3 owed=0.00 excess=30.00`
-    expect first_match("product misbilled_cases unbilled_cases")
+    expect found.int_at("items.0.receipt_id") == 1
+    expect members(admin().get("/matches"), "items.1", "product misbilled_cases unbilled_cases")
       == `product="Bread" misbilled_cases=3 unbilled_cases=0`
     expect total_missing() == "0.00"
   })
