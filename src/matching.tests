@@ -139,6 +139,20 @@ test "a return waits for its credit memo, which mustn't take back more than the 
   })
 }
 
+test "a credit memo that's entered before its invoice doesn't show as a missing discount" {
+  with_cheese("100", order => {
+    line = receive("T-1", "2027-02-02", arrived(order, pizza, 10))
+    _ = added(post_return("R-1", "2027-02-03", line, 2))
+    _ = added(post_invoice("C-1", [billed("T-1", pizza, -2, "-20")]))
+    expect first_match("unbilled_cases missing excess")
+      == "unbilled_cases=10 missing=0.00 excess=0.00"
+    expect admin().get("/missing-discounts").json_at("not_yet_billed") == "100.00"
+
+    _ = added(post_invoice("I-1", [billed("T-1", pizza, 10, "70")]))
+    expect total_missing() == "30.00"
+  })
+}
+
 test "the totals cover every page and filter, and an excess doesn't lower them" {
   with_cheese("100", order => {
     _ = added(post_donation("D-2", "2027-02-01", chicken, "100", birch))
