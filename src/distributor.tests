@@ -66,7 +66,7 @@ test "an honest distributor is never accused, however far its paperwork has got"
       var charges = List<Text>()
       for line in deliver(edit rng, order, ticket) {
         sold = rng.below(line.cases + 1)
-        credited = rng.below(min(sold, line.returned) + 1)
+        credited = rng.below(line.returned + 1)  // A credit memo may be entered first.
         for cases in [sold, -credited] {
           charges.push(
             billed(ticket, line.product, cases, "{cases * dollars_per_case(line.product)}")

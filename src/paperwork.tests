@@ -15,6 +15,8 @@ const today = 5
 // Weights are in whole pounds, and prices in tenths of a cent.
 pub data Recipe { ingredient: Int, pounds: Int, mills: Int }
 
+fn Recipe.cents_for(self, pounds: Int) -> Int { (pounds * @mills + 5) / 10 }
+
 // The two distributors use the same ticket numbers.
 pub data TicketId { distributor: Int, number: Int }
 pub data Line { id: Int, order: Int, ordered: Int, product: Int, cases: Int }
@@ -88,7 +90,7 @@ fn Pantry.take_in(edit self, ticket: TicketId, line: Line, recipes: [Recipe]) {
   for recipe in recipes {
     pounds = min(recipe.pounds, @balance(maker_of(line.product), recipe.ingredient))
     @add(maker_of(line.product), recipe.ingredient, -pounds)
-    cents = (pounds * recipe.mills + 5) / 10
+    cents = recipe.cents_for(pounds)
     carried.push(Carried { ingredient: recipe.ingredient, pounds, cents })
   }
 
@@ -138,7 +140,10 @@ pub fn tickets_of(papers: [Paper]) -> Map<TicketId, Ticket> {
         edit ticket = tickets.get_or_insert(id, Ticket {})
         ticket.swaps = swaps_of(lines)
         for line in lines {
-          ticket.tallies.get_or_insert(line.product, Tally {}).received += line.cases
+          edit tally = ticket.tallies.get_or_insert(line.product, Tally {})
+          tally.received += line.cases
+          tally.case_discount =
+            recipes_on(papers, line.product, paper.day).sum(recipe => recipe.cents_for(recipe.pounds))
         }
       }
       :invoice(charges) => for charge in charges {

@@ -7,6 +7,7 @@ import ./amounts { SignedCases }
 pub data Tally {
   received: Size = 0,
   kept: List<Size> = [],  // The discount on each case that wasn't returned, as they were credited.
+  case_discount: Size = 0,  // What a fully credited case earns. It's 0 if none arrived.
   billed: SignedCases = 0,  // This is net of the cases that were taken back.
   taken_back: Size = 0,
   given: Int = 0,
@@ -96,6 +97,13 @@ fn Tally.verdict(self, stand_ins: Size) -> Verdict {
   // The district is never left short once it's billed, and never asks for more than it earned.
   claim if result.unbilled == 0 { @given + result.missing >= @kept.sum() }
   claim if result.missing > 0 { @given + result.missing <= @kept.sum() }
+
+  // Papers that give or take back the whole discount on each of their cases are never called short,
+  // whichever of them have been entered.
+  claim if @given >= (@billed + result.misbilled) * @case_discount
+      and every cents in @kept { cents <= @case_discount } {
+    result.missing == 0
+  }
 
   misbilled = min(stand_ins, max(@kept.size - @billed, 0))
   owed = @kept.first_items(max(@billed + misbilled, 0)).sum()

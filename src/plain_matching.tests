@@ -6,8 +6,8 @@ const bread = 3
 fn two_substitutes() -> Ticket {
   Ticket {
     tallies: Map.of_pairs([
-      (pizza, Tally { received: 2, kept: [1_000, 600] }),
-      (melt, Tally { received: 2, kept: [400, 400], given: 100 }),
+      (pizza, Tally { received: 2, kept: [1_000, 600], case_discount: 1_000 }),
+      (melt, Tally { received: 2, kept: [400, 400], case_discount: 400, given: 100 }),
       (bread, Tally { billed: 3, given: 50 }),
     ]),
     swaps: [melt, pizza].map(product => Swap { product, ordered: bread, cases: 2 }),
