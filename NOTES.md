@@ -52,6 +52,9 @@ SPEC.md doesn't settle these. Each has the answer that the program gives today.
   donation's once for a balance, and a pickup slip's once for a receipt line.
 - A discount isn't missing until its cases are billed. Too much on one product or ticket doesn't
   make up for too little on another.
+- A credit memo may be entered before its invoice. What it takes back is then `not_yet_billed`, up
+  to its cases' whole discount, and `owed` is negative. Anything more is missing, as is a discount
+  that's taken back with no cases, or on a product that never came.
 - If a ticket's invoices bill more of an ordered product than arrived, its substitutes count as
   billed under that code (`misbilled_cases`), and their own discount is owed. Any discount that was
   given under the wrong code shows as an excess on that product.

@@ -118,6 +118,9 @@ fn stand_ins(reader: OfficeReading) -> Rows<StandIn> {
 // A case that hasn't been billed yet isn't missing its discount. The first cases of a line are the
 // fully credited ones, so for each ingredient the billed cases carry their full discount, up to
 // what was earned.
+//
+// If a credit memo is entered before its invoice, the billed cases are negative. So is `owed`, by
+// what the memo took back, up to those cases' full discount.
 pub fn matches(reader: OfficeReading) -> Rows<Match> {
   """
     select tally.*, distributor.name as distributor, processor_id, product.name as product,
@@ -137,8 +140,8 @@ pub fn matches(reader: OfficeReading) -> Rows<Match> {
         and tally.billed_cases < tally.received_cases - tally.returned_cases
     ) swapped
     cross join lateral (
-      select coalesce(sum(earned), 0) as earned, coalesce(sum(least(earned,
-        greatest(tally.billed_cases + swapped.misbilled_cases, 0) * case_discount)), 0) as owed
+      select coalesce(sum(earned), 0) as earned, greatest(least(tally.given, 0), coalesce(sum(
+        least(earned, (tally.billed_cases + swapped.misbilled_cases) * case_discount)), 0)) as owed
       from (
         select sum(discount) as earned, max(case_discount) as case_discount
         from {access.receipt_lines()} join {access.entries()} on line_id = receipt_line.id

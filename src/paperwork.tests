@@ -142,8 +142,8 @@ pub fn tickets_of(papers: [Paper]) -> Map<TicketId, Ticket> {
         for line in lines {
           edit tally = ticket.tallies.get_or_insert(line.product, Tally {})
           tally.received += line.cases
-          tally.case_discount =
-            recipes_on(papers, line.product, paper.day).sum(recipe => recipe.cents_for(recipe.pounds))
+          tally.case_discount = recipes_on(papers, line.product, paper.day)
+            .sum(recipe => recipe.cents_for(recipe.pounds))
         }
       }
       :invoice(charges) => for charge in charges {

@@ -91,8 +91,11 @@ fn Tally.verdict(self, stand_ins: Size) -> Verdict {
   claim min(result.missing, result.excess) == 0
 
   // Every cent that's earned was given, is shown as missing, or is on a case that isn't billed yet.
-  claim result.earned == @given - result.excess + result.missing + waiting.sum()
-  claim result.earned - result.owed == waiting.sum()
+  // That includes cases that a credit memo took back first, for no more than their whole discount.
+  spec taken_early = max(-result.owed, 0)
+  claim result.earned == @given - result.excess + result.missing + waiting.sum() + taken_early
+  claim result.earned - result.owed == waiting.sum() + taken_early
+  claim taken_early <= min(max(result.unbilled - @kept.size, 0) * @case_discount, max(-@given, 0))
 
   // The district is never left short once it's billed, and never asks for more than it earned.
   claim if result.unbilled == 0 { @given + result.missing >= @kept.sum() }
@@ -106,7 +109,13 @@ fn Tally.verdict(self, stand_ins: Size) -> Verdict {
   }
 
   misbilled = min(stand_ins, max(@kept.size - @billed, 0))
-  owed = @kept.first_items(max(@billed + misbilled, 0)).sum()
+  counted = @billed + misbilled
+  owed = if counted >= 0 {
+    @kept.first_items(counted).sum()
+  } else {
+    max(counted * @case_discount, min(@given, 0))
+  }
+
   Verdict {
     misbilled,
     unbilled: max(@kept.size - @billed - misbilled, 0),
