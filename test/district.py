@@ -158,6 +158,13 @@ def run():
         timed("DELETE", path)
     assert call("GET", "/missing-discounts")["total"] == pounds * 4
 
+    # The largest ticket of different substitutes, which haven't been billed yet.
+    call("POST", "/receipts", filled(
+        dict(distributor_id=metro, ticket="WIDE", received_on=START, lines=[]),
+        lambda i: dict(order_id=order, product_id=others[i % 1500],
+                       substitute_for=others[-1 - i // 1500], cases=1)))
+    assert timed("GET", "/missing-discounts")["total"] == pounds * 4
+
 
 log = tempfile.TemporaryFile("a+")
 servers = [
