@@ -158,12 +158,28 @@ def run():
         timed("DELETE", path)
     assert call("GET", "/missing-discounts")["total"] == pounds * 4
 
-    # The largest ticket of different substitutes, which haven't been billed yet.
-    call("POST", "/receipts", filled(
-        dict(distributor_id=metro, ticket="WIDE", received_on=START, lines=[]),
-        lambda i: dict(order_id=order, product_id=others[i % 1500],
-                       substitute_for=others[-1 - i // 1500], cases=1)))
-    assert timed("GET", "/missing-discounts")["total"] == pounds * 4
+    # The largest tickets again, with more and more different substitutes for fewer products. Every
+    # view has to answer, before the ticket is billed and after it's billed as it was ordered.
+    for count in [12, 120, 1500]:
+        ticket = f"S{count}"
+        body = filled(
+            dict(distributor_id=metro, ticket=ticket, received_on=START, lines=[]),
+            lambda i: dict(order_id=order, product_id=others[i % count],
+                           substitute_for=others[-1 - i // count], cases=1))
+        receipt = call("POST", "/receipts", body)["id"]
+
+        def unbilled_products():
+            assert timed("GET", "/missing-discounts")["total"] == pounds * 4
+            assert timed("GET", report)["agrees"] is False
+            return len(timed("GET", f"/matches?ticket={ticket}&finding=unbilled&limit=500")["items"])
+
+        assert unbilled_products() == min(count, 500)
+        invoice = add("/invoices", distributor_id=metro, number=ticket, invoiced_on=START, lines=[
+            dict(ticket=ticket, product_id=line["substitute_for"], cases=1, discount=0)
+            for line in body["lines"]])
+        assert unbilled_products() == 0
+        for path in [f"/invoices/{invoice}", f"/receipts/{receipt}"]:
+            call("DELETE", path)
 
 
 log = tempfile.TemporaryFile("a+")
