@@ -332,5 +332,13 @@ pub Migrations is db.Schema {
         drop index entry_by_donation, entry_by_line
         """,
     ).ignorable(),
+    // Matching looks up each product's lines on a receipt.
+    db.step(
+      "index_receipt_lines_by_product",
+      """
+        create index receipt_line_by_product on receipt_line (receipt_id, product_id);
+        drop index receipt_line_by_receipt
+        """,
+    ).ignorable(),
   ]
 }

@@ -38,6 +38,96 @@ pub data Match is Json, Row {
   excess: Usd,
 }
 
+// What one line of a receipt, a return or an invoice says about a product on a ticket.
+data Paper is Row {
+  distributor_id: Int,
+  ticket: Text,
+  product_id: Int,
+  receipt_id: Int?,
+  received_on: Date?,
+  invoiced_on: Date?,
+  received: Int,
+  returned: Int,
+  billed: Int,
+  given: Usd,
+}
+
+fn papers(reader: OfficeReading) -> Rows<Paper> {
+  """
+    select distributor_id, ticket, product_id, receipt_id, received_on, null::date as invoiced_on,
+      cases as received, 0 as returned, 0 as billed, 0 as given
+    from {access.receipts()} join {access.receipt_lines()} on receipt_id = receipt.id
+    union all
+    select distributor_id, ticket, product_id, receipt_id, received_on, null,
+      0, case_return.cases, 0, 0
+    from {access.receipts()} join {access.receipt_lines()} on receipt_id = receipt.id
+    join {access.returns()} on line_id = receipt_line.id
+    union all
+    select distributor_id, ticket, product_id, receipt.id, received_on, invoiced_on,
+      0, 0, cases, discount
+    from {access.invoices(reader)} join {access.invoice_lines(reader)} on invoice_id = invoice.id
+    left join {access.receipts()} using (distributor_id, ticket)
+    """
+}
+
+// A row is either the cases of a product that replaced another, or a product whose cases and
+// invoices differ. The second kind has no `first_line`, and is its own `ordered_product_id`.
+data Swap is Row {
+  distributor_id: Int,
+  ticket: Text,
+  product_id: Int,
+  ordered_product_id: Int,
+  first_line: Int?,
+  cases: Int,
+  not_billed: Int,
+  // How many more were billed than arrived, leaving out returns that a credit memo has taken back.
+  spare: Int,
+}
+
+fn swaps_and_differences(reader: OfficeReading) -> Rows<Swap> {
+  """
+    select distributor_id, ticket, product_id, ordered_product_id,
+      min(receipt_line.id) as first_line, sum(cases)::bigint as cases,
+      0::bigint as not_billed, 0::bigint as spare
+    from {access.receipts()} join {access.receipt_lines()} on receipt_id = receipt.id
+    where product_id <> ordered_product_id
+    group by distributor_id, ticket, product_id, ordered_product_id
+    union all
+    select distributor_id, ticket, product_id, product_id, null, 0,
+      greatest(sum(received - returned - billed), 0)::bigint,
+      greatest(sum(billed - received) + least(sum(returned), sum(greatest(-billed, 0))), 0)::bigint
+    from {papers(reader)} paper
+    group by distributor_id, ticket, product_id having sum(received - returned - billed) <> 0
+    """
+}
+
+data StandIn is Row { distributor_id: Int, ticket: Text, product_id: Int, cases: Int }
+
+// For each substitute, how many of its cases the ticket's invoices may have billed as the product
+// that was ordered. Each of that product's spare cases counts for one substitute. They go first to
+// a product that replaced fewer others, since fewer codes could have billed it, and then in the
+// order of the lines.
+//
+// This and `tallies` bring a ticket's rows together by sorting, and never by a join. Postgres
+// expects a ticket to be small, so it would work out one side again for each row of the other.
+fn stand_ins(reader: OfficeReading) -> Rows<StandIn> {
+  """
+    select distributor_id, ticket, product_id,
+      greatest(0, least(wanted, spare + wanted - sum(wanted) over (
+        partition by distributor_id, ticket, ordered_product_id order by codes, first_line
+      )))::bigint as cases
+    from (
+      select distributor_id, ticket, product_id, ordered_product_id, first_line,
+        count(first_line) over arrived as codes,
+        least(cases, max(not_billed) over arrived) as wanted, max(spare) over ordered as spare
+      from {swaps_and_differences(reader)} listed
+      window arrived as (partition by distributor_id, ticket, product_id),
+        ordered as (partition by distributor_id, ticket, ordered_product_id)
+    ) swap
+    where wanted > 0 and spare > 0
+    """
+}
+
 data Tally is Row {
   day: Date,
   distributor_id: Int,
@@ -47,8 +137,7 @@ data Tally is Row {
   received_cases: Int,
   returned_cases: Int,
   billed_cases: Int,
-  taken_back_cases: Int,  // By credit memos. `billed_cases` is net of these.
-  has_substitutes: Bool,
+  misbilled_cases: Int,
   given: Usd,
 }
 
@@ -57,61 +146,15 @@ fn tallies(reader: OfficeReading) -> Rows<Tally> {
     select coalesce(min(received_on), min(invoiced_on)) as day, distributor_id, ticket, product_id,
       min(receipt_id) as receipt_id, sum(received)::bigint as received_cases,
       sum(returned)::bigint as returned_cases, sum(billed)::bigint as billed_cases,
-      sum(greatest(-billed, 0))::bigint as taken_back_cases,
-      bool_or(is_substitute) as has_substitutes, sum(given) as given
+      least(sum(stand_in), greatest(sum(received - returned - billed), 0))::bigint as misbilled_cases,
+      sum(given) as given
     from (
-      select distributor_id, ticket, product_id, receipt_id, received_on, null::date as invoiced_on,
-        cases as received, 0 as returned, 0 as billed, 0 as given,
-        product_id <> ordered_product_id as is_substitute
-      from {access.receipts()} join {access.receipt_lines()} on receipt_id = receipt.id
+      select *, 0 as stand_in from {papers(reader)} paper
       union all
-      select distributor_id, ticket, product_id, receipt_id, received_on, null,
-        0, case_return.cases, 0, 0, false
-      from {access.receipts()} join {access.receipt_lines()} on receipt_id = receipt.id
-      join {access.returns()} on line_id = receipt_line.id
-      union all
-      select distributor_id, ticket, product_id, receipt.id, received_on, invoiced_on,
-        0, 0, cases, discount, false
-      from {access.invoices(reader)} join {access.invoice_lines(reader)} on invoice_id = invoice.id
-      left join {access.receipts()} using (distributor_id, ticket)
-    ) paper
+      select distributor_id, ticket, product_id, null, null, null, 0, 0, 0, 0, cases
+      from {stand_ins(reader)} stand_in
+    ) counted
     group by distributor_id, ticket, product_id
-    """
-}
-
-data StandIn is Row { receipt_id: Int, product_id: Int, cases: Int }
-
-// For each substitute, how many of its cases the ticket's invoices may have billed as the product
-// that was ordered. That shows as more of that product billed than arrived, leaving out returns
-// that a credit memo has taken back.
-//
-// Each of those spare cases counts for one substitute. They go first to a product that replaced
-// fewer others, since fewer codes could have billed it, and then in the order of the lines.
-fn stand_ins(reader: OfficeReading) -> Rows<StandIn> {
-  """
-    select receipt.id as receipt_id, shared.product_id, shared.cases
-    from {access.receipts()} cross join lateral (
-      select product_id, greatest(0, least(wanted, spare + wanted - sum(wanted) over (
-        partition by ordered_product_id order by codes, first_line)))::bigint as cases
-      from (
-        select line.product_id, ordered_product_id, first_line,
-          count(*) over (partition by line.product_id) as codes,
-          least(line.cases, greatest(0,
-            arrived.received_cases - arrived.returned_cases - arrived.billed_cases)) as wanted,
-          coalesce(ordered.billed_cases - ordered.received_cases
-            + least(ordered.returned_cases, ordered.taken_back_cases), 0) as spare
-        from (
-          select product_id, ordered_product_id, min(id) as first_line, sum(cases) as cases
-          from {access.receipt_lines()}
-          where receipt_id = receipt.id and product_id <> ordered_product_id
-          group by product_id, ordered_product_id
-        ) line
-        join {tallies(reader)} arrived on arrived.product_id = line.product_id
-          and arrived.distributor_id = receipt.distributor_id and arrived.ticket = receipt.ticket
-        left join {tallies(reader)} ordered on ordered.product_id = line.ordered_product_id
-          and ordered.distributor_id = receipt.distributor_id and ordered.ticket = receipt.ticket
-      ) swap
-    ) shared
     """
 }
 
@@ -124,7 +167,6 @@ fn stand_ins(reader: OfficeReading) -> Rows<StandIn> {
 pub fn matches(reader: OfficeReading) -> Rows<Match> {
   """
     select tally.*, distributor.name as distributor, processor_id, product.name as product,
-      misbilled_cases,
       greatest(received_cases - returned_cases - billed_cases - misbilled_cases, 0) as unbilled_cases,
       greatest(billed_cases - received_cases + returned_cases, 0) as overbilled_cases,
       earned, owed, greatest(owed - given, 0) as missing, greatest(given - owed, 0) as excess
@@ -132,16 +174,8 @@ pub fn matches(reader: OfficeReading) -> Rows<Match> {
     join {access.distributors()} on distributor.id = distributor_id
     join {access.products()} on product.id = product_id
     cross join lateral (
-      select least(coalesce(sum(stand_in.cases), 0), greatest(0,
-        tally.received_cases - tally.returned_cases - tally.billed_cases))::bigint as misbilled_cases
-      from {stand_ins(reader)} stand_in
-      where stand_in.receipt_id = tally.receipt_id and stand_in.product_id = tally.product_id
-        and tally.has_substitutes
-        and tally.billed_cases < tally.received_cases - tally.returned_cases
-    ) swapped
-    cross join lateral (
       select coalesce(sum(earned), 0) as earned, greatest(least(tally.given, 0), coalesce(sum(
-        least(earned, (tally.billed_cases + swapped.misbilled_cases) * case_discount)), 0)) as owed
+        least(earned, (tally.billed_cases + tally.misbilled_cases) * case_discount)), 0)) as owed
       from (
         select sum(discount) as earned, max(case_discount) as case_discount
         from {access.receipt_lines()} join {access.entries()} on line_id = receipt_line.id
