@@ -130,6 +130,8 @@ server doesn't start if one is wrong.
   compared with a model that follows one case at a time. Its paperwork is generated, with two
   processors, two distributors, several orders, tickets of several lines, substitutes, returns,
   credit memos, wrong codes, late entries and deletions.
+- That no route leaves a record off its statement, or a delivery on terms that aren't its
+  agreement's. This search finds the routes by itself, so it covers new ones too.
 - That with ample balances, a distributor that bills correctly is never shown as owing anything, and
   each discount that's kept back is shown. On some tickets with substitutes, that's as
   `not_yet_billed` (NOTES.md, question 5).

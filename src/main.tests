@@ -1,12 +1,13 @@
 // Tests of every route at once, and of failures.
 import sim
+import sql
 import server/access_test { Customer }
 import server/request_search
 import server/scenarios { Reply }
 import ./scene {
-  acme, added, admin, agree, arrived, billed, body, cheese, content, hire, melt, members,
-  order_everything, pizza, post_donation, post_invoice, post_order, post_receipt, post_return,
-  receive, reported, send_report, with_catalog,
+  acme, added, admin, agree, arrived, billed, body, cheese, content, database_accepts, hire, melt,
+  members, order_everything, pizza, post_donation, post_invoice, post_order, post_receipt,
+  post_return, receive, reported, send_report, with_catalog,
 }
 
 with scenarios
@@ -49,9 +50,54 @@ test "each role is refused the routes that aren't its own" {
 // A search takes most of a minute, so all 128 seeds would take too long.
 type FewSeeds = u8 where it < 4
 
-test "no request panics or gets a 500" (seed: FewSeeds) {
+// Fails a commit, with a 500, if it leaves a record off a statement or a delivery on the wrong
+// terms. It reads everything, so it's only for tests.
+const settled_check: Sql = """
+  do $do$ declare name text; begin
+    create function check_settled() returns trigger language plpgsql as $$ begin
+      if exists (
+        with credited as (
+          select receipt_line.id, ingredient_id, pounds_per_case, price_per_pound
+          from receipt join receipt_line on receipt_id = receipt.id
+          join content on agreement_id = (
+            select id from agreement
+            where product_id = receipt_line.product_id and starts_on <= received_on
+            order by starts_on desc limit 1))
+        select 1 from (
+          select id, null::bigint, null::bigint, ingredient_id, null::numeric, null::numeric
+          from donation
+          union all
+          select null, id, null, ingredient_id, pounds_per_case, price_per_pound from credited
+          union all
+          select null, line_id, case_return.id, ingredient_id, pounds_per_case, price_per_pound
+          from case_return join credited on credited.id = line_id
+          union all
+          select donation_id, line_id, return_id, ingredient_id, pounds_per_case, price_per_pound
+          from entry
+        ) listed group by listed.* having count(*) <> 2
+      ) then raise 'A route did not settle the ledger.';
+      end if;
+      return null;
+    end $$;
+    foreach name in array array['donation', 'agreement', 'content', 'receipt_line', 'case_return']
+    loop
+      execute format('create constraint trigger settled after insert or update or delete on %I
+        deferrable initially deferred for each row execute function check_settled()', name);
+    end loop;
+  end $do$
+  """
+
+fn with_settled_check(scene: fn()) {
+  with_catalog(() => {
+    expect database_accepts("{settled_check}")
+    scene()
+  })
+}
+
+// This finds each route by itself too, so it catches a new one that forgets `ledger.settle`.
+test "no request panics, gets a 500 or leaves the ledger unsettled" (seed: FewSeeds) {
   set_time_limit(10m)
-  request_search.run(with_catalog, seed, set_up_staff, requests: 400)
+  request_search.run(with_settled_check, seed, set_up_staff, requests: 400)
 }
 
 test "whatever fails, a receipt that's sent again is credited once" {
