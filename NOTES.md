@@ -18,7 +18,15 @@ SPEC.md doesn't settle these. Each has the answer that the program gives today.
    in `not_yet_billed` and not in the missing total, in three cases. The invoice left out
    returned cases of the ordered product, with no credit memo. Or the ordered product also arrived
    as a substitute for another. Or two substitutes each replaced several products, and were billed
-   partly under their own codes. A product on that ticket then shows as `overbilled`.
+   partly under their own codes. A product on that ticket then shows as `overbilled`. It can also
+   go the other way: an invoice that's canceled and issued again looks like a credit for the
+   ordered product's returned cases, so a substitute that isn't billed yet can show as missing.
+   To be sure, an invoice's line would have to say which delivered line it's for.
+6. **Should "Acme", "acme" and "Acme " be one name?** Today they're three, and none can be changed
+   or deleted. A donation that's entered under the wrong one credits nothing until it's entered
+   again.
+7. **Should a report agree while a product that it leaves out is overbilled?** It does, if that
+   product used none of the district's weight in the month. `/matches` still shows it.
 
 ## Rules that must always hold
 1. A case earns a discount only if a kitchen received it, and the product that arrived contains
@@ -75,4 +83,5 @@ SPEC.md doesn't settle these. Each has the answer that the program gives today.
   on Earth. Dates are in the years 2000 to 2999.
 - A line of an order, a receipt or a return has at most 100,000 cases. A case has at most 1,000 lb
   of an ingredient, at up to $1,000 a pound, and a donation is at most 100,000,000 lb.
-- `ADMIN_TOKEN` can't be revoked by a route. Change the setting and restart.
+- `ADMIN_TOKEN` can't be revoked by a route. Change the setting and restart. A token that was
+  handed out for its account, number 1, is separate, and works until it's revoked.

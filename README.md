@@ -104,13 +104,14 @@ the request fails and saves nothing.
   its awaited cases, on its due day's terms, or today's if it's overdue. Orders that are loaded by
   due day are served that way. They share the balance or their total need, whichever is less, and
   `used_up_by` is the one that takes the last pound.
-- **A report** `agrees` just when the cases, weights and stated balances that were loaded for it all
-  match, and their invoices have nothing to correct.
+- **A report** `agrees` just when its stated balances match, and so do the cases and weights of each
+  product that was loaded for it, and those products' invoices have nothing to correct.
 
 **The amount that's missing is worked out in SQL, so it isn't proved.** Its rule is, in the plain
 version in src/plain_matching.stet, and the server is tested against that. There, a billed case
 counts for at most one substitute. Every cent that's earned was given, is shown as missing, or is on
-a case that's shown as unbilled. No more is asked for than was earned.
+a case that's shown as unbilled. Paying what's missing never gives more than was earned. Nothing is
+missing if every case that counts as billed or taken back had its whole discount.
 
 ### Checked by the database, at every write
 - No balance is below zero. Each new line of a statement has the balance before it plus its own
@@ -133,8 +134,8 @@ server doesn't start if one is wrong.
 - That no route leaves a record off its statement, or a delivery on terms that aren't its
   agreement's. This search finds the routes by itself, so it covers new ones too.
 - That with ample balances, a distributor that bills correctly is never shown as owing anything, and
-  each discount that's kept back is shown. On some tickets with substitutes, that's as
-  `not_yet_billed` (NOTES.md, question 5).
+  each discount that's kept back is shown. Some tickets with substitutes are exceptions (NOTES.md,
+  question 5).
 - Roles, that a token is shown only once, that a revoked one can't finish a write, and the limit on
   a body.
 - Writes at the same time, from one copy or two, and retries after crashes and lost replies.
