@@ -1,7 +1,10 @@
+import random { Rng }
+import sql
 import tasks
 import server/scenarios { Reply, anonymous }
 import ./scene {
-  add_named, added, admin, body, hire, post_donation, with_old_database, with_server,
+  add_named, added, admin, body, database_accepts, hire, post_donation, with_old_database,
+  with_server,
 }
 
 with scenarios
@@ -129,5 +132,84 @@ test "an upgrade keeps two processors of one name, each with its own balance" {
     expect is_taken(add_named("/processors", "ACME"))
     _ = added(add_named("/processors", "Birch"))
     expect names_in("/processors") == ["Acme", "acme ", "Birch"]
+  })
+}
+
+// ## Every spelling
+// Two names are the same just when two numbers would be, which is what `wire.canonical` says.
+
+// These make only four different names, so the spellings often meet.
+fn any_spelling(edit rng: Rng) -> Text {
+  edges = ["", " ", "\t ", "\u{a0}", "\u{3000}\n"]
+  words = ["az", "AZ", "aZ", "a z", "A Z", "azé", "AZé", "AZÉ"]
+  (before, after) = (edges[rng.below(edges.size)], edges[rng.below(edges.size)])
+  "{before}{words[rng.below(words.size)]}{after}"
+}
+
+test "an upgrade keeps every name, and a new one is refused just when its list has a match" (
+  seed: u8,
+) {
+  var rng = random.new(seed)
+  old_names = Set.of(List.filled_by(rng.below(7), _ => any_spelling(edit rng))).keys()
+  records: Sql = """
+    with names as (select name from unnest({old_names}::text[]) name),
+      processors as (insert into processor (name) select name from names),
+      distributors as (insert into distributor (name) select name from names)
+    insert into ingredient (name) select name from names
+    """
+  after_upgrade(records, () => {
+    for path in lists {
+      var names = copy old_names
+      for _ in 0..6 {
+        name = any_spelling(edit rng)
+        if names.any(other => wire.canonical(other) == wire.canonical(name)) {
+          expect is_taken(add_named(path, name))
+        } else {
+          _ = added(add_named(path, name))
+          names.push(name)
+        }
+      }
+
+      expect names_in(path) == names
+      for at in 0..old_names.size { expect admin().get(path).int_at("items.{at}.id") == at + 1 }
+    }
+  })
+}
+
+type NameTable {}
+
+test "the database refuses a second spelling, whichever route adds or renames it" {
+  tables: List<sql.Fragment<NameTable>> = ["processor", "distributor", "ingredient"]
+  with_server(() => {
+    for list in tables {
+      expect database_accepts("insert into {list} (name) values ('Acme'), ('Birch')")
+      expect not database_accepts("insert into {list} (name) values ('acme ')")
+      expect not database_accepts("insert into {list} (name) values ('Cedar'), ('CEDAR')")
+      expect not database_accepts("update {list} set name = ' ACME' where name = 'Birch'")
+    }
+  })
+}
+
+// Unicode's first 65,536 characters have all of its spaces.
+test "the database ignores the same spaces and letter cases in a name as a number does" {
+  var names: List<Text> = ["x"], seen = Set.of([wire.canonical("x")]), refused = List<Text>()
+  for code in 1..=0xffff {
+    char = Char.of(u32(code)) else continue
+    name = "{char}x{char}"
+    if seen.has(wire.canonical(name)) { refused.push(name) }
+    seen.add(wire.canonical(name))
+    names.push(name)
+  }
+
+  expect refused.size == 25 + 26  // the spaces, and a to z
+  with_server(() => {
+    expect database_accepts(
+      "insert into processor (name) select unnest({names}::text[]) on conflict do nothing"
+    )
+    left_out = scene.select("""
+      select name from unnest({names}::text[]) with ordinality sent (name, position)
+      where not exists (select 1 from processor where name = sent.name) order by position
+      """)
+    expect left_out.map(cells => cells[0] else panic("no name is null")) == refused
   })
 }
