@@ -22,10 +22,7 @@ SPEC.md doesn't settle these. Each has the answer that the program gives today.
    go the other way: an invoice that's canceled and issued again looks like a credit for the
    ordered product's returned cases, so a substitute that isn't billed yet can show as missing.
    To be sure, an invoice's line would have to say which delivered line it's for.
-6. **Should "Acme", "acme" and "Acme " be one name?** Today they're three, and none can be changed
-   or deleted. A donation that's entered under the wrong one credits nothing until it's entered
-   again.
-7. **Should a report agree while a product that it leaves out is overbilled?** It does, if that
+6. **Should a report agree while a product that it leaves out is overbilled?** It does, if that
    product used none of the district's weight in the month. `/matches` still shows it.
 
 ## Rules that must always hold
@@ -40,6 +37,9 @@ SPEC.md doesn't settle these. Each has the answer that the program gives today.
 6. The forecast never promises the same pound to two orders.
 7. Only the office changes donations, agreements, invoices and reports.
 8. A token that's been revoked or replaced changes nothing, even by a request that it had begun.
+9. No new processor, distributor or ingredient differs from another in its list only by the case of
+   A to Z, or by spaces at its ends.
+10. An upgrade loses nothing, and changes no amount.
 
 ## Other rules
 - One server and its database hold one district.
@@ -53,7 +53,12 @@ SPEC.md doesn't settle these. Each has the answer that the program gives today.
 - Deleting is permanent, and a receipt's returns go with it. An order with deliveries can only be
   closed. Names and products can't be changed or deleted.
 - Invoices match receipts by distributor, delivery ticket and product. Numbers, tickets and codes
-  ignore the case of A to Z, and spaces at their ends.
+  ignore the case of A to Z, and spaces at their ends. Those are any of Unicode's, such as a
+  no-break space.
+- The names of processors, distributors and ingredients are compared in the same way, each within
+  its own list, and are shown as they were typed. Products' and accounts' names may repeat.
+- If a database already has a name in several spellings, each keeps its id and its records, and can
+  still be used. They aren't merged, so a donation under one credits only that one's deliveries.
 - All that's billed on a ticket belongs to the day of its receipt, in searches and in reports, even a
   product that never came. Until there's a receipt, a product has the day of its first invoice.
 - A ticket, an invoice's number and an order's number are each used once for a distributor, a

@@ -70,7 +70,7 @@ The example shows most bodies.
 | `GET`, `POST /donations` | office | |
 | `GET /orders`, `/orders/:id`; `POST /orders`; `PATCH /orders/:id` | kitchen reads, office writes | `PATCH` takes `due_on` or `is_closed` |
 | `DELETE /receipts/:id`, `/returns/:id`, `/invoices/:id`, `/donations/:id`, `/orders/:id` | office | To correct a mistake, delete the record and enter it again |
-| `GET`, `POST /processors`, `/distributors`, `/ingredients`, `/products` | kitchen reads, office writes | |
+| `GET`, `POST /processors`, `/distributors`, `/ingredients`, `/products` | kitchen reads, office writes | A processor, a distributor or an ingredient gets 409 `name_taken` if its list has that name, ignoring the case of A to Z and spaces at its ends |
 | `GET /products/:id/agreements`; `PUT`, `DELETE /products/:id/agreements/:starts_on` | kitchen reads, office writes | An agreement holds until the product's next one starts |
 | `GET`, `POST /accounts`; `POST`, `DELETE /accounts/:id/token` | director | An account is `{"name":"Ann","role":"kitchen"}` |
 | `GET /healthz` | anyone | |
@@ -120,6 +120,8 @@ missing if every case that counts as billed or taken back had its whole discount
   or a return follows from the line's terms. Nothing is on a statement twice.
 - A discount belongs to a receipt, no more cases go back than came, and no document's number is used
   twice.
+- No new processor, distributor or ingredient matches another in its list, ignoring the case of A to
+  Z and spaces at its ends.
 
 It doesn't check that a line's terms are the agreement's, that its discount is right, or that no
 record is left off. The upgrade that adds these checks adds up the stored balances once, and the
@@ -136,6 +138,8 @@ server doesn't start if one is wrong.
 - That with ample balances, a distributor that bills correctly is never shown as owing anything, and
   each discount that's kept back is shown. Some tickets with substitutes are exceptions (NOTES.md,
   question 5).
+- That names ignore the same spaces and letter cases as numbers do, and that the upgrade keeps names
+  that were already doubled, with their ids and balances.
 - Roles, that a token is shown only once, that a revoked one can't finish a write, and the limit on
   a body.
 - Writes at the same time, from one copy or two, and retries after crashes and lost replies.

@@ -54,6 +54,7 @@ fn add_ingredient(office: Office, edit tx: Tx, new: NewName) -> Created<Added> {
     """))
 }
 
+// Nothing is added if the list has that name in any spelling, by its index in database.stet.
 fn named(added: Added?) -> Created<Added> {
   Created(added else fail error.conflict("That name is taken.", code: "name_taken"))
 }

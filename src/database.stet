@@ -340,5 +340,49 @@ pub Migrations is db.Schema {
         drop index receipt_line_by_receipt
         """,
     ).ignorable(),
+    // This is `wire.canonical`, for names, which are stored as they were typed. It lists Unicode's
+    // spaces and the letters, since `upper` and patterns depend on the database's locale.
+    db.step(
+      "create_canonical",
+      """
+        create function canonical(name text) returns text language sql immutable return translate(
+          btrim(name, U&'\\0009\\000A\\000B\\000C\\000D\\0020\\0085\\00A0\\1680'
+            || U&'\\2000\\2001\\2002\\2003\\2004\\2005\\2006\\2007\\2008\\2009\\200A'
+            || U&'\\2028\\2029\\202F\\205F\\3000'),
+          'abcdefghijklmnopqrstuvwxyz', 'ABCDEFGHIJKLMNOPQRSTUVWXYZ')
+        """,
+    ).ignorable(),
+    // A list may already have a name in several spellings. The index leaves out all but the first,
+    // which is enough to refuse any more, since no name is ever changed or deleted.
+    db.step(
+      "one_processor_for_a_name",
+      """
+        alter table processor add column is_old_double boolean not null default false;
+        update processor set is_old_double = true where id in (
+          select id from processor except select min(id) from processor group by canonical(name));
+        create unique index one_processor_for_a_name on processor (canonical(name))
+          where not is_old_double
+        """,
+    ).ignorable(),
+    db.step(
+      "one_distributor_for_a_name",
+      """
+        alter table distributor add column is_old_double boolean not null default false;
+        update distributor set is_old_double = true where id in (
+          select id from distributor except select min(id) from distributor group by canonical(name));
+        create unique index one_distributor_for_a_name on distributor (canonical(name))
+          where not is_old_double
+        """,
+    ).ignorable(),
+    db.step(
+      "one_ingredient_for_a_name",
+      """
+        alter table ingredient add column is_old_double boolean not null default false;
+        update ingredient set is_old_double = true where id in (
+          select id from ingredient except select min(id) from ingredient group by canonical(name));
+        create unique index one_ingredient_for_a_name on ingredient (canonical(name))
+          where not is_old_double
+        """,
+    ).ignorable(),
   ]
 }
