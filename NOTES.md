@@ -13,16 +13,7 @@ SPEC.md doesn't settle these. Each has the answer that the program gives today.
    its true date, does credit the deliveries since that date.
 4. **Do balances expire, or move between processors?** No. They carry over from year to year, and
    only donations, deliveries and returns move them.
-5. **Which cases did an invoice bill, when a ticket with substitutes can be read in two ways?** We
-   go by the counts, as the rules below say. So a substitute can stay `unbilled`, with its discount
-   in `not_yet_billed` and not in the missing total, in three cases. The invoice left out
-   returned cases of the ordered product, with no credit memo. Or the ordered product also arrived
-   as a substitute for another. Or two substitutes each replaced several products, and were billed
-   partly under their own codes. A product on that ticket then shows as `overbilled`. It can also
-   go the other way: an invoice that's canceled and issued again looks like a credit for the
-   ordered product's returned cases, so a substitute that isn't billed yet can show as missing.
-   To be sure, an invoice's line would have to say which delivered line it's for.
-6. **Should a report agree while a product that it leaves out is overbilled?** It does, if that
+5. **Should a report agree while a product that it leaves out is overbilled?** It does, if that
    product used none of the district's weight in the month. `/matches` still shows it.
 
 ## Rules that must always hold
@@ -74,6 +65,9 @@ SPEC.md doesn't settle these. Each has the answer that the program gives today.
 - In that count, a returned case stops counting as arrived once a credit memo takes it back. Each
   spare billed case counts for one substitute: first those that replaced the fewest products on the
   ticket, and then in the order of its lines.
+- An invoice's line doesn't say which delivered line it bills, since distributors' papers don't. So
+  that count can misread some tickets, and the owner has chosen not to refine it. README.md says
+  which, and how the office settles one.
 - A receipt is accepted even if it's more than was ordered, or the order is closed. Each line has to
   be a product on that order, or a substitute for one.
 - A return doesn't reopen an order. Cases that are sent to replace it go on a new receipt.

@@ -83,6 +83,37 @@ The example shows most bodies.
 - A write that's repeated with the same `Idempotency-Key` header gets its first reply, except that
   each request for a token makes a new one.
 
+## Tickets that can be misread
+Distributors may bill a substitute under the code of the product that was ordered, and their papers
+don't say which delivered line they're billing. So the service goes by the counts: if more of the
+ordered product was billed than arrived, it takes the extra cases for the substitutes. That can
+misread a ticket that has substitutes, in either direction.
+
+**Too little can show as missing.** A substitute was billed under the ordered product's code, but its
+discount stays in `not_yet_billed`. That can happen when:
+- the invoice left out returned cases of the ordered product, with no credit memo
+- the ordered product also arrived as a substitute for another, or
+- two substitutes each replaced several products, and were billed partly under their own codes.
+
+**Too much can show as missing.** A substitute hasn't been billed yet, but its discount shows as
+missing. That can happen when some of the ordered product went back, and its invoice was canceled by
+a credit memo and issued again, since the memo looks like a credit for the returned cases. It can
+also happen when the ordered product was simply billed for more cases than came.
+
+In all of those, a product on the ticket shows in `/matches?finding=overbilled`. **A ticket that's
+only partly billed can be off either way** with no such sign, if a substitute was billed under the
+ordered product's code. Those cases may be taken for the ordered product's own, or for another
+substitute's.
+
+The office can settle a misread ticket in two ways:
+- **Delete the invoice, and enter it again with each line under the product that arrived.** It can
+  keep its number. Do the same for a credit memo that's under the wrong product.
+- **Delete a canceled invoice together with the memo that canceled it.** Keep the one that replaced
+  it.
+
+If the distributor really billed cases that never came, neither helps, and it has to correct its
+invoice.
+
 ## What's proved, and what's tested
 A proof can't see into SQL. So each proof covers a calculation, for whatever records it's given, and
 loading and saving those records is checked or tested.
@@ -136,8 +167,8 @@ server doesn't start if one is wrong.
 - That no route leaves a record off its statement, or a delivery on terms that aren't its
   agreement's. This search finds the routes by itself, so it covers new ones too.
 - That with ample balances, a distributor that bills correctly is never shown as owing anything, and
-  each discount that's kept back is shown. Some tickets with substitutes are exceptions (NOTES.md,
-  question 5).
+  each discount that's kept back is shown. The tickets that can be misread are exceptions, and so
+  both ways of settling one are tested.
 - That names ignore the same spaces and letter cases as numbers do, and that the upgrade keeps names
   that were already doubled, with their ids and balances.
 - Roles, that a token is shown only once, that a revoked one can't finish a write, and the limit on

@@ -80,7 +80,7 @@ test "an honest distributor is never accused, however far its paperwork has got"
   })
 }
 
-// These are the tickets that NOTES.md's fifth question leaves open.
+// README.md lists these among the tickets that can be misread.
 fn can_be_read_two_ways(lines: [Line]) -> Bool {
   swaps = lines.filter(line => line.product != line.ordered)
   swaps.any(swap => swaps.any(other => other.product == swap.ordered))
@@ -118,4 +118,44 @@ test "every discount that's kept back is shown, whichever code a case is billed 
   })
 
   expect plain_tickets > 100
+}
+
+test "the office can settle any misread ticket, in the two ways that README.md gives" {
+  set_time_limit(2m)
+  var rng = random.new(3), too_little = 0, too_much = 0
+  with_ample_balances(order => {
+    for number in 0..200 {
+      ticket = "T-{number}"
+      var as_printed = List<Text>(), as_arrived = List<Text>(), canceled = List<Text>()
+      var kept_back = 0
+      for line in deliver(edit rng, order, ticket) {
+        // A line may be billed in part, or not yet. Its returned cases are left out.
+        kept = line.cases - line.returned
+        sold = if rng.chance(0.7) { kept } else { rng.below(kept + 1) }
+        code = if rng.chance(0.7) { line.ordered } else { line.product }
+        as_printed.push(billed(ticket, code, sold, "0"))
+        canceled.push(billed(ticket, code, -sold, "0"))
+        as_arrived.push(billed(ticket, line.product, sold, "0"))
+        kept_back += sold * dollars_per_case(line.product)
+      }
+
+      var papers = List<Int>()
+      if rng.chance(0.5) {
+        papers.push(added(post_invoice("OLD-{number}", as_printed)))
+        papers.push(added(post_invoice("MEMO-{number}", canceled)))
+      }
+
+      papers.push(added(post_invoice(ticket, as_printed)))
+      path = "/missing-discounts?ticket={ticket}"
+      misread = whole_dollars(admin().get(path), "total") - kept_back
+      if misread < 0 { too_little += 1 }
+      if misread > 0 { too_much += 1 }
+
+      for id in papers { expect admin().delete("/invoices/{id}").status() == 204 }
+      _ = added(post_invoice(ticket, as_arrived))
+      expect whole_dollars(admin().get(path), "total") == kept_back
+    }
+  })
+
+  expect too_little > 10 and too_much > 10
 }

@@ -1,8 +1,8 @@
 import server/scenarios
 import ./scene {
   added, admin, arrived, billed, birch, bread, cheese, chicken, melt, members, metro,
-  order_everything, patty, pizza, post_donation, post_invoice, post_receipt, post_return, receive,
-  valley, with_catalog,
+  order_everything, patty, pizza, post_donation, post_invoice, post_order, post_receipt,
+  post_return, receive, valley, with_catalog,
 }
 
 with scenarios
@@ -180,5 +180,50 @@ test "the totals cover every page and filter, and an excess doesn't lower them" 
     }
 
     expect admin().get("/matches?finding=excess").text_at("items.0.ticket") == "T-2"
+  })
+}
+
+// ## Tickets that the counts misread, and how the office settles them
+
+// Ten cases of bread are ordered. Five come, with five of pizza for the rest, and two of the bread
+// go back.
+fn with_mixed_ticket(steps: fn()) {
+  with_catalog(() => {
+    _ = added(post_donation("D-1", "2027-02-01", cheese, "100"))
+    order = added(post_order("PO-1", "2027-02-02", [(bread, 10)]))
+    lines = [arrived(order, bread, 5), arrived(order, pizza, 5, bread)]
+    receipt = admin().get("/receipts/{added(post_receipt("T-1", "2027-02-02", lines))}")
+    _ = added(post_return("R-1", "2027-02-03", receipt.int_at("lines.0.id"), 2))
+    steps()
+  })
+}
+
+fn totals() -> Text {
+  shown = admin().get("/missing-discounts")
+  "{shown.json_at("total")} missing, {shown.json_at("not_yet_billed")} not yet billed"
+}
+
+test "too little is missing until an invoice is entered again under the products that arrived" {
+  with_mixed_ticket(() => {
+    invoice = added(post_invoice("I-1", [billed("T-1", bread, 8, "0")]))
+    expect totals() == "30.00 missing, 20.00 not yet billed"
+    expect admin().get("/matches?finding=overbilled").text_at("items.0.product") == "Bread"
+
+    expect admin().delete("/invoices/{invoice}").status() == 204
+    _ = added(post_invoice("I-1", [billed("T-1", bread, 3, "0"), billed("T-1", pizza, 5, "0")]))
+    expect totals() == "50.00 missing, 0.00 not yet billed"
+  })
+}
+
+test "too much is missing until a canceled invoice is deleted with its memo" {
+  with_mixed_ticket(() => {
+    canceled = added(post_invoice("I-1", [billed("T-1", bread, 5, "0")]))
+    memo = added(post_invoice("C-1", [billed("T-1", bread, -5, "0")]))
+    _ = added(post_invoice("I-2", [billed("T-1", bread, 5, "0")]))
+    expect totals() == "20.00 missing, 30.00 not yet billed"
+    expect admin().get("/matches?finding=overbilled").text_at("items.0.product") == "Bread"
+
+    for id in [canceled, memo] { expect admin().delete("/invoices/{id}").status() == 204 }
+    expect totals() == "0.00 missing, 50.00 not yet billed"
   })
 }
