@@ -1,20 +1,7 @@
 # Notes
 
 ## Open questions
-SPEC.md doesn't settle these. Each has the answer that the program gives today.
-
-1. **What does a case earn when the balance covers only part of it?** It takes the weight that's
-   left, and earns that weight's value. If processors credit whole cases only, the last case of
-   each balance will show a missing discount that isn't owed.
-2. **Which cases go back when a delivery was only partly credited?** The ones credited last, so
-   cases that carried nothing go first.
-3. **Does weight that arrives later credit an earlier delivery?** No. A delivery draws on the
-   balance as it stood on its own day. But a donation or an agreement that's *entered* late, with
-   its true date, does credit the deliveries since that date.
-4. **Do balances expire, or move between processors?** No. They carry over from year to year, and
-   only donations, deliveries and returns move them.
-5. **Should a report agree while a product that it leaves out is overbilled?** It does, if that
-   product used none of the district's weight in the month. `/matches` still shows it.
+None.
 
 ## Rules that must always hold
 1. A case earns a discount only if a kitchen received it, and the product that arrived contains
@@ -36,6 +23,15 @@ SPEC.md doesn't settle these. Each has the answer that the program gives today.
 - One server and its database hold one district.
 - A case's discount is its weight times the agreed price, for each ingredient, to the nearest cent.
   Half a cent rounds up. An invoice has to match to the cent.
+- A case that the balance covers only in part takes the weight that's left, and earns that weight's
+  value.
+- When a delivery was only partly credited, the cases that were credited last go back first,
+  beginning with any that carried nothing.
+- A delivery draws on the balance as it stood on its own day, so weight that arrives later doesn't
+  credit it. A donation or an agreement that's *entered* late, with its true date, does credit the
+  deliveries since that date.
+- Balances never expire, or move between processors. They carry over from year to year, and only
+  donations, deliveries and returns move them.
 - A delivery gets the agreement that's in force on the day it arrives. A substitute gets its own
   agreement, and draws on its own processor's balance.
 - Within a day, donations count first, and then receipts and returns in the order they were entered.
@@ -78,9 +74,10 @@ SPEC.md doesn't settle these. Each has the answer that the program gives today.
   that used that weight. It only `agrees` once the month's deliveries of its products have been
   billed correctly: every kept case once, under its own code, with neither too little discount nor
   too much.
+- A report can agree while a product that it leaves out is overbilled, if that product used none of
+  the district's weight in the month. The overbilling is the distributor's, and `/matches` shows it.
 - A donation, a receipt, a return or a report can't be for a day or month that hasn't begun anywhere
   on Earth. Dates are in the years 2000 to 2999.
 - A line of an order, a receipt or a return has at most 100,000 cases. A case has at most 1,000 lb
   of an ingredient, at up to $1,000 a pound, and a donation is at most 100,000,000 lb.
-- `ADMIN_TOKEN` can't be revoked by a route. Change the setting and restart. A token that was
-  handed out for its account, number 1, is separate, and works until it's revoked.
+- `ADMIN_TOKEN` can't be revoked by a route. Change the setting and restart.

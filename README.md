@@ -15,7 +15,7 @@ number of copies can share a database.
 | Setting | |
 |-|-|
 | `DATABASE_URL` | A Postgres database, version 14 or later |
-| `ADMIN_TOKEN` | The first director's token, of at least 16 bytes |
+| `ADMIN_TOKEN` | The first director's token, of at least 16 bytes. Its account is number 1. A token that was handed out for that account still works after this setting changes, until it's replaced, or revoked by `DELETE /accounts/1/token` |
 | `HOST`, `PORT` | Where it listens, by default 127.0.0.1 and 8080 |
 | `HOSTS` | The names that it answers to, if it's called by name |
 
@@ -175,4 +175,4 @@ server doesn't start if one is wrong.
   a body.
 - Writes at the same time, from one copy or two, and retries after crashes and lost replies.
 
-NOTES.md has the open questions and the smaller rules.
+NOTES.md has the rules that must always hold, and the smaller ones.

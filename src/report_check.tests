@@ -118,3 +118,12 @@ test "a ticket that's billed for a product which never came counts against its o
     expect compared("2027-02").json_at("agrees") == "true"
   })
 }
+
+test "a report agrees while a product that it leaves out, which drew no weight, is overbilled" {
+  with_deliveries(() => {
+    _ = added(post_invoice("I-1", [billed("T-1", pizza, 8, "80"), billed("T-2", bread, 11, "0")]))
+    _ = send_report("2027-01", [reported(pizza, 10, [(cheese, 50)])])
+    expect compared("2027-01").json_at("agrees") == "true"
+    expect admin().get("/matches?finding=overbilled").text_at("items.0.product") == "Bread"
+  })
+}
