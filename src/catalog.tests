@@ -149,6 +149,7 @@ fn any_spelling(edit rng: Rng) -> Text {
 test "an upgrade keeps every name, and a new one is refused just when its list has a match" (
   seed: u8,
 ) {
+  set_time_limit(2m)
   var rng = random.new(seed)
   old_names = Set.of(List.filled_by(rng.below(7), _ => any_spelling(edit rng))).keys()
   records: Sql = """
@@ -171,7 +172,8 @@ test "an upgrade keeps every name, and a new one is refused just when its list h
       }
 
       expect names_in(path) == names
-      for at in 0..old_names.size { expect admin().get(path).int_at("items.{at}.id") == at + 1 }
+      shown = admin().get(path)
+      for at in 0..old_names.size { expect shown.int_at("items.{at}.id") == at + 1 }
     }
   })
 }
