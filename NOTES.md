@@ -18,6 +18,12 @@ None.
 9. No new processor, distributor or ingredient differs from another in its list only by the case of
    A to Z, or by spaces at its ends.
 10. An upgrade loses nothing, and changes no amount.
+11. No cent is claimed twice. Every missing cent is in exactly one place: unclaimed, open on one
+    claim, or written off. That survives corrections, and requests at the same time.
+12. A claim's line's `paid`, `open`, `written_off` and `cleared` add up to its `amount`, and none is
+    negative.
+13. Making, writing off or deleting a claim changes no balance, no report and no `missing`.
+14. Only the director writes off a claim, or undoes that. Kitchens neither see nor change claims.
 
 ## Other rules
 - One server and its database hold one district.
@@ -48,8 +54,9 @@ None.
   still be used. They aren't merged, so a donation under one credits only that one's deliveries.
 - All that's billed on a ticket belongs to the day of its receipt, in searches and in reports, even a
   product that never came. Until there's a receipt, a product has the day of its first invoice.
-- A ticket, an invoice's number and an order's number are each used once for a distributor, a
-  donation's once for a balance, and a pickup slip's once for a receipt line.
+- A ticket and the number of an invoice, an order or a claim are each used once for a distributor, a
+  donation's once for a balance, and a pickup slip's once for a receipt line. A payment's number is
+  an invoice's.
 - A discount isn't missing until its cases are billed. Too much on one product or ticket doesn't
   make up for too little on another.
 - A credit memo may be entered before its invoice. What it takes back is then `not_yet_billed`, up
@@ -76,8 +83,27 @@ None.
   too much.
 - A report can agree while a product that it leaves out is overbilled, if that product used none of
   the district's weight in the month. The overbilling is the distributor's, and `/matches` shows it.
-- A donation, a receipt, a return or a report can't be for a day or month that hasn't begun anywhere
-  on Earth. Dates are in the years 2000 to 2999.
+- A claim takes all that's unclaimed on the matches that it chooses. Its lines keep their ticket, day,
+  product, amount and invoices' numbers as they were then, with the invoices in the order entered.
+- Unless a claim names its ticket, it holds back a match that has misbilled cases while that ticket
+  shows an excess. The excess may be on any processor's product. If everything is held back, there's
+  nothing to claim.
+- What a match is missing is shared among its claims' lines in the order the claims were entered,
+  whatever their days, each up to its unpaid amount. The rest of that amount is `cleared`, and comes
+  back if the shortfall does. A written-off claim keeps its place, and can still be paid.
+- A payment goes to its claim's lines in order, up to each one's share, and then again up to each
+  one's unpaid amount. Its invoice has one line for each that got something, and deleting that invoice
+  undoes it. An ordinary invoice never counts as `paid`.
+- A claim or a payment whose number has been used gets 409, even if there's also nothing to claim or
+  too little unpaid.
+- Writing off a claim again replaces the day and the reason, which can't be blank. A claim with
+  nothing open can be written off too, which covers whatever comes back.
+- A claim with a payment or a write-off can't be deleted, and neither can be for a day before it.
+- `/claim-ages` lists the distributors that have something open now. `on` only changes the day that's
+  counted to, which is otherwise today in UTC. A claim that's after that day is in `up_to_30`.
+- A donation, a receipt, a return, a report, a claim, a payment or a write-off can't be for a day or
+  month that hasn't begun anywhere on Earth. Dates are in the years 2000 to 2999.
 - A line of an order, a receipt or a return has at most 100,000 cases. A case has at most 1,000 lb
-  of an ingredient, at up to $1,000 a pound, and a donation is at most 100,000,000 lb.
+  of an ingredient, at up to $1,000 a pound, and a donation is at most 100,000,000 lb. A payment has
+  the limit of an invoice's line, which is $100,000,000,000.
 - `ADMIN_TOKEN` can't be revoked by a route. Change the setting and restart.
