@@ -109,9 +109,22 @@ pub Director is verbs.Caller<Identity> {
 
 // A caller who only reads takes no turn.
 pub type KitchenReading = SignedIn<Identity>
-pub type OfficeReading = verbs.HasRole<Identity, 1>
 pub type DirectorReading = verbs.HasRole<Identity, 2>
 expect Int(Role.office) == 1 and Int(Role.director) == 2
+
+pub check OfficeReading {}
+
+pub OfficeReading is verbs.Caller<Identity> {
+  checks = []
+  role = Int(Role.office)
+  never_refuses = true
+
+  fn admit(take _by: SignedIn<Identity>, _given: (), edit _tx: verbs.NoDatabase) -> OfficeReading {
+    OfficeReading {}
+  }
+}
+
+pub fn Office.reader(self) -> OfficeReading { OfficeReading {} }
 
 // ## Tables
 // The whole district shares its rows. A plain function reads a table, and a caller's method
@@ -208,6 +221,16 @@ pub type InvoiceLines {}
 InvoiceLines is tables.Shared { name = "invoice_line" }
 pub fn invoice_lines(_: OfficeReading) -> Rows<InvoiceLines> { InvoiceLines.rows().read_only() }
 pub fn Office.invoice_lines(self) -> Writable<InvoiceLines> { InvoiceLines.rows() }
+
+pub type Claims {}
+Claims is tables.Shared { name = "claim" }
+pub fn claims(_: OfficeReading) -> Rows<Claims> { Claims.rows().read_only() }
+pub fn Office.claims(self) -> Writable<Claims> { Claims.rows() }
+
+pub type ClaimLines {}
+ClaimLines is tables.Shared { name = "claim_line" }
+pub fn claim_lines(_: OfficeReading) -> Rows<ClaimLines> { ClaimLines.rows().read_only() }
+pub fn Office.claim_lines(self) -> Writable<ClaimLines> { ClaimLines.rows() }
 
 pub type Reports {}
 Reports is tables.Shared { name = "report" }

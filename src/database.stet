@@ -384,5 +384,33 @@ pub Migrations is db.Schema {
           where not is_old_double
         """,
     ).ignorable(),
+    // A claim's lines are kept as they were made, in the order of their ids. What has become of
+    // each is worked out when it's read, so no correction has to remember the claims.
+    db.step(
+      "create_claim",
+      """
+        create table claim (
+          id bigserial primary key,
+          distributor_id bigint not null references distributor,
+          number text not null,
+          claimed_on date not null,
+          unique (number, distributor_id),
+          unique (id, distributor_id));
+        create table claim_line (
+          id bigserial primary key,
+          claim_id bigint not null,
+          distributor_id bigint not null,
+          ticket text not null,
+          day date not null,
+          product_id bigint not null references product,
+          amount numeric(19, 2) not null check (amount > 0),
+          invoices text[] not null,
+          foreign key (claim_id, distributor_id) references claim (id, distributor_id)
+            on delete cascade,
+          unique (ticket, distributor_id, product_id, claim_id));
+        create index claim_line_by_claim on claim_line (claim_id)
+        """,
+    ).ignorable(),
+    db_rules.on_update("claim_lines_never_change", "claim_line", "false").ignorable(),
   ]
 }

@@ -13,6 +13,7 @@ import ./accounts
 import ./agreement_store
 import ./balance_views
 import ./catalog
+import ./claims
 import ./database
 import ./donations
 import ./invoices
@@ -33,6 +34,7 @@ fn add_routes(edit router: access.Router) {
   returns.add_routes(edit router)
   invoices.add_routes(edit router)
   matching.add_routes(edit router)
+  claims.add_routes(edit router)
   balance_views.add_routes(edit router)
   reports.add_routes(edit router)
   report_check.add_routes(edit router)

@@ -7,6 +7,7 @@ import server/http
 import server/verbs { Verbs }
 import ./access { OfficeReading }
 import ./amounts { Usd }
+import ./shares { ClaimedMatch }
 import ./wire { Day, Paging, Reference }
 
 pub fn add_routes(edit router: access.Router) {
@@ -189,9 +190,9 @@ pub fn matches(reader: OfficeReading) -> Rows<Match> {
 
 // On a long history Postgres would compile `matches` to machine code, which takes about a second
 // more than it saves. This turns that off until the transaction ends.
-fn skip_compiling(edit tx: Tx) { _ = tx.one<Text>("select set_config('jit', 'off', true)") }
+pub fn skip_compiling(edit tx: Tx) { _ = tx.one<Text>("select set_config('jit', 'off', true)") }
 
-data Scope is http.Query {
+pub data Scope is http.Query {
   distributor_id: Int? = none,
   processor_id: Int? = none,
   ticket: Reference? = none,
@@ -199,8 +200,8 @@ data Scope is http.Query {
   to: Day? = none,
 }
 
-fn matches_in(reader: OfficeReading, scope: Scope) -> Rows<Match> {
-  var rows = matches(reader)
+pub fn matches_in(reader: OfficeReading, scope: Scope) -> Rows<ClaimedMatch> {
+  var rows = shares.claimed_matches(reader)
   if scope.distributor_id is some(id) { rows = rows.where("distributor_id = {id}") }
   if scope.processor_id is some(id) { rows = rows.where("processor_id = {id}") }
   if scope.ticket is some(ticket) { rows = rows.where("ticket = {wire.canonical(ticket)}") }
@@ -209,12 +210,13 @@ fn matches_in(reader: OfficeReading, scope: Scope) -> Rows<Match> {
   rows
 }
 
-type Finding = missing | excess | unbilled | overbilled
+type Finding = missing | unclaimed | excess | unbilled | overbilled
 data Having is http.Query { finding: Finding? = none }
 
-fn with_finding(rows: Rows<Match>, finding: Finding) -> Rows<Match> {
+fn with_finding(rows: Rows<ClaimedMatch>, finding: Finding) -> Rows<ClaimedMatch> {
   rows.where(match finding {
     :missing => "missing > 0"
+    :unclaimed => "unclaimed > 0"
     :excess => "excess > 0"
     :unbilled => "unbilled_cases > 0"
     :overbilled => "overbilled_cases > 0"
@@ -227,22 +229,31 @@ fn list_matches(
   scope: Scope,
   having: Having,
   paging: Paging,
-) -> Page<Match> {
+) -> Page<ClaimedMatch> {
   skip_compiling(edit tx)
   var rows = matches_in(reader, scope)
   if having.finding is some(finding) { rows = with_finding(rows, finding) }
-  tx.page<Match>(rows, "day, distributor_id, ticket, product_id", paging.page())
+  tx.page<ClaimedMatch>(rows, "day, distributor_id, ticket, product_id", paging.page())
 }
 
-data Debt is Json, Row { distributor_id: Int, distributor: Text, missing: Usd, not_yet_billed: Usd }
+data Debt is Json, Row {
+  distributor_id: Int,
+  distributor: Text,
+  missing: Usd,
+  unclaimed: Usd,
+  claimed: Usd,
+  not_yet_billed: Usd,
+}
 
 // The totals cover every page. Too much discount on one line doesn't hide too little on another.
 data MissingDiscounts is Json {
   total: Usd,
+  unclaimed: Usd,
+  claimed: Usd,
   // Earned on cases that no invoice has billed. If it lingers, a ticket may have been mistyped.
   not_yet_billed: Usd,
   by_distributor: List<Debt>,
-  items: List<Match>,
+  items: List<ClaimedMatch>,
   next: Text?,
 }
 
@@ -255,16 +266,18 @@ fn show_missing_discounts(
   skip_compiling(edit tx)
   rows = matches_in(reader, scope)
   by_distributor = tx.all<Debt>("""
-    select distributor_id, distributor, sum(missing) as missing,
-      sum(earned - owed) as not_yet_billed
+    select distributor_id, distributor, sum(missing) as missing, sum(unclaimed) as unclaimed,
+      sum(claimed) as claimed, sum(earned - owed) as not_yet_billed
     from {rows} matched
     group by distributor_id, distributor having sum(missing + earned - owed) > 0
     order by distributor_id
     """)
   short = with_finding(rows, :missing)
-  page = tx.page<Match>(short, "day, distributor_id, ticket, product_id", paging.page())
+  page = tx.page<ClaimedMatch>(short, "day, distributor_id, ticket, product_id", paging.page())
   MissingDiscounts {
     total: by_distributor.sum(debt => debt.missing),
+    unclaimed: by_distributor.sum(debt => debt.unclaimed),
+    claimed: by_distributor.sum(debt => debt.claimed),
     not_yet_billed: by_distributor.sum(debt => debt.not_yet_billed),
     by_distributor,
     items: page.items,

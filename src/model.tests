@@ -6,9 +6,9 @@ import ./paperwork {
   Charge, Fact, Line, Order, Paper, Recipe, Report, TicketId, dates, last_day, pantry_after,
 }
 import ./scene {
-  acme, added, admin, agree, arrived, billed, birch, body, bread, cheese, chicken, content, melt,
-  invoice_day, members, metro, patty, pizza, post_donation, post_invoice, post_order, post_receipt,
-  post_return, reported, send_report, valley, with_catalog,
+  acme, added, admin, agree, arrived, billed, birch, body, bread, cheese, chicken, content, each_of,
+  melt, invoice_day, members, metro, patty, pizza, post_donation, post_invoice, post_order,
+  post_receipt, post_return, reported, send_report, valley, with_catalog,
 }
 
 with scenarios
@@ -275,13 +275,6 @@ fn Office.act(edit self, action: Action) {
 }
 
 // ## Comparing
-
-// Shows some members of each object in the list at this path.
-fn each_of(reply: Reply, path: Str, names: Str) -> List<Text> {
-  List.filled_by(reply.int_at("{path}.size"), at => {
-    names.words().map(name => reply.json_at("{path}.{at}.{name}")).join(" ")
-  })
-}
 
 fn Office.compare_balances(self) {
   pantry = pantry_after(@papers)

@@ -168,6 +168,18 @@ pub fn post_invoice(number: Str, lines: [Text], from: Int = metro) -> Reply {
   admin().post("/invoices", body("<{head},'lines':[{lines.join(",")}]>"))
 }
 
+// `choice` has any more members, as in ",'ticket':'T-1'".
+pub fn post_claim(
+  number: Str,
+  day: Str,
+  choice: Str = "",
+  from: Int = metro,
+  client: TestClient = admin(),
+) -> Reply {
+  head = "'distributor_id':{from},'number':'{number}','claimed_on':'{day}'"
+  client.post("/claims", body("<{head}{choice}>"))
+}
+
 // Each item is an ingredient and its pounds.
 fn amounts(items: [(Int, Int)]) -> Text {
   items.map(((id, pounds)) => body("<'ingredient_id':{id},'pounds':{pounds}>")).join(",")
@@ -190,6 +202,13 @@ pub fn send_report(
 // Shows some members of the object at this path, as in "cases=2 given=20.00".
 pub fn members(reply: Reply, path: Str, names: Str) -> Text {
   names.words().map(name => "{name}={reply.json_at("{path}.{name}")}").join(" ")
+}
+
+// Shows some members of each object in the list at this path.
+pub fn each_of(reply: Reply, path: Str, names: Str) -> List<Text> {
+  List.filled_by(reply.int_at("{path}.size"), at => {
+    names.words().map(name => reply.json_at("{path}.{at}.{name}")).join(" ")
+  })
 }
 
 pub fn select(query: Sql) -> List<List<Text?>> {

@@ -1,0 +1,85 @@
+import tasks
+import server/scenarios
+import ./autumn { missing, order, refusal, with_claim, with_short_invoices }
+import ./scene {
+  added, admin, arrived, billed, birch, chicken, each_of, order_everything, patty, pizza,
+  post_claim, post_donation, post_invoice, receive, valley,
+}
+
+with scenarios
+
+fn unclaimed_tickets() -> List<Text> {
+  each_of(admin().get("/matches?finding=unclaimed"), "items", "ticket unclaimed")
+}
+
+test "a claim takes all that's unclaimed, which leaves nothing for the next" {
+  with_short_invoices(() => {
+    expect missing("total claimed unclaimed") == "total=160.00 claimed=0.00 unclaimed=160.00"
+    _ = added(post_claim("C-1", "2026-10-01"))
+    expect missing("total claimed unclaimed") == "total=160.00 claimed=160.00 unclaimed=0.00"
+    expect each_of(admin().get("/missing-discounts"), "items", "missing claimed unclaimed")
+      == ["100.00 100.00 0.00", "60.00 60.00 0.00"]
+    expect unclaimed_tickets() == []
+    expect refusal(post_claim("C-2", "2026-10-01")) == "422 nothing_to_claim"
+
+    // The number that was refused is still free.
+    _ = added(post_invoice("I-3", [billed("T-2", pizza, 14, "0")]))
+    expect unclaimed_tickets() == [`"T-2" 140.00`]
+    _ = added(post_claim("C-2", "2026-11-01"))
+    expect missing("total claimed unclaimed") == "total=300.00 claimed=300.00 unclaimed=0.00"
+  })
+}
+
+test "of claims that are sent at once, just one is made" {
+  set_time_limit(3m)
+  with_short_invoices(() => {
+    statuses = simulate(only: [], () => {
+      tasks.map_index(3, at => post_claim("C-{at}", "2026-10-01").status())
+    })
+
+    expect statuses.sorted() == [201, 422, 422]
+    expect scene.select("select sum(amount) from claim_line") == [["160.00"]]
+  })
+}
+
+// Adds a patty from Birch on Metro's T-3, and a pizza on Valley's own T-1.
+fn add_other_shortfalls() {
+  _ = added(post_donation("D-2", "2026-08-03", chicken, "1000", birch))
+  _ = receive("T-3", "2026-09-22", arrived(order, patty, 1))
+  _ = added(post_invoice("I-3", [billed("T-3", patty, 1, "0")]))
+  _ = receive("T-1", "2026-09-08", arrived(order_everything(valley), pizza, 1), valley)
+  _ = added(post_invoice("V-1", [billed("T-1", pizza, 1, "0")], valley))
+}
+
+test "a claim chooses matches as the list does, and only its own distributor's" {
+  (choice, split) = each(
+    ("", "175.00 0.00"),
+    (",'processor_id':{birch}", "15.00 160.00"),
+    (",'ticket':' t-1'", "100.00 75.00"),
+    (",'from':'2026-09-15'", "75.00 100.00"),
+    (",'to':'2026-09-15'", "160.00 15.00"),
+  )
+  with_short_invoices(() => {
+    add_other_shortfalls()
+    _ = added(post_claim("C-1", "2026-10-01", choice))
+    expect each_of(admin().get("/missing-discounts"), "by_distributor", "claimed unclaimed")
+      == [split, "0.00 10.00"]
+  })
+}
+
+test "a claim's number is used once for a distributor, however it's typed" {
+  with_claim(_ => {
+    expect refusal(post_claim(" c-1", "2026-10-02")) == "409 already_recorded"
+    add_other_shortfalls()
+    expect refusal(post_claim("c-1 ", "2026-10-02")) == "409 already_recorded"
+    _ = added(post_claim("C-1", "2026-10-02", from: valley))
+  })
+}
+
+test "a claim needs a distributor, and a day that has begun" {
+  with_short_invoices(() => {
+    expect refusal(post_claim("C-1", "2026-10-01", from: 99)) == "422 unknown_distributor"
+    expect refusal(post_claim("C-1", "2027-03-02")) == "422 future_day"
+    _ = added(post_claim("C-1", "2027-03-01"))
+  })
+}
