@@ -8,7 +8,10 @@ import ./catalog
 import ./matching { Scope }
 import ./wire { Added, Day, Reference }
 
-pub fn add_routes(edit router: access.Router) { router.change("POST /claims", add_claim) }
+pub fn add_routes(edit router: access.Router) {
+  router.change("POST /claims", add_claim)
+  router.change("DELETE /claims/:id", delete_claim)
+}
 
 data NewClaim is Json {
   distributor_id: Int,
@@ -58,4 +61,9 @@ fn add_claim(office: Office, edit tx: Tx, new: NewClaim) -> Created<Added> {
     tx.one<Int>("select id from {access.claim_lines(reader)} where claim_id = {added.id} limit 1")
   wire.check(line is not none, "There's nothing to claim.", "nothing_to_claim")
   Created(added)
+}
+
+// This is for a claim that was entered by mistake.
+fn delete_claim(office: Office, edit tx: Tx, id: Int) {
+  tx.must_change("delete from {office.claims()} where id = {id}")
 }

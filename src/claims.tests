@@ -83,3 +83,13 @@ test "a claim needs a distributor, and a day that has begun" {
     _ = added(post_claim("C-1", "2027-03-01"))
   })
 }
+
+test "deleting a claim frees its number, and what it had claimed" {
+  with_claim(id => {
+    expect admin().delete("/claims/{id}").status() == 204
+    expect admin().get("/claims/{id}").status() == 404
+    expect admin().delete("/claims/{id}").status() == 404
+    expect missing("total claimed unclaimed") == "total=160.00 claimed=0.00 unclaimed=160.00"
+    _ = added(post_claim("C-1", "2026-10-01"))
+  })
+}

@@ -13,6 +13,7 @@ import ./accounts
 import ./agreement_store
 import ./balance_views
 import ./catalog
+import ./claim_views
 import ./claims
 import ./database
 import ./donations
@@ -35,6 +36,7 @@ fn add_routes(edit router: access.Router) {
   invoices.add_routes(edit router)
   matching.add_routes(edit router)
   claims.add_routes(edit router)
+  claim_views.add_routes(edit router)
   balance_views.add_routes(edit router)
   reports.add_routes(edit router)
   report_check.add_routes(edit router)

@@ -13,6 +13,7 @@ data Asked is Row {
   distributor_id: Int,
   ticket: Text,
   product_id: Int,
+  amount: Usd,
   unpaid: Usd,
 }
 
@@ -47,5 +48,34 @@ pub fn claimed_matches(reader: OfficeReading) -> Rows<ClaimedMatch> {
         ) asking
       ) shared
     ) taken
+    """
+}
+
+// What has become of an amount that was claimed. The other parts add up to it.
+pub data Split is Json, Row { amount: Usd, open: Usd, cleared: Usd }
+
+pub data LineSplit is Row { id: Int, claim_id: Int, split: Split }
+
+// Works a ticket at a time, so that a claim costs no more to read as the history grows. As in
+// matching.stet, a ticket's rows are brought together by sorting. A line's match may be gone.
+pub fn lines(reader: OfficeReading) -> Rows<LineSplit> {
+  """
+    select id, claim_id, amount, share as open, unpaid - share as cleared
+    from (select distinct claim_id, distributor_id, ticket from {access.claim_lines(reader)}) named
+    cross join lateral (
+      select id, claim_id as asked_by, amount, unpaid, {share} as share
+      from (
+        select *, sum(shortfall) over (partition by product_id) as missing
+        from (
+          select id, claim_id, distributor_id, ticket, product_id, amount, unpaid, 0 as shortfall
+          from {asked(reader)} line
+          union all
+          select null, null, distributor_id, ticket, product_id, 0, 0, missing
+          from {matching.matches(reader)} matched
+        ) listed
+        where listed.distributor_id = named.distributor_id and listed.ticket = named.ticket
+      ) asking
+    ) shared
+    where asked_by = claim_id
     """
 }

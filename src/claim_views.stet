@@ -1,0 +1,87 @@
+// How each claim stands today.
+import error
+import format
+import json { Json }
+import sql { Row, Rows }
+import time { Date }
+import server/db { Page, Tx }
+import server/http
+import server/verbs { Verbs }
+import ./access { OfficeReading }
+import ./matching
+import ./shares { Split }
+import ./wire { Paging, Reference }
+
+pub fn add_routes(edit router: access.Router) {
+  router.query("GET /claims", list_claims)
+  router.query("GET /claims/:id", show_claim)
+}
+
+type Status = open | settled
+Status is Json
+Status is Row
+
+data Summary is Json, Row {
+  id: Int,
+  distributor_id: Int,
+  number: Text,
+  claimed_on: Date,
+  status: Status,
+  split: format.Flat<Split>,
+}
+
+fn summaries(reader: OfficeReading) -> Rows<Summary> {
+  """
+    select claim.*, total.*, case when open > 0 then 'open' else 'settled' end as status
+    from {access.claims(reader)}
+    cross join lateral (
+      select coalesce(sum(amount), 0) as amount, coalesce(sum(open), 0) as open,
+        coalesce(sum(cleared), 0) as cleared
+      from {shares.lines(reader)} line where line.claim_id = claim.id
+    ) total
+    """
+}
+
+data Filter is http.Query {
+  distributor_id: Int? = none,
+  number: Reference? = none,
+  status: Status? = none,
+}
+
+fn list_claims(
+  reader: OfficeReading,
+  edit tx: Tx,
+  filter: Filter,
+  paging: Paging,
+) -> Page<Summary> {
+  matching.skip_compiling(edit tx)
+  var rows = summaries(reader)
+  if filter.distributor_id is some(id) { rows = rows.where("distributor_id = {id}") }
+  if filter.number is some(number) { rows = rows.where("number = {wire.canonical(number)}") }
+  if filter.status is some(status) { rows = rows.where("status = {status}") }
+  tx.page<Summary>(rows, "id", paging.page())
+}
+
+data Line is Json, Row {
+  ticket: Text,
+  day: Date,
+  product_id: Int,
+  product: Text,
+  invoices: List<Text>,
+  split: format.Flat<Split>,
+}
+
+data ClaimView is Json { summary: format.Flat<Summary>, lines: List<Line> }
+
+fn show_claim(reader: OfficeReading, edit tx: Tx, id: Int) -> ClaimView {
+  matching.skip_compiling(edit tx)
+  summary = error.found(tx.find<Summary>(summaries(reader), id))
+  lines = tx.all<Line>("""
+    select ticket, day, product_id, product.name as product, invoices, line.*
+    from {shares.lines(reader)} line
+    join {access.claim_lines(reader)} on claim_line.id = line.id
+    join {access.products()} on product.id = product_id
+    where line.claim_id = {id} order by line.id
+    """)
+  ClaimView { summary: format.Flat(summary), lines }
+}
