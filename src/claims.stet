@@ -1,11 +1,14 @@
 // What the office has asked distributors to make good.
 import json { Json }
+import sql { Rows }
 import server/db { Tx }
 import server/http { Created }
+import server/row_ids
 import server/verbs { Verbs }
-import ./access { Office }
+import ./access { Office, OfficeReading }
 import ./catalog
 import ./matching { Scope }
+import ./shares { ClaimedMatch }
 import ./wire { Added, Day, Reference }
 
 pub fn add_routes(edit router: access.Router) {
@@ -33,7 +36,46 @@ fn NewClaim.scope(self) -> Scope {
   }
 }
 
-fn add_claim(office: Office, edit tx: Tx, new: NewClaim) -> Created<Added> {
+// The matches that a claim takes. If a ticket shows an excess, a discount for its misbilled cases
+// may have come under the wrong code, so they wait for a claim that names the ticket. That code may
+// be another processor's.
+fn claimable(reader: OfficeReading, scope: Scope) -> Rows<ClaimedMatch> {
+  whole_tickets = matching.matches_in(reader, Scope { ..scope, processor_id: none })
+  var rows: Rows<ClaimedMatch> = """
+    select * from (
+      select *, bool_or(excess > 0) over (partition by distributor_id, ticket) as shows_excess
+      from {whole_tickets} matched
+    ) judged
+    where unclaimed > 0 and ({scope.ticket is not none} or not (misbilled_cases > 0 and shows_excess))
+    """
+  if scope.processor_id is some(id) { rows = rows.where("processor_id = {id}") }
+  rows
+}
+
+// Returns false if there's nothing to claim.
+fn add_lines(office: Office, edit tx: Tx, id: Int, scope: Scope) -> Bool {
+  reader = office.reader()
+  tx.execute("""
+    insert into {office.claim_lines()}
+      (claim_id, distributor_id, ticket, day, product_id, amount, invoices)
+    select {id}, distributor_id, ticket, day, product_id, unclaimed, array(
+      select number from {access.invoices(reader)}
+      where invoice.distributor_id = chosen.distributor_id and invoice.id in (
+        select invoice_id from {access.invoice_lines(reader)}
+        where invoice_line.ticket = chosen.ticket and invoice_line.product_id = chosen.product_id)
+      order by invoice.id)
+    from {claimable(reader, scope)} chosen order by day, ticket, product_id
+    """)
+  tx.one<Int>("select id from {access.claim_lines(reader)} where claim_id = {id} limit 1")
+    is not none
+}
+
+data Made is Json { id: Int, held_back: List<ClaimedMatch> }
+
+// A repeat gets the first reply as it was, like any other write's.
+Made is row_ids.Searchable { skip held_back }
+
+fn add_claim(office: Office, edit tx: Tx, new: NewClaim) -> Created<Made> {
   wire.check_has_begun(new.claimed_on)
   catalog.check_distributor(edit tx, new.distributor_id)
   added = tx.execute_one<Added>("""
@@ -43,24 +85,16 @@ fn add_claim(office: Office, edit tx: Tx, new: NewClaim) -> Created<Added> {
     """)
     else fail wire.already_recorded()
 
-  reader = office.reader()
   matching.skip_compiling(edit tx)
-  tx.execute("""
-    insert into {office.claim_lines()}
-      (claim_id, distributor_id, ticket, day, product_id, amount, invoices)
-    select {added.id}, distributor_id, ticket, day, product_id, unclaimed, array(
-      select number from {access.invoices(reader)}
-      where invoice.distributor_id = chosen.distributor_id and invoice.id in (
-        select invoice_id from {access.invoice_lines(reader)}
-        where invoice_line.ticket = chosen.ticket and invoice_line.product_id = chosen.product_id)
-      order by invoice.id)
-    from {matching.matches_in(reader, new.scope())} chosen
-    where unclaimed > 0 order by day, ticket, product_id
+  has_lines = add_lines(office, edit tx, added.id, new.scope())
+  wire.check(has_lines, "There's nothing to claim.", "nothing_to_claim")
+
+  // Whatever is still unclaimed was held back. Asking for misbilled cases only saves time.
+  held_back = tx.all<ClaimedMatch>("""
+    select * from {matching.matches_in(office.reader(), new.scope())} matched
+    where misbilled_cases > 0 and unclaimed > 0 order by day, ticket, product_id
     """)
-  line =
-    tx.one<Int>("select id from {access.claim_lines(reader)} where claim_id = {added.id} limit 1")
-  wire.check(line is not none, "There's nothing to claim.", "nothing_to_claim")
-  Created(added)
+  Created(Made { id: added.id, held_back })
 }
 
 // This is for a claim that was entered by mistake.

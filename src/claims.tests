@@ -1,9 +1,9 @@
 import tasks
-import server/scenarios
-import ./autumn { missing, order, refusal, with_claim, with_short_invoices }
+import server/scenarios { Reply }
+import ./autumn { lines_of, missing, order, refusal, standing, with_claim, with_short_invoices }
 import ./scene {
-  added, admin, arrived, billed, birch, chicken, each_of, order_everything, patty, pizza,
-  post_claim, post_donation, post_invoice, receive, valley,
+  acme, added, admin, arrived, billed, birch, bread, chicken, each_of, order_everything, patty,
+  pizza, post_claim, post_donation, post_invoice, receive, valley,
 }
 
 with scenarios
@@ -91,5 +91,72 @@ test "deleting a claim frees its number, and what it had claimed" {
     expect admin().delete("/claims/{id}").status() == 404
     expect missing("total claimed unclaimed") == "total=160.00 claimed=0.00 unclaimed=160.00"
     _ = added(post_claim("C-1", "2026-10-01"))
+  })
+}
+
+// ## Holding back
+
+// T-3 brings 10 pizzas in place of another product, and they're billed as that product.
+fn with_substitutes(ordered: Int, discount: Str, steps: fn()) {
+  with_short_invoices(() => {
+    _ = receive("T-3", "2026-09-22", arrived(order, pizza, 10, ordered))
+    _ = added(post_invoice("I-3", [billed("T-3", ordered, 10, discount)]))
+    steps()
+  })
+}
+
+fn held_back(reply: Reply) -> List<Text> { each_of(reply, "held_back", "ticket product unclaimed") }
+
+test "a discount that may have come under the wrong code waits for a claim that names its ticket" {
+  with_substitutes(bread, "100", () => {
+    first = post_claim("C-1", "2026-10-01")
+    expect standing(added(first), "amount") == "amount=160.00"
+    expect held_back(first) == [`"T-3" "Pizza" 100.00`]
+    expect unclaimed_tickets() == [`"T-3" 100.00`]
+    expect refusal(post_claim("C-2", "2026-10-02")) == "422 nothing_to_claim"
+
+    second = post_claim("C-2", "2026-10-02", ",'ticket':'t-3'")
+    expect lines_of(added(second), "ticket amount invoices") == [`"T-3" 100.00 []`]
+    expect held_back(second) == []
+
+    // It has nothing unclaimed now, so it isn't listed.
+    _ = added(post_invoice("I-4", [billed("T-2", pizza, 1, "0")]))
+    expect held_back(post_claim("C-3", "2026-10-03")) == []
+  })
+}
+
+test "misbilled cases are claimed if their own ticket shows no excess" {
+  with_substitutes(bread, "0", () => {
+    _ = added(post_invoice("I-4", [billed("T-4", bread, 0, "5")]))
+    _ = added(post_invoice("V-1", [billed("T-3", bread, 0, "5")], valley))
+    reply = post_claim("C-1", "2026-10-01")
+    expect standing(added(reply), "amount") == "amount=260.00"
+    expect held_back(reply) == []
+  })
+}
+
+test "an excess holds back a match even from a claim that leaves out its processor" {
+  with_substitutes(patty, "100", () => {
+    reply = post_claim("C-1", "2026-10-01", ",'processor_id':{acme}")
+    expect standing(added(reply), "amount") == "amount=160.00"
+    expect held_back(reply) == [`"T-3" "Pizza" 100.00`]
+  })
+}
+
+test "an excess doesn't hold back a match with no misbilled cases, or list one that wasn't chosen" {
+  with_substitutes(bread, "100", () => {
+    _ = added(post_invoice("I-4", [billed("T-1", bread, 0, "5")]))
+    reply = post_claim("C-1", "2026-10-01", ",'to':'2026-09-21'")
+    expect standing(added(reply), "amount") == "amount=160.00"
+    expect held_back(reply) == []
+  })
+}
+
+test "a claim that's sent again with its key gets its first reply" {
+  with_substitutes(bread, "100", () => {
+    client = admin().with_header("idempotency-key", "k")
+    first = post_claim("C-1", "2026-10-01", client: client)
+    again = post_claim("C-1", "2026-10-01", client: client)
+    expect added(again) == added(first) and again.body == first.body
   })
 }
