@@ -9,6 +9,7 @@ import server/http
 import server/verbs { Verbs }
 import ./access { OfficeReading }
 import ./matching
+import ./payments { Payment }
 import ./shares { Split }
 import ./wire { Paging, Reference }
 
@@ -35,8 +36,8 @@ fn summaries(reader: OfficeReading) -> Rows<Summary> {
     select claim.*, total.*, case when open > 0 then 'open' else 'settled' end as status
     from {access.claims(reader)}
     cross join lateral (
-      select coalesce(sum(amount), 0) as amount, coalesce(sum(open), 0) as open,
-        coalesce(sum(cleared), 0) as cleared
+      select coalesce(sum(amount), 0) as amount, coalesce(sum(paid), 0) as paid,
+        coalesce(sum(open), 0) as open, coalesce(sum(cleared), 0) as cleared
       from {shares.lines(reader)} line where line.claim_id = claim.id
     ) total
     """
@@ -71,7 +72,7 @@ data Line is Json, Row {
   split: format.Flat<Split>,
 }
 
-data ClaimView is Json { summary: format.Flat<Summary>, lines: List<Line> }
+data ClaimView is Json { summary: format.Flat<Summary>, lines: List<Line>, payments: List<Payment> }
 
 fn show_claim(reader: OfficeReading, edit tx: Tx, id: Int) -> ClaimView {
   matching.skip_compiling(edit tx)
@@ -83,5 +84,9 @@ fn show_claim(reader: OfficeReading, edit tx: Tx, id: Int) -> ClaimView {
     join {access.products()} on product.id = product_id
     where line.claim_id = {id} order by line.id
     """)
-  ClaimView { summary: format.Flat(summary), lines }
+  ClaimView {
+    summary: format.Flat(summary),
+    lines,
+    payments: payments.of_claim(edit tx, reader, id),
+  }
 }

@@ -1,6 +1,8 @@
 // What the office has asked distributors to make good.
+import error
 import json { Json }
-import sql { Rows }
+import sql { Row, Rows }
+import time { Date }
 import server/db { Tx }
 import server/http { Created }
 import server/row_ids
@@ -8,12 +10,25 @@ import server/verbs { Verbs }
 import ./access { Office, OfficeReading }
 import ./catalog
 import ./matching { Scope }
+import ./payments
 import ./shares { ClaimedMatch }
 import ./wire { Added, Day, Reference }
 
 pub fn add_routes(edit router: access.Router) {
   router.change("POST /claims", add_claim)
   router.change("DELETE /claims/:id", delete_claim)
+}
+
+pub data Claim is Row { id: Int, distributor_id: Int, claimed_on: Date }
+
+pub fn find(edit tx: Tx, reader: OfficeReading, id: Int) -> Claim {
+  error.found(tx.find<Claim>(access.claims(reader), id))
+}
+
+// Checks the day of a payment.
+pub fn Claim.check_day(self, day: Date) {
+  wire.check_has_begun(day)
+  wire.check(day >= @claimed_on, "That day is before the claim.", "before_claim")
 }
 
 data NewClaim is Json {
@@ -99,5 +114,9 @@ fn add_claim(office: Office, edit tx: Tx, new: NewClaim) -> Created<Made> {
 
 // This is for a claim that was entered by mistake.
 fn delete_claim(office: Office, edit tx: Tx, id: Int) {
+  if not payments.of_claim(edit tx, office.reader(), id).is_empty() {
+    fail error.conflict("That claim has a payment.", code: "claim_in_use")
+  }
+
   tx.must_change("delete from {office.claims()} where id = {id}")
 }

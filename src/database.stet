@@ -412,5 +412,21 @@ pub Migrations is db.Schema {
         """,
     ).ignorable(),
     db_rules.on_update("claim_lines_never_change", "claim_line", "false").ignorable(),
+    // A payment is an invoice whose lines name a claim's.
+    db.step(
+      "pay_claim_lines",
+      """
+        alter table invoice_line add column claim_line_id bigint references claim_line,
+          add constraint a_payment_only_gives
+            check (claim_line_id is null or (cases = 0 and discount > 0));
+        create index invoice_line_by_claim_line on invoice_line (claim_line_id)
+          where claim_line_id is not null
+        """,
+    ).ignorable(),
+    db_rules.always(
+      "no_claim_line_is_overpaid",
+      "claim_line",
+      "amount >= (select coalesce(sum(discount), 0) from invoice_line where claim_line_id = claim_line.id)",
+    ).ignorable(),
   ]
 }

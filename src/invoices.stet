@@ -54,7 +54,29 @@ data NewInvoice is Json {
   lines: List<Line>,
 }
 
-data LineRow is Row { invoice_id: Int, ticket: Text, product_id: Int, cases: Int, discount: Usd }
+pub data LineRow is Row {
+  invoice_id: Int,
+  ticket: Text,
+  product_id: Int,
+  cases: Int,
+  discount: Usd,
+}
+
+// Adds an invoice that has no lines yet.
+pub fn add_heading(
+  office: Office,
+  edit tx: Tx,
+  distributor_id: Int,
+  number: Str,
+  day: Date,
+) -> Added {
+  tx.execute_one<Added>("""
+    insert into {office.invoices()} (distributor_id, number, invoiced_on)
+    values ({distributor_id}, {wire.canonical(number)}, {day})
+    on conflict do nothing returning id
+    """)
+    else fail wire.already_recorded()
+}
 
 // An invoice may come before its receipt, or bill for cases that never came, so its tickets aren't
 // looked up.
@@ -68,12 +90,7 @@ fn add_invoice(office: Office, edit tx: Tx, new: NewInvoice) -> Created<Added> {
   catalog.check_distributor(edit tx, new.distributor_id)
   _ = catalog.check_products(edit tx, new.lines.map(line => line.product_id))
 
-  added = tx.execute_one<Added>("""
-    insert into {office.invoices()} (distributor_id, number, invoiced_on)
-    values ({new.distributor_id}, {wire.canonical(new.number)}, {new.invoiced_on})
-    on conflict do nothing returning id
-    """)
-    else fail wire.already_recorded()
+  added = add_heading(office, edit tx, new.distributor_id, new.number, new.invoiced_on)
   rows = new.lines.map(line => LineRow {
     invoice_id: added.id,
     ticket: wire.canonical(line.ticket),
@@ -86,7 +103,7 @@ fn add_invoice(office: Office, edit tx: Tx, new: NewInvoice) -> Created<Added> {
   Created(added)
 }
 
-// This is for an invoice that was entered by mistake.
+// This is for an invoice that was entered by mistake. If it's a payment on a claim, that's undone.
 fn delete_invoice(office: Office, edit tx: Tx, id: Int) {
   tx.must_change("delete from {office.invoices()} where id = {id}")
 }

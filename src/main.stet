@@ -20,6 +20,7 @@ import ./donations
 import ./invoices
 import ./matching
 import ./orders
+import ./payments
 import ./receipts
 import ./report_check
 import ./reports
@@ -37,6 +38,7 @@ fn add_routes(edit router: access.Router) {
   matching.add_routes(edit router)
   claims.add_routes(edit router)
   claim_views.add_routes(edit router)
+  payments.add_routes(edit router)
   balance_views.add_routes(edit router)
   reports.add_routes(edit router)
   report_check.add_routes(edit router)

@@ -180,6 +180,17 @@ pub fn post_claim(
   client.post("/claims", body("<{head}{choice}>"))
 }
 
+pub fn post_payment(
+  claim_id: Int,
+  number: Str,
+  day: Str,
+  amount: Str,
+  client: TestClient = admin(),
+) -> Reply {
+  text = "<'number':'{number}','paid_on':'{day}','amount':{amount}>"
+  client.post("/claims/{claim_id}/payments", body(text))
+}
+
 // Each item is an ingredient and its pounds.
 fn amounts(items: [(Int, Int)]) -> Text {
   items.map(((id, pounds)) => body("<'ingredient_id':{id},'pounds':{pounds}>")).join(",")

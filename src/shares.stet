@@ -18,7 +18,13 @@ data Asked is Row {
 }
 
 fn asked(reader: OfficeReading) -> Rows<Asked> {
-  "select *, amount as unpaid from {access.claim_lines(reader)}"
+  """
+    select claim_line.*, amount - paid as unpaid from {access.claim_lines(reader)}
+    cross join lateral (
+      select coalesce(sum(discount), 0) as paid from {access.invoice_lines(reader)}
+      where claim_line_id = claim_line.id
+    ) payments
+    """
 }
 
 // A line's share, given what its match is `missing`, and what's `unpaid` on that match's lines.
@@ -52,7 +58,7 @@ pub fn claimed_matches(reader: OfficeReading) -> Rows<ClaimedMatch> {
 }
 
 // What has become of an amount that was claimed. The other parts add up to it.
-pub data Split is Json, Row { amount: Usd, open: Usd, cleared: Usd }
+pub data Split is Json, Row { amount: Usd, paid: Usd, open: Usd, cleared: Usd }
 
 pub data LineSplit is Row { id: Int, claim_id: Int, split: Split }
 
@@ -60,7 +66,7 @@ pub data LineSplit is Row { id: Int, claim_id: Int, split: Split }
 // matching.stet, a ticket's rows are brought together by sorting. A line's match may be gone.
 pub fn lines(reader: OfficeReading) -> Rows<LineSplit> {
   """
-    select id, claim_id, amount, share as open, unpaid - share as cleared
+    select id, claim_id, amount, amount - unpaid as paid, share as open, unpaid - share as cleared
     from (select distinct claim_id, distributor_id, ticket from {access.claim_lines(reader)}) named
     cross join lateral (
       select id, claim_id as asked_by, amount, unpaid, {share} as share
