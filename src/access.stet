@@ -124,7 +124,9 @@ pub OfficeReading is verbs.Caller<Identity> {
   }
 }
 
+// A writer may read what their role may.
 pub fn Office.reader(self) -> OfficeReading { OfficeReading {} }
+pub fn Director.reader(self) -> OfficeReading { OfficeReading {} }
 
 // ## Tables
 // The whole district shares its rows. A plain function reads a table, and a caller's method
@@ -231,6 +233,11 @@ pub type ClaimLines {}
 ClaimLines is tables.Shared { name = "claim_line" }
 pub fn claim_lines(_: OfficeReading) -> Rows<ClaimLines> { ClaimLines.rows().read_only() }
 pub fn Office.claim_lines(self) -> Writable<ClaimLines> { ClaimLines.rows() }
+
+pub type WriteOffs {}
+WriteOffs is tables.Shared { name = "write_off" }
+pub fn write_offs(_: OfficeReading) -> Rows<WriteOffs> { WriteOffs.rows().read_only() }
+pub fn Director.write_offs(self) -> Writable<WriteOffs> { WriteOffs.rows() }
 
 pub type Reports {}
 Reports is tables.Shared { name = "report" }

@@ -12,13 +12,14 @@ import ./matching
 import ./payments { Payment }
 import ./shares { Split }
 import ./wire { Paging, Reference }
+import ./write_offs { WriteOff }
 
 pub fn add_routes(edit router: access.Router) {
   router.query("GET /claims", list_claims)
   router.query("GET /claims/:id", show_claim)
 }
 
-type Status = open | settled
+type Status = open | written_off | settled
 Status is Json
 Status is Row
 
@@ -33,11 +34,14 @@ data Summary is Json, Row {
 
 fn summaries(reader: OfficeReading) -> Rows<Summary> {
   """
-    select claim.*, total.*, case when open > 0 then 'open' else 'settled' end as status
+    select claim.*, total.*, case
+      when open > 0 then 'open' when written_off > 0 then 'written_off' else 'settled'
+    end as status
     from {access.claims(reader)}
     cross join lateral (
       select coalesce(sum(amount), 0) as amount, coalesce(sum(paid), 0) as paid,
-        coalesce(sum(open), 0) as open, coalesce(sum(cleared), 0) as cleared
+        coalesce(sum(open), 0) as open, coalesce(sum(written_off), 0) as written_off,
+        coalesce(sum(cleared), 0) as cleared
       from {shares.lines(reader)} line where line.claim_id = claim.id
     ) total
     """
@@ -72,7 +76,14 @@ data Line is Json, Row {
   split: format.Flat<Split>,
 }
 
-data ClaimView is Json { summary: format.Flat<Summary>, lines: List<Line>, payments: List<Payment> }
+data ClaimView {
+  summary: format.Flat<Summary>,
+  lines: List<Line>,
+  payments: List<Payment>,
+  write_off: WriteOff?,
+}
+
+ClaimView is Json { writes_null = true }
 
 fn show_claim(reader: OfficeReading, edit tx: Tx, id: Int) -> ClaimView {
   matching.skip_compiling(edit tx)
@@ -88,5 +99,6 @@ fn show_claim(reader: OfficeReading, edit tx: Tx, id: Int) -> ClaimView {
     summary: format.Flat(summary),
     lines,
     payments: payments.of_claim(edit tx, reader, id),
+    write_off: write_offs.of_claim(edit tx, reader, id),
   }
 }

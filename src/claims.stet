@@ -13,6 +13,7 @@ import ./matching { Scope }
 import ./payments
 import ./shares { ClaimedMatch }
 import ./wire { Added, Day, Reference }
+import ./write_offs
 
 pub fn add_routes(edit router: access.Router) {
   router.change("POST /claims", add_claim)
@@ -25,7 +26,7 @@ pub fn find(edit tx: Tx, reader: OfficeReading, id: Int) -> Claim {
   error.found(tx.find<Claim>(access.claims(reader), id))
 }
 
-// Checks the day of a payment.
+// Checks the day of a payment or a write-off.
 pub fn Claim.check_day(self, day: Date) {
   wire.check_has_begun(day)
   wire.check(day >= @claimed_on, "That day is before the claim.", "before_claim")
@@ -114,8 +115,9 @@ fn add_claim(office: Office, edit tx: Tx, new: NewClaim) -> Created<Made> {
 
 // This is for a claim that was entered by mistake.
 fn delete_claim(office: Office, edit tx: Tx, id: Int) {
-  if not payments.of_claim(edit tx, office.reader(), id).is_empty() {
-    fail error.conflict("That claim has a payment.", code: "claim_in_use")
+  if not payments.of_claim(edit tx, office.reader(), id).is_empty()
+      or write_offs.of_claim(edit tx, office.reader(), id) is not none {
+    fail error.conflict("That claim has a payment or a write-off.", code: "claim_in_use")
   }
 
   tx.must_change("delete from {office.claims()} where id = {id}")

@@ -428,5 +428,14 @@ pub Migrations is db.Schema {
       "claim_line",
       "amount >= (select coalesce(sum(discount), 0) from invoice_line where claim_line_id = claim_line.id)",
     ).ignorable(),
+    db.step(
+      "create_write_off",
+      """
+        create table write_off (
+          claim_id bigint primary key references claim,
+          written_off_on date not null,
+          reason text not null)
+        """,
+    ).ignorable(),
   ]
 }

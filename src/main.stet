@@ -25,6 +25,7 @@ import ./receipts
 import ./report_check
 import ./reports
 import ./returns
+import ./write_offs
 
 fn add_routes(edit router: access.Router) {
   accounts.add_routes(edit router)
@@ -39,6 +40,7 @@ fn add_routes(edit router: access.Router) {
   claims.add_routes(edit router)
   claim_views.add_routes(edit router)
   payments.add_routes(edit router)
+  write_offs.add_routes(edit router)
   balance_views.add_routes(edit router)
   reports.add_routes(edit router)
   report_check.add_routes(edit router)

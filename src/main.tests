@@ -7,7 +7,7 @@ import server/scenarios { Reply }
 import ./scene {
   acme, added, admin, agree, arrived, billed, body, cheese, content, database_accepts, hire, melt,
   members, order_everything, pizza, post_donation, post_invoice, post_order, post_receipt,
-  post_return, receive, reported, send_report, with_catalog,
+  post_claim, post_payment, post_return, write_off, receive, reported, send_report, with_catalog,
 }
 
 with scenarios
@@ -16,6 +16,19 @@ const kitchen_paths: List<Text> = [
   "/receipts/*", "/returns/*", "/orders/*", "/products/*", "/processors", "/distributors",
   "/ingredients", "/healthz",
 ]
+
+// Leaves a claim that's paid in part and written off, one that can be deleted, and more to claim.
+fn set_up_claims(name: Str) {
+  tickets = ["A", "B", "C"].map(letter => "{letter}-{name}")
+  _ = added(post_invoice("M-{name}", tickets.map(ticket => billed(ticket, pizza, 0, "-9"))))
+  choice = ",'processor_id':{acme},'from':'2027-02-01','to':'2027-02-28'"
+  ids = tickets.map(
+    ticket => added(post_claim(ticket, "2027-02-28", "{choice},'ticket':'{ticket}'"))
+  )
+  _ = added(post_payment(ids[0], "CM-{name}", "2027-02-28", "1"))
+  expect write_off(ids[0], "2027-02-28").status() == 204
+  expect admin().delete("/claims/{ids[2]}").status() == 204
+}
 
 // Gives every route something to work on.
 fn set_up_staff(name: Str) -> Customer {
@@ -27,12 +40,14 @@ fn set_up_staff(name: Str) -> Customer {
   _ = added(post_return("R-{name}", "2027-02-03", line, 1))
   _ = added(post_invoice("I-{name}", [billed("T-{name}", pizza, 4, "1")]))
   _ = send_report("2027-02", [reported(pizza, 4, [(cheese, 12)])], [(cheese, 0)])
+  set_up_claims(name)
   for path in ["/reports/{acme}/2027-02", "/balances/{acme}/{cheese}"] { _ = admin().get(path) }
 
   Customer {
     people: [admin(), clerk, cook],
     refused: [
       (clerk, "/accounts/*"),
+      (clerk, "/claims/:id/write-off"),
       (cook, "PUT PATCH DELETE /*"),
       (cook, "POST /* except /receipts /returns"),
       (cook, "/* except {kitchen_paths.join(" ")}"),

@@ -242,6 +242,7 @@ data Debt is Json, Row {
   missing: Usd,
   unclaimed: Usd,
   claimed: Usd,
+  written_off: Usd,
   not_yet_billed: Usd,
 }
 
@@ -250,6 +251,7 @@ data MissingDiscounts is Json {
   total: Usd,
   unclaimed: Usd,
   claimed: Usd,
+  written_off: Usd,
   // Earned on cases that no invoice has billed. If it lingers, a ticket may have been mistyped.
   not_yet_billed: Usd,
   by_distributor: List<Debt>,
@@ -267,7 +269,8 @@ fn show_missing_discounts(
   rows = matches_in(reader, scope)
   by_distributor = tx.all<Debt>("""
     select distributor_id, distributor, sum(missing) as missing, sum(unclaimed) as unclaimed,
-      sum(claimed) as claimed, sum(earned - owed) as not_yet_billed
+      sum(claimed) as claimed, sum(written_off) as written_off,
+      sum(earned - owed) as not_yet_billed
     from {rows} matched
     group by distributor_id, distributor having sum(missing + earned - owed) > 0
     order by distributor_id
@@ -278,6 +281,7 @@ fn show_missing_discounts(
     total: by_distributor.sum(debt => debt.missing),
     unclaimed: by_distributor.sum(debt => debt.unclaimed),
     claimed: by_distributor.sum(debt => debt.claimed),
+    written_off: by_distributor.sum(debt => debt.written_off),
     not_yet_billed: by_distributor.sum(debt => debt.not_yet_billed),
     by_distributor,
     items: page.items,

@@ -73,7 +73,8 @@ fn spread(amount: Usd, dues: [Due]) -> List<Usd>? {
 fn load_dues(edit tx: Tx, reader: OfficeReading, claim_id: Int) -> List<Due> {
   matching.skip_compiling(edit tx)
   tx.all<Due>("""
-    select line.id, ticket, product_id, open as share, line.amount - paid as unpaid
+    select line.id, ticket, product_id, open + written_off as share,
+      line.amount - paid as unpaid
     from {shares.lines(reader)} line join {access.claim_lines(reader)} on claim_line.id = line.id
     where line.claim_id = {claim_id} order by line.id
     """)

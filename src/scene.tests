@@ -191,6 +191,15 @@ pub fn post_payment(
   client.post("/claims/{claim_id}/payments", body(text))
 }
 
+pub fn write_off(
+  claim_id: Int,
+  day: Str,
+  reason: Str = "Too old",
+  client: TestClient = admin(),
+) -> Reply {
+  client.put("/claims/{claim_id}/write-off", body("<'written_off_on':'{day}','reason':'{reason}'>"))
+}
+
 // Each item is an ingredient and its pounds.
 fn amounts(items: [(Int, Int)]) -> Text {
   items.map(((id, pounds)) => body("<'ingredient_id':{id},'pounds':{pounds}>")).join(",")

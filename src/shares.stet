@@ -15,11 +15,14 @@ data Asked is Row {
   product_id: Int,
   amount: Usd,
   unpaid: Usd,
+  is_written_off: Bool,
 }
 
 fn asked(reader: OfficeReading) -> Rows<Asked> {
   """
-    select claim_line.*, amount - paid as unpaid from {access.claim_lines(reader)}
+    select claim_line.*, amount - paid as unpaid, write_off.claim_id is not null as is_written_off
+    from {access.claim_lines(reader)}
+    left join {access.write_offs(reader)} on write_off.claim_id = claim_line.claim_id
     cross join lateral (
       select coalesce(sum(discount), 0) as paid from {access.invoice_lines(reader)}
       where claim_line_id = claim_line.id
@@ -36,17 +39,23 @@ const share: Sql = """
   """
 
 // The amounts add up to what the match is missing. `claimed` is what's open.
-pub data ClaimedMatch is Json, Row { found: format.Flat<Match>, unclaimed: Usd, claimed: Usd }
+pub data ClaimedMatch is Json, Row {
+  found: format.Flat<Match>,
+  unclaimed: Usd,
+  claimed: Usd,
+  written_off: Usd,
+}
 
 // Most matches are missing nothing, so their claims aren't looked up.
 pub fn claimed_matches(reader: OfficeReading) -> Rows<ClaimedMatch> {
   """
-    select matched.*, missing - claimed as unclaimed, claimed
+    select matched.*, missing - claimed - written_off as unclaimed, claimed, written_off
     from {matching.matches(reader)} matched
     cross join lateral (
-      select coalesce(sum(share), 0) as claimed
+      select coalesce(sum(share) filter (where not is_written_off), 0) as claimed,
+        coalesce(sum(share) filter (where is_written_off), 0) as written_off
       from (
-        select {share} as share
+        select is_written_off, {share} as share
         from (
           select line.*, matched.missing from {asked(reader)} line
           where matched.missing > 0 and line.distributor_id = matched.distributor_id
@@ -58,7 +67,7 @@ pub fn claimed_matches(reader: OfficeReading) -> Rows<ClaimedMatch> {
 }
 
 // What has become of an amount that was claimed. The other parts add up to it.
-pub data Split is Json, Row { amount: Usd, paid: Usd, open: Usd, cleared: Usd }
+pub data Split is Json, Row { amount: Usd, paid: Usd, open: Usd, written_off: Usd, cleared: Usd }
 
 pub data LineSplit is Row { id: Int, claim_id: Int, split: Split }
 
@@ -66,17 +75,20 @@ pub data LineSplit is Row { id: Int, claim_id: Int, split: Split }
 // matching.stet, a ticket's rows are brought together by sorting. A line's match may be gone.
 pub fn lines(reader: OfficeReading) -> Rows<LineSplit> {
   """
-    select id, claim_id, amount, amount - unpaid as paid, share as open, unpaid - share as cleared
+    select id, claim_id, amount, amount - unpaid as paid, unpaid - share as cleared,
+      case when is_written_off then 0 else share end as open,
+      case when is_written_off then share else 0 end as written_off
     from (select distinct claim_id, distributor_id, ticket from {access.claim_lines(reader)}) named
     cross join lateral (
-      select id, claim_id as asked_by, amount, unpaid, {share} as share
+      select id, claim_id as asked_by, amount, unpaid, is_written_off, {share} as share
       from (
         select *, sum(shortfall) over (partition by product_id) as missing
         from (
-          select id, claim_id, distributor_id, ticket, product_id, amount, unpaid, 0 as shortfall
+          select id, claim_id, distributor_id, ticket, product_id, amount, unpaid, is_written_off,
+            0 as shortfall
           from {asked(reader)} line
           union all
-          select null, null, distributor_id, ticket, product_id, 0, 0, missing
+          select null, null, distributor_id, ticket, product_id, 0, 0, false, missing
           from {matching.matches(reader)} matched
         ) listed
         where listed.distributor_id = named.distributor_id and listed.ticket = named.ticket
