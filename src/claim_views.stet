@@ -8,15 +8,17 @@ import server/db { Page, Tx }
 import server/http
 import server/verbs { Verbs }
 import ./access { OfficeReading }
+import ./amounts { Usd }
 import ./matching
 import ./payments { Payment }
 import ./shares { Split }
-import ./wire { Paging, Reference }
+import ./wire { Day, Items, Paging, Reference }
 import ./write_offs { WriteOff }
 
 pub fn add_routes(edit router: access.Router) {
   router.query("GET /claims", list_claims)
   router.query("GET /claims/:id", show_claim)
+  router.query("GET /claim-ages", show_ages)
 }
 
 type Status = open | written_off | settled
@@ -101,4 +103,36 @@ fn show_claim(reader: OfficeReading, edit tx: Tx, id: Int) -> ClaimView {
     payments: payments.of_claim(edit tx, reader, id),
     write_off: write_offs.of_claim(edit tx, reader, id),
   }
+}
+
+// What's open, by the days since it was claimed.
+data Ages is Json, Row {
+  distributor_id: Int,
+  distributor: Text,
+  up_to_30: Usd,
+  up_to_60: Usd,
+  up_to_90: Usd,
+  over_90: Usd,
+}
+
+data AsOf is http.Query { on: Day? = none }
+
+// A claim that's after the day counts as new, so that every open dollar is somewhere.
+fn show_ages(reader: OfficeReading, edit tx: Tx, as_of: AsOf) -> Items<Ages> {
+  matching.skip_compiling(edit tx)
+  day: Date = as_of.on else time.date(Clock.now())
+  items = tx.all<Ages>("""
+    select distributor_id, name as distributor,
+      coalesce(sum(open) filter (where age <= 30), 0) as up_to_30,
+      coalesce(sum(open) filter (where age between 31 and 60), 0) as up_to_60,
+      coalesce(sum(open) filter (where age between 61 and 90), 0) as up_to_90,
+      coalesce(sum(open) filter (where age > 90), 0) as over_90
+    from (
+      select distributor_id, open, {day}::date - claimed_on as age
+      from {summaries(reader)} summary where open > 0
+    ) aged
+    join {access.distributors()} on distributor.id = distributor_id
+    group by distributor_id, name order by distributor_id
+    """)
+  Items { items }
 }

@@ -4,7 +4,7 @@ import ./autumn {
 }
 import ./scene {
   added, admin, arrived, billed, each_of, metro, order_everything, pizza, post_claim, post_invoice,
-  receive, valley,
+  post_payment, write_off, receive, valley,
 }
 
 with scenarios
@@ -83,5 +83,50 @@ test "claims are listed with their totals, in pages and by filter" {
     ] {
       expect each_of(admin().get("/claims?{filter}"), "items", "id").join(" ") == ids
     }
+  })
+}
+
+fn ages(query: Str) -> List<Text> {
+  each_of(
+    admin().get("/claim-ages{query}"),
+    "items",
+    "distributor up_to_30 up_to_60 up_to_90 over_90",
+  )
+}
+
+test "each distributor's open dollars are aged, without what's paid or written off" {
+  with_claim(first => {
+    _ = added(post_payment(first, "CM-1", "2026-10-20", "130"))
+    _ = added(post_invoice("I-3", [billed("T-2", pizza, 14, "0")]))
+    _ = added(post_claim("C-2", "2026-11-01"))
+    _ = added(post_invoice("V-1", [billed("T-1", pizza, 0, "-7")], valley))
+    other = added(post_claim("C-1", "2026-10-15", from: valley))
+    expect ages("?on=2026-12-01")
+      == [`"Metro" 140.00 0.00 30.00 0.00`, `"Valley" 0.00 7.00 0.00 0.00`]
+
+    expect write_off(other, "2026-12-01").status() == 204
+    expect ages("") == [`"Metro" 0.00 0.00 0.00 170.00`]
+  })
+}
+
+test "a claim gets older on its 31st, 61st and 91st days" {
+  with_claim(_ => {
+    for (days, row) in [
+      (["2026-09-30", "2026-10-31"], "160.00 0.00 0.00 0.00"),
+      (["2026-11-01", "2026-11-30"], "0.00 160.00 0.00 0.00"),
+      (["2026-12-01", "2026-12-30"], "0.00 0.00 160.00 0.00"),
+      (["2026-12-31", "2999-12-31"], "0.00 0.00 0.00 160.00"),
+    ] {
+      for day in days { expect ages("?on={day}") == ["\"Metro\" {row}"] }
+    }
+  })
+}
+
+test "ages are counted to today, unless a day is given" {
+  with_short_invoices(() => {
+    _ = added(post_claim("C-1", "2027-01-30"))
+    expect ages("") == [`"Metro" 160.00 0.00 0.00 0.00`]
+    scenarios.wait(15h)
+    expect ages("") == [`"Metro" 0.00 160.00 0.00 0.00`]
   })
 }
