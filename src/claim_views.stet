@@ -7,11 +7,10 @@ import time { Date }
 import server/db { Page, Tx }
 import server/http
 import server/verbs { Verbs }
-import ./access { OfficeReading }
+import ./access { Claims, OfficeReading }
 import ./amounts { Usd }
-import ./matching
 import ./payments { Payment }
-import ./shares { Split }
+import ./shares { LineSplit, Split }
 import ./wire { Day, Items, Paging, Reference }
 import ./write_offs { WriteOff }
 
@@ -34,19 +33,27 @@ data Summary is Json, Row {
   split: format.Flat<Split>,
 }
 
-fn summaries(reader: OfficeReading) -> Rows<Summary> {
+// `offset 0` has each claim looked up from its totals. In a plain join, Postgres might work out all
+// the totals again for each claim.
+fn summaries(reader: OfficeReading, lines: Rows<LineSplit>) -> Rows<Summary> {
   """
-    select claim.*, total.*, case
+    select named.*, total.*, case
       when open > 0 then 'open' when written_off > 0 then 'written_off' else 'settled'
     end as status
-    from {access.claims(reader)}
-    cross join lateral (
-      select coalesce(sum(amount), 0) as amount, coalesce(sum(paid), 0) as paid,
-        coalesce(sum(open), 0) as open, coalesce(sum(written_off), 0) as written_off,
-        coalesce(sum(cleared), 0) as cleared
-      from {shares.lines(reader)} line where line.claim_id = claim.id
+    from (
+      select claim_id, sum(amount) as amount, sum(paid) as paid, sum(open) as open,
+        sum(written_off) as written_off, sum(cleared) as cleared
+      from {lines} line group by claim_id
     ) total
+    cross join lateral (
+      select * from {access.claims(reader)} where claim.id = total.claim_id offset 0
+    ) named
     """
+}
+
+fn summaries_of(edit tx: Tx, reader: OfficeReading, chosen: Rows<Claims>) -> Rows<Summary> {
+  ids = tx.all<Int>("select id from {chosen}")
+  summaries(reader, shares.lines(edit tx, reader, ids))
 }
 
 data Filter is http.Query {
@@ -61,10 +68,10 @@ fn list_claims(
   filter: Filter,
   paging: Paging,
 ) -> Page<Summary> {
-  matching.skip_compiling(edit tx)
-  var rows = summaries(reader)
-  if filter.distributor_id is some(id) { rows = rows.where("distributor_id = {id}") }
-  if filter.number is some(number) { rows = rows.where("number = {wire.canonical(number)}") }
+  var chosen = access.claims(reader)
+  if filter.distributor_id is some(id) { chosen = chosen.where("distributor_id = {id}") }
+  if filter.number is some(number) { chosen = chosen.where("number = {wire.canonical(number)}") }
+  var rows = summaries_of(edit tx, reader, chosen)
   if filter.status is some(status) { rows = rows.where("status = {status}") }
   tx.page<Summary>(rows, "id", paging.page())
 }
@@ -88,14 +95,14 @@ data ClaimView {
 ClaimView is Json { writes_null = true }
 
 fn show_claim(reader: OfficeReading, edit tx: Tx, id: Int) -> ClaimView {
-  matching.skip_compiling(edit tx)
-  summary = error.found(tx.find<Summary>(summaries(reader), id))
+  splits = shares.lines(edit tx, reader, [id])
+  summary = error.found(tx.find<Summary>(summaries(reader, splits), id))
   lines = tx.all<Line>("""
     select ticket, day, product_id, product.name as product, invoices, line.*
-    from {shares.lines(reader)} line
+    from {splits} line
     join {access.claim_lines(reader)} on claim_line.id = line.id
     join {access.products()} on product.id = product_id
-    where line.claim_id = {id} order by line.id
+    order by line.id
     """)
   ClaimView {
     summary: format.Flat(summary),
@@ -119,20 +126,20 @@ data AsOf is http.Query { on: Day? = none }
 
 // A claim that's after the day counts as new, so that every open dollar is somewhere.
 fn show_ages(reader: OfficeReading, edit tx: Tx, as_of: AsOf) -> Items<Ages> {
-  matching.skip_compiling(edit tx)
   day: Date = as_of.on else time.date(Clock.now())
+  all = summaries_of(edit tx, reader, access.claims(reader))
   items = tx.all<Ages>("""
-    select distributor_id, name as distributor,
+    select distributor_id,
+      (select name from {access.distributors()} where id = aged.distributor_id) as distributor,
       coalesce(sum(open) filter (where age <= 30), 0) as up_to_30,
       coalesce(sum(open) filter (where age between 31 and 60), 0) as up_to_60,
       coalesce(sum(open) filter (where age between 61 and 90), 0) as up_to_90,
       coalesce(sum(open) filter (where age > 90), 0) as over_90
     from (
       select distributor_id, open, {day}::date - claimed_on as age
-      from {summaries(reader)} summary where open > 0
+      from {all} summary where open > 0
     ) aged
-    join {access.distributors()} on distributor.id = distributor_id
-    group by distributor_id, name order by distributor_id
+    group by distributor_id order by distributor_id
     """)
   Items { items }
 }

@@ -75,11 +75,12 @@ fn add_lines(office: Office, edit tx: Tx, id: Int, scope: Scope) -> Bool {
     insert into {office.claim_lines()}
       (claim_id, distributor_id, ticket, day, product_id, amount, invoices)
     select {id}, distributor_id, ticket, day, product_id, unclaimed, array(
-      select number from {access.invoices(reader)}
-      where invoice.distributor_id = chosen.distributor_id and invoice.id in (
-        select invoice_id from {access.invoice_lines(reader)}
-        where invoice_line.ticket = chosen.ticket and invoice_line.product_id = chosen.product_id)
-      order by invoice.id)
+      select number from (
+        select distinct invoice_id from {access.invoice_lines(reader)}
+        where invoice_line.ticket = chosen.ticket and invoice_line.product_id = chosen.product_id
+      ) naming
+      join {access.invoices(reader)} on invoice.id = invoice_id
+      where invoice.distributor_id = chosen.distributor_id order by invoice.id)
     from {claimable(reader, scope)} chosen order by day, ticket, product_id
     """)
   tx.one<Int>("select id from {access.claim_lines(reader)} where claim_id = {id} limit 1")

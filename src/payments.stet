@@ -11,7 +11,6 @@ import ./access { Office, OfficeReading }
 import ./amounts { SignedUsd, Usd }
 import ./claims
 import ./invoices
-import ./matching
 import ./shares
 import ./wire { Added, Day, Reference }
 
@@ -71,12 +70,12 @@ fn spread(amount: Usd, dues: [Due]) -> List<Usd>? {
 }
 
 fn load_dues(edit tx: Tx, reader: OfficeReading, claim_id: Int) -> List<Due> {
-  matching.skip_compiling(edit tx)
+  lines = shares.lines(edit tx, reader, [claim_id])
   tx.all<Due>("""
     select line.id, ticket, product_id, open + written_off as share,
       line.amount - paid as unpaid
-    from {shares.lines(reader)} line join {access.claim_lines(reader)} on claim_line.id = line.id
-    where line.claim_id = {claim_id} order by line.id
+    from {lines} line join {access.claim_lines(reader)} on claim_line.id = line.id
+    order by line.id
     """)
 }
 

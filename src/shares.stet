@@ -3,6 +3,7 @@
 import format
 import json { Json }
 import sql { Row, Rows }
+import server/db { Tx }
 import ./access { OfficeReading }
 import ./amounts { Usd }
 import ./matching { Match }
@@ -71,18 +72,27 @@ pub data Split is Json, Row { amount: Usd, paid: Usd, open: Usd, written_off: Us
 
 pub data LineSplit is Row { id: Int, claim_id: Int, split: Split }
 
-// Works a ticket at a time, so that a claim costs no more to read as the history grows. As in
-// matching.stet, a ticket's rows are brought together by sorting. A line's match may be gone.
-pub fn lines(reader: OfficeReading) -> Rows<LineSplit> {
+// The lines of these claims. Only their tickets are matched, so a claim costs no more to read as
+// the history grows. A line's match may be gone.
+//
+// As in matching.stet, rows are brought together by sorting. Matching the tickets one by one took
+// twenty times as long whenever Postgres's statistics were out of date.
+pub fn lines(edit tx: Tx, reader: OfficeReading, claim_ids: [Int]) -> Rows<LineSplit> {
+  matching.skip_compiling(edit tx)
+
+  // A plan that's made for any list would search a long one again for each row.
+  _ = tx.one<Text>("select set_config('plan_cache_mode', 'force_custom_plan', true)")
+  tickets = tx.all<Text>(
+    "select distinct ticket from {access.claim_lines(reader)} where claim_id = any({claim_ids})"
+  )
   """
     select id, claim_id, amount, amount - unpaid as paid, unpaid - share as cleared,
       case when is_written_off then 0 else share end as open,
       case when is_written_off then share else 0 end as written_off
-    from (select distinct claim_id, distributor_id, ticket from {access.claim_lines(reader)}) named
-    cross join lateral (
-      select id, claim_id as asked_by, amount, unpaid, is_written_off, {share} as share
+    from (
+      select *, {share} as share
       from (
-        select *, sum(shortfall) over (partition by product_id) as missing
+        select *, sum(shortfall) over (partition by distributor_id, ticket, product_id) as missing
         from (
           select id, claim_id, distributor_id, ticket, product_id, amount, unpaid, is_written_off,
             0 as shortfall
@@ -91,9 +101,9 @@ pub fn lines(reader: OfficeReading) -> Rows<LineSplit> {
           select null, null, distributor_id, ticket, product_id, 0, 0, false, missing
           from {matching.matches(reader)} matched
         ) listed
-        where listed.distributor_id = named.distributor_id and listed.ticket = named.ticket
+        where ticket = any({tickets})
       ) asking
     ) shared
-    where asked_by = claim_id
+    where claim_id = any({claim_ids})
     """
 }
