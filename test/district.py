@@ -3,7 +3,7 @@
 
 Kitchens write through both at once, until the balances run out. Then every view is checked and
 timed, along with the largest requests, ones that are too large, and a correction that changes the
-whole history.
+whole history. Last, all that's missing is claimed and paid.
 WEEKS and SCHOOLS set the size.
 """
 import http.client, json, os, subprocess, tempfile, time, urllib.error, urllib.request
@@ -20,6 +20,10 @@ START = date.today() - timedelta(weeks=WEEKS + 1)
 opener = urllib.request.build_opener(urllib.request.ProxyHandler({}))
 
 
+class Refused(Exception):
+    """Its arguments are the status and a description."""
+
+
 def encode(body):
     return json.dumps(body, separators=(",", ":"), default=str).encode()
 
@@ -32,7 +36,7 @@ def call(method, path, body=None, copy=0):
         with opener.open(request, timeout=300) as reply:
             return json.loads(reply.read() or "null", parse_float=Decimal)
     except urllib.error.HTTPError as e:
-        raise AssertionError(f"{method} {path}: {e.code} {e.read()}") from None
+        raise Refused(e.code, f"{method} {path}: {e.read()}") from None
 
 
 def timed(method, path, body=None):
@@ -180,6 +184,88 @@ def run():
         assert unbilled_products() == 0
         for path in [f"/invoices/{invoice}", f"/receipts/{receipt}"]:
             call("DELETE", path)
+
+    follow_claim(metro, pounds * 4)
+    check_lump_sum(acme, cheese)
+    check_largest_claims(others)
+
+
+def statuses_at_once(path, bodies):
+    """Sends each body at the same time, through both copies."""
+    def send(n):
+        try:
+            call("POST", path, bodies[n], n % 2)
+            return 201
+        except Refused as e:
+            return e.args[0]
+
+    with ThreadPoolExecutor(len(bodies)) as pool:
+        return sorted(pool.map(send, range(len(bodies))))
+
+
+def follow_claim(distributor, amount):
+    """Claims all that a distributor owes, pays all but a cent, and undoes both."""
+    def amounts(shown):
+        return shown["amount"], shown["paid"], shown["open"]
+
+    cent = Decimal("0.01")
+    new = dict(distributor_id=distributor, number="ALL", claimed_on=START)
+    claim = f"/claims/{timed('POST', '/claims', new)['id']}"
+    assert amounts(timed("GET", claim)) == (amount, 0, amount)
+    assert timed("GET", f"/missing-discounts?distributor_id={distributor}")["claimed"] == amount
+    payment = timed("POST", f"{claim}/payments",
+                    dict(number="PAID", paid_on=START, amount=float(amount - cent)))["id"]
+    listed = timed("GET", f"/claims?distributor_id={distributor}&status=open")["items"]
+    assert [amounts(each) for each in listed] == [(amount, amount - cent, cent)]
+    ages = {each["distributor_id"]: each for each in timed("GET", f"/claim-ages?on={START}")["items"]}
+    assert ages[distributor]["up_to_30"] == cent
+    lines = timed("GET", f"/invoices/{payment}")["lines"]
+    assert sum(line["discount"] for line in lines) == amount - cent
+    timed("DELETE", f"/invoices/{payment}")
+    timed("DELETE", claim)
+
+
+def check_lump_sum(processor, ingredient):
+    """A distributor is 17 cents short on each of 1,200 tickets, and pays $100."""
+    valley = add("/distributors", name="Valley")
+    product = add("/products", processor_id=processor, code="PZ", name="Pizza")
+    day, tickets = date.today() - timedelta(days=1), [f"V{n:04}" for n in range(1200)]
+    call("PUT", f"/products/{product}/agreements/{day}", {"contents": [content(ingredient, 5, 2)]})
+    add("/donations", processor_id=processor, ingredient_id=ingredient, number="D3",
+        donated_on=day, pounds=6000)
+    order = add("/orders", distributor_id=valley, number="V", due_on=day,
+                lines=[dict(product_id=product, cases=1200)])
+    for ticket in tickets:
+        add("/receipts", distributor_id=valley, ticket=ticket, received_on=day,
+            lines=[dict(order_id=order, product_id=product, cases=1)])
+    add("/invoices", distributor_id=valley, number="V", invoiced_on=day, lines=[
+        dict(ticket=ticket, product_id=product, cases=1, discount=9.83) for ticket in tickets])
+
+    claims = [dict(distributor_id=valley, number=f"C{n}", claimed_on=day) for n in range(4)]
+    assert statuses_at_once("/claims", claims) == [201, 422, 422, 422]
+    [made] = call("GET", f"/claims?distributor_id={valley}")["items"]
+    claim = f"/claims/{made['id']}"
+    timed("POST", f"{claim}/payments", dict(number="P", paid_on=day, amount=100))
+    shown = timed("GET", claim)
+    assert (shown["amount"], shown["open"]) == (204, 104)
+    assert [line["ticket"] for line in shown["lines"]] == tickets
+    assert [line["paid"] * 100 for line in shown["lines"]] == [17] * 588 + [4] + [0] * 611
+
+    payments = [dict(number=f"P{n}", paid_on=day, amount=50) for n in range(4)]
+    assert statuses_at_once(f"{claim}/payments", payments) == [201, 201, 422, 422]
+    assert call("GET", claim)["open"] == 4
+
+
+def check_largest_claims(products):
+    """The largest invoice takes back a dollar on each line: on many tickets, and then on a few."""
+    for per_ticket in [1, len(products)]:
+        distributor = add("/distributors", name=f"{per_ticket} on a ticket")
+        invoice = filled(
+            dict(distributor_id=distributor, number="M", invoiced_on=START, lines=[]),
+            lambda i: dict(ticket=f"M{i // per_ticket}", product_id=products[i % per_ticket],
+                           cases=0, discount=-1))
+        call("POST", "/invoices", invoice)
+        follow_claim(distributor, len(invoice["lines"]))
 
 
 log = tempfile.TemporaryFile("a+")
