@@ -1,14 +1,17 @@
 // Sends the server generated paperwork, in any order of days and with deletions, and compares what
-// it shows with the model in paperwork.tests.
+// it shows with the model in paperwork.tests and claim_book.tests.
 import random { Rng }
 import server/scenarios { Reply }
+import ./claim_book { Choice, Claim, ClaimLine, Item }
 import ./paperwork {
   Charge, Fact, Line, Order, Paper, Recipe, Report, TicketId, dates, last_day, pantry_after,
 }
+import ./plain_shares { Split }
 import ./scene {
   acme, added, admin, agree, arrived, billed, birch, body, bread, cheese, chicken, content, each_of,
-  melt, invoice_day, members, metro, patty, pizza, post_donation, post_invoice, post_order,
-  post_receipt, post_return, reported, send_report, valley, with_catalog,
+  melt, invoice_day, members, metro, patty, pizza, post_claim, post_donation, post_invoice,
+  post_order, post_payment, post_receipt, post_return, reported, send_report, valley, with_catalog,
+  write_off,
 }
 
 with scenarios
@@ -40,6 +43,12 @@ type Slip =
   | extra_pound(Product, Ingredient)
   | short_closing(Ingredient)
 
+// Which matches a claim asks for. A ticket is the picked line's.
+type Asking = for_all | for_ticket | for_processor(Processor) | for_days(Day, Day)
+
+// A payment is this many quarters of what its claim has unpaid, so five is too much.
+type Quarters = Int where 1 <= it <= 5
+
 type Action =
   | donate(Day, Processor, Ingredient, Weight)
   | order(Distributor, AnyDay, Few)
@@ -55,6 +64,10 @@ type Action =
   | put_invoices_right
   | report(Processor, Month, Slip)
   | delete(Pick)
+  | make_claim(Pick, Asking)
+  | pay(Pick, Quarters)
+  | write_off_or_undo(Pick)
+  | withdraw(Pick)
 
 type Actions = List<Action> where it.size <= 14
 
@@ -68,6 +81,7 @@ data Office {
   papers: List<Paper> = [],
   sent: List<Sent> = [],
   tickets: List<TicketId> = [],
+  claims: List<Claim> = [],
   count: Int = 0,
 }
 
@@ -209,6 +223,53 @@ fn Office.report(edit self, processor: Int, month: Int, slip: Slip) {
   @papers.push(Paper { day: last_day, path, fact: :report(processor, month, stated) })
 }
 
+fn ClaimLine.row(self) -> Text {
+  "\"{@day}\" \"T-{@item.ticket.number}\" {@item.product} {dollars(@cents)}"
+}
+
+fn Office.make_claim(edit self, pick: Int, asking: Asking) {
+  ticket = (picked(@sent, pick) else return).ticket
+  (choice, members): (Choice, Text) = match asking {
+    :for_all => (:everything, "")
+    :for_ticket => (:ticket(ticket.number), ",'ticket':'t-{ticket.number}'")
+    :for_processor(id) => (:processor(id), ",'processor_id':{id}")
+    :for_days(from, to) => (:days(date(from), date(to)), ",'from':'{date(from)}','to':'{date(to)}'")
+  }
+
+  (lines, held) = claim_book.draft(@papers, @claims, ticket.distributor, choice)
+  reply = post_claim("N-{@count}", invoice_day, members, ticket.distributor)
+  if lines.is_empty() {
+    expect reply.text_at("code") == "nothing_to_claim"
+  } else {
+    @claims.push(Claim { id: added(reply), distributor: ticket.distributor, lines })
+    expect each_of(reply, "held_back", "day ticket product_id unclaimed")
+      == held.map(line => line.row())
+  }
+}
+
+fn Office.pay(edit self, pick: Int, quarters: Int) {
+  if @claims.is_empty() { return }
+  at = pick % @claims.size
+  unpaid = @claims[at].splits(@papers, @claims)
+    .sum(split => split.open + split.written_off + split.cleared)
+  cents = max(unpaid * quarters / 4, 1)
+  reply = post_payment(@claims[at].id, "N-{@count}", invoice_day, dollars(cents))
+  if @claims[at].pay(@papers, @claims, cents) is some(charges) {
+    path = "/invoices/{added(reply)}"
+    @claims[at].payments.push(path)
+    @papers.push(Paper { day: last_day, path, fact: :invoice(charges) })
+  } else {
+    expect reply.text_at("code") == "more_than_claimed"
+  }
+}
+
+fn Office.withdraw(edit self, pick: Int) {
+  chosen = picked(@claims, pick) else return
+  is_in_use = chosen.is_written_off or not chosen.paid_charges(@papers).is_empty()
+  expect admin().delete("/claims/{chosen.id}").status() == if is_in_use { 409 } else { 204 }
+  if not is_in_use { @claims.retain(each => each.id != chosen.id) }
+}
+
 fn Office.act(edit self, action: Action) {
   @count += 1
   number = "N-{@count}"
@@ -262,6 +323,20 @@ fn Office.act(edit self, action: Action) {
     }
     :put_invoices_right => @put_invoices_right()
     :report(processor, month, slip) => @report(processor, month, slip)
+    :make_claim(pick, asking) => @make_claim(pick, asking)
+    :pay(pick, quarters) => @pay(pick, quarters)
+    :write_off_or_undo(pick) => if not @claims.is_empty() {
+      edit chosen = @claims[pick % @claims.size]
+      chosen.is_written_off = not chosen.is_written_off
+      reply = if chosen.is_written_off {
+        write_off(chosen.id, invoice_day)
+      } else {
+        admin().delete("/claims/{chosen.id}/write-off")
+      }
+
+      expect reply.status() == 204
+    }
+    :withdraw(pick) => @withdraw(pick)
     :delete(pick) => if not @papers.is_empty() {
       gone = @papers.remove(@papers.size - 1 - pick % @papers.size)
       expect admin().delete(gone.path).status() == 204
@@ -328,11 +403,12 @@ fn Office.compare_forecast(
 
 const match_members: Str = """
   day distributor_id ticket product_id received_cases returned_cases billed_cases misbilled_cases
-  unbilled_cases overbilled_cases earned owed given missing excess
+  unbilled_cases overbilled_cases earned owed given missing excess unclaimed claimed written_off
   """
 
 fn Office.compare_matches(self) {
   var all = List<Text>(), short = List<Text>(), missing = 0, not_yet_billed = 0
+  var unclaimed = 0, splits = List<Split>()
   for id, ticket in paperwork.tickets_of(@papers) {
     day = paperwork.receipt_for(@papers, id).map(paper => date(paper.day)) else invoice_day
     for product, tally in ticket.tallies {
@@ -345,12 +421,25 @@ fn Office.compare_matches(self) {
         found.unbilled,
         found.overbilled,
       ]
-      money = [found.earned, found.owed, tally.given, found.missing, found.excess]
+      shares = claim_book.standing(@papers, @claims, Item { ticket: id, product })
+      taken = shares.splits.values()
+      money = [
+        found.earned,
+        found.owed,
+        tally.given,
+        found.missing,
+        found.excess,
+        shares.unclaimed,
+        taken.sum(split => split.open),
+        taken.sum(split => split.written_off),
+      ]
       numbers = cases.map(count => "{count}") + money.map(cents => dollars(cents))
       row = "\"{day}\" {id.distributor} \"T-{id.number}\" {product} {numbers.join(" ")}"
       all.push(row)
       if found.missing > 0 { short.push(row) }
       missing += found.missing
+      unclaimed += shares.unclaimed
+      splits.extend(taken)
       not_yet_billed += found.earned - found.owed
     }
   }
@@ -360,6 +449,53 @@ fn Office.compare_matches(self) {
   expect each_of(shown, "items", match_members).sorted() == short.sorted()
   expect shown.json_at("total") == dollars(missing)
   expect shown.json_at("not_yet_billed") == dollars(not_yet_billed)
+  expect shown.json_at("unclaimed") == dollars(unclaimed)
+  expect shown.json_at("claimed") == dollars(splits.sum(split => split.open))
+  expect shown.json_at("written_off") == dollars(splits.sum(split => split.written_off))
+}
+
+const split_members: Str = "paid open written_off cleared"
+
+fn split_row(splits: [Split]) -> Text {
+  [
+    splits.sum(split => split.paid),
+    splits.sum(split => split.open),
+    splits.sum(split => split.written_off),
+    splits.sum(split => split.cleared),
+  ]
+    .map(cents => dollars(cents))
+    .join(" ")
+}
+
+fn Office.compare_claims(self) {
+  var listed = List<Text>(), open_by_distributor = Map<Int, Int>()
+  for each in @claims {
+    splits = each.splits(@papers, @claims)
+    expect each_of(
+      admin().get("/claims/{each.id}"),
+      "lines",
+      "day ticket product_id amount {split_members}",
+    ) == List.filled_by(splits.size, at => "{each.lines[at].row()} {split_row([splits[at]])}")
+
+    open = splits.sum(split => split.open)
+    status = if open > 0 {
+      "open"
+    } else if splits.any(split => split.written_off > 0) {
+      "written_off"
+    } else {
+      "settled"
+    }
+
+    amount = dollars(each.lines.sum(line => line.cents))
+    listed.push("{each.id} \"{status}\" {amount} {split_row(splits)}")
+    if open > 0 {
+      open_by_distributor.get_or_insert(each.distributor, 0) += open
+    }
+  }
+
+  expect each_of(admin().get("/claims"), "items", "id status amount {split_members}") == listed
+  expect each_of(admin().get("/claim-ages"), "items", "distributor_id up_to_30")
+    == open_by_distributor.map((id, cents) => "{id} {dollars(cents)}").sorted()
 }
 
 // Checks one line of a report's comparison, and returns whether it has no findings.
@@ -472,6 +608,7 @@ fn run(actions: [Action]) -> Int {
       office.act(action)
       office.compare_balances()
       office.compare_matches()
+      office.compare_claims()
       agreeing += office.compare_reports()
     }
   })
@@ -583,4 +720,38 @@ test "the server agrees with the model on reports, as the paperwork behind them 
 
   actions.push(:report(acme, 1, :honest))
   expect run(actions) > 0
+}
+
+fn any_claim_action(edit rng: Rng) -> Action {
+  (pick, day) = (rng.below(6), any_of(edit rng, 1, last_day))
+  match rng.below(12) {
+    0 | 1 | 2 => :make_claim(pick, :for_all)
+    3 => :make_claim(pick, :for_ticket)
+    4 => :make_claim(pick, :for_processor(any_of(edit rng, acme, birch)))
+    5 => :make_claim(pick, :for_days(day, any_of(edit rng, day, last_day)))
+    6 | 7 | 8 => :pay(pick, any_of(edit rng, 1, 5))
+    9 | 10 => :write_off_or_undo(pick)
+    else => :withdraw(pick)
+  }
+}
+
+// The model's balances, reports and missing discounts take no notice of a claim or a write-off.
+test "the server agrees with the model on claims, as the paperwork behind them changes" {
+  set_time_limit(5m)
+  var rng = random.new(each(0..16)), actions = List<Action>()
+  for (processor, ingredient) in [(acme, cheese), (acme, chicken), (birch, chicken)] {
+    for _ in 0..2 { actions.push(:donate(1, processor, ingredient, 30)) }
+  }
+
+  actions.push(:report(acme, 2, :honest))
+  for _ in 0..3 {
+    actions.push(any_receipt(edit rng))
+    actions.push(:bill_as_ordered(0))
+    for _ in 0..10 {
+      actions.push(any_action(edit rng))
+      actions.push(any_claim_action(edit rng))
+    }
+  }
+
+  _ = run(actions)
 }
