@@ -42,6 +42,30 @@ test "of claims that are sent at once, just one is made" {
   })
 }
 
+test "a claim that's made during a correction asks for what was missing before it or after" {
+  set_time_limit(3m)
+  with_short_invoices(() => {
+    ids = simulate(
+      only: [],
+      () => tasks.map_index(
+        2,
+        at => added(
+          if at == 0 {
+            post_claim("C-1", "2026-10-01")
+          } else {
+            post_invoice("I-3", [billed("T-1", pizza, 0, "70"), billed("T-2", pizza, 14, "0")])
+          }
+        ),
+      ),
+    )
+
+    expect (standing(ids[0], "amount open cleared"), missing("total unclaimed")) is (
+      "amount=160.00 open=90.00 cleared=70.00",
+      "total=230.00 unclaimed=140.00",
+    ) | ("amount=230.00 open=230.00 cleared=0.00", "total=230.00 unclaimed=0.00")
+  })
+}
+
 // Adds a patty from Birch on Metro's T-3, and a pizza on Valley's own T-1.
 fn add_other_shortfalls() {
   _ = added(post_donation("D-2", "2026-08-03", chicken, "1000", birch))

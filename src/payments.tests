@@ -3,6 +3,7 @@ import server/scenarios
 import ./autumn { lines_of, missing, refusal, standing, with_claim }
 import ./scene {
   added, admin, billed, database_accepts, each_of, pizza, post_claim, post_invoice, post_payment,
+  write_off,
 }
 
 with scenarios
@@ -91,6 +92,39 @@ test "payments that are sent at once can't come to more than the claim" {
 
     expect statuses.sorted() == [201, 201, 422]
     expect lines_of(id, "paid open") == ["100.00 0.00", "40.00 20.00"]
+  })
+}
+
+test "a claim that's being paid, written off and deleted at once is either kept or gone" {
+  set_time_limit(3m)
+  with_claim(id => {
+    statuses = simulate(only: [], () => tasks.map_index(4, at => {
+      reply = match at {
+        0 => admin().delete("/claims/{id}")
+        1 => post_payment(id, "CM-1", "2026-10-20", "130")
+        2 => write_off(id, "2026-10-20")
+        else => post_claim("C-2", "2026-10-20")
+      }
+
+      reply.status()
+    }))
+
+    expect (statuses, missing("total unclaimed claimed written_off")) is (
+      [409, 201, 204, 422],
+      "total=30.00 unclaimed=0.00 claimed=0.00 written_off=30.00",
+    )
+      | ([204, 404, 404, 422], "total=160.00 unclaimed=160.00 claimed=0.00 written_off=0.00")
+      | ([204, 404, 404, 201], "total=160.00 unclaimed=0.00 claimed=160.00 written_off=0.00")
+  })
+}
+
+test "whatever fails, a payment that's sent again is counted once" {
+  set_time_limit(10m)
+  with_claim(id => {
+    client = admin().with_header("idempotency-key", "k")
+    _ = simulate(() => post_payment(id, "CM-1", "2026-10-20", "70", client))
+    _ = added(post_payment(id, "CM-1", "2026-10-20", "70", client))
+    expect standing(id, "paid open") == "paid=70.00 open=90.00"
   })
 }
 
