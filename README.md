@@ -6,7 +6,8 @@ full credit for the donated ingredients in them.
 Kitchens record what arrives and what goes back. The office records donations, agreed weights,
 orders, invoices and processors' monthly reports. The service works out the discount that each case
 has earned. The food director sees which discounts are missing, where a processor's report
-disagrees, and which open orders will use up each balance.
+disagrees, and which open orders will use up each balance. The office claims what's missing from
+each distributor, and follows each claim until it's paid, cleared or written off.
 
 ## Running it
 Build it with `stet release`, which writes the program to out/. It creates its own tables, and any
@@ -51,6 +52,12 @@ api POST /returns '{"line_id":1,"number":"R-1","returned_on":"2026-09-11","cases
 api PUT /reports/1/2026-09 \
   '{"lines":[{"product_id":1,"cases":40,"drawn":[{"ingredient_id":1,"pounds":200}]}],"closing_balances":[{"ingredient_id":1,"pounds":200}]}'
 api GET /reports/1/2026-09  # It says 200 lb were drawn, and 190 lb were credited.
+
+# The office claims the $80 that's still missing, and Metro pays $50 of it.
+api POST /claims '{"distributor_id":1,"number":"C-1","claimed_on":"2026-10-01"}'
+api POST /claims/1/payments '{"number":"CM-1","paid_on":"2026-10-20","amount":50}'
+api GET /claims/1  # $30 is open.
+api PUT /claims/1/write-off '{"written_off_on":"2026-12-01","reason":"Not worth another letter"}'
 ```
 
 ## Routes
@@ -59,8 +66,14 @@ The example shows most bodies.
 
 | Route | Least role | |
 |-|-|-|
-| `GET /missing-discounts` | office | The matches that are short, with totals for each distributor. `not_yet_billed` is what's earned on cases that no invoice has billed |
-| `GET /matches` | office | Each product on each ticket: cases received, returned and billed, and the discount `earned`, `owed` on the billed cases, and `given`. Takes `finding=missing`, `excess`, `unbilled` or `overbilled` |
+| `GET /missing-discounts` | office | The matches that are short, with totals for each distributor. What's missing is split into `unclaimed`, `claimed` (what's open) and `written_off`, here and on each match. `not_yet_billed` is what's earned on cases that no invoice has billed |
+| `GET /matches` | office | Each product on each ticket: cases received, returned and billed, and the discount `earned`, `owed` on the billed cases, and `given`. Takes `finding=missing`, `unclaimed`, `excess`, `unbilled` or `overbilled` |
+| `POST /claims` | office | Claims all that's unclaimed from a distributor, or gets 422 `nothing_to_claim`. The reply has its `id`, and the matches that were `held_back` |
+| `GET /claims`, `/claims/:id` | office | Each claim's `status` and totals. One claim also has all of its `lines`, its `payments` and its `write_off`. The list takes `distributor_id`, `number` and `status` |
+| `GET /claim-ages` | office | Each distributor's open dollars, by days since they were claimed: `up_to_30`, `up_to_60`, `up_to_90` and `over_90`. Counts to today, or to `on` |
+| `POST /claims/:id/payments` | office | Records an invoice with lines of 0 cases, and replies with its `id`. Deleting that invoice undoes the payment. More than is unpaid gets 422 `more_than_claimed` |
+| `PUT`, `DELETE /claims/:id/write-off` | director | What's written off is still missing, and can still be paid |
+| `DELETE /claims/:id` | office | For a mistake. With a payment or a write-off, it gets 409 `claim_in_use` |
 | `GET /balances` | office | Each balance, and the order that it's `used_up_by` |
 | `GET /balances/:processor_id/:ingredient_id` | office | The same for one, with each open order's share. Add `/entries` for its statement |
 | `GET /reports`; `PUT`, `GET`, `DELETE /reports/:processor_id/:month` | office | A monthly report, net of returns. `GET` compares it with the receipts and the invoices |
@@ -76,12 +89,29 @@ The example shows most bodies.
 | `GET /healthz` | anyone | |
 
 - `/matches` and `/missing-discounts` take `distributor_id`, `processor_id`, `ticket`, `from` and
-  `to`. `/orders` and `/invoices` take `number`, and `/receipts` takes `ticket`.
+  `to`, and so does the body of `POST /claims`. `/orders` and `/invoices` take `number`, and
+  `/receipts` takes `ticket`.
 - A long list comes in pages of up to 500. Pass its `next` as `after`.
 - Pounds and prices per pound have up to four places, and dollars have two. A body may be 1 MiB, and
   a longer one gets 413.
 - A write that's repeated with the same `Idempotency-Key` header gets its first reply, except that
   each request for a token makes a new one.
+
+## Claims
+A claim has a line for each match that had something unclaimed. The line keeps its ticket, day,
+product, `amount` and `invoices` as they were then, and its amount is split by how things stand now:
+
+| | |
+|-|-|
+| `paid` | What the claim's payments have put on it. They go to the lines in order, up to each one's share, and then again up to each one's unpaid amount |
+| `open` | Its share of what the match is missing. Claims are served in the order they were entered, each up to its unpaid amount |
+| `written_off` | That share instead, if the claim is written off |
+| `cleared` | The rest, as after a return or a correction. It comes back if the shortfall does |
+
+A claim is `open` if anything is open, else `written_off` if anything is, and otherwise `settled`.
+
+A match with misbilled cases is held back while its ticket shows an excess, since its discount may
+have come under the wrong code. To claim it anyway, make a claim that names its `ticket`.
 
 ## Tickets that can be misread
 Distributors may bill a substitute under the code of the product that was ordered, and their papers
@@ -137,12 +167,21 @@ the request fails and saves nothing.
   `used_up_by` is the one that takes the last pound.
 - **A report** `agrees` just when its stated balances match, and so do the cases and weights of each
   product that was loaded for it, and those products' invoices have nothing to correct.
+- **A payment** is spread over the lines that were loaded for it: in order up to their shares, and
+  then again up to their unpaid amounts. The parts add up to the payment, no line gets more than it
+  has unpaid, and none gets more than its share while another gets less. Spreading it fails just when
+  it's more than they have unpaid.
 
 **The amount that's missing is worked out in SQL, so it isn't proved.** Its rule is, in the plain
 version in src/plain_matching.stet, and the server is tested against that. There, a billed case
 counts for at most one substitute. Every cent that's earned was given, is shown as missing, or is on
 a case that's shown as unbilled. Paying what's missing never gives more than was earned. Nothing is
 missing if every case that counts as billed or taken back had its whole discount.
+
+**Nor are claims' shares proved, for the same reason.** Their rule is, in src/plain_shares.stet, and
+the server is tested against that. There, every missing cent of a match is unclaimed, or is open or
+written off on one line. Only what's beyond its lines' unpaid amounts is unclaimed. A line's four
+parts add up to its amount, and none is negative.
 
 ### Checked by the database, at every write
 - No balance is below zero. Each new line of a statement has the balance before it plus its own
@@ -153,6 +192,8 @@ missing if every case that counts as billed or taken back had its whole discount
   twice.
 - No new processor, distributor or ingredient matches another in its list, ignoring the case of A to
   Z and spaces at its ends.
+- A claim's lines never change, and it has at most one for a match. What a line has been paid is
+  between nothing and its amount. A claim with a payment or a write-off can't be deleted.
 
 It doesn't check that a line's terms are the agreement's, that its discount is right, or that no
 record is left off. The upgrade that adds these checks adds up the stored balances once, and the
@@ -164,6 +205,10 @@ server doesn't start if one is wrong.
   compared with a model that follows one case at a time. Its paperwork is generated, with two
   processors, two distributors, several orders, tickets of several lines, substitutes, returns,
   credit memos, wrong codes, late entries and deletions.
+- Choosing and holding back a claim's lines, sharing what's missing, loading and saving a payment,
+  and each claim's totals and status. These are compared with that model too, as its paperwork
+  changes, which also tests that a claim or a write-off changes no balance, report or `missing`.
+  Claims' ages, and the invoices that a line names, are tested by examples.
 - That no route leaves a record off its statement, or a delivery on terms that aren't its
   agreement's. This search finds the routes by itself, so it covers new ones too.
 - That with ample balances, a distributor that bills correctly is never shown as owing anything, and
