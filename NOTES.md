@@ -1,7 +1,11 @@
 # Notes
 
 ## Open questions
-None.
+- **What should a transfer do if it's for more than its balance has on its day?** The ticket doesn't
+  say, and a late receipt or a correction can bring that about long after the transfer was entered.
+  For now it's accepted, and moves all that's left. `GET /transfers` shows that as `moved_pounds`.
+  Moving it all would overdraw the balance, against rule 2. Refusing would turn away a kitchen's true
+  receipt, or make the outcome depend on which paper was typed first, against rule 5.
 
 ## Rules that must always hold
 1. A case earns a discount only if a kitchen received it, and the product that arrived contains
@@ -10,10 +14,10 @@ None.
 3. Returning a case restores exactly the weight, and reverses exactly the discount, that it
    carried. No case goes back twice.
 4. Every discount that we've earned and an invoice leaves out is shown to the director.
-5. No donation, delivery or invoice counts twice, and each counts on its own day, however late it's
-   typed in.
+5. No donation, transfer, delivery or invoice counts twice, and each counts on its own day, however
+   late it's typed in.
 6. The forecast never promises the same pound to two orders.
-7. Only the office changes donations, agreements, invoices and reports.
+7. Only the office changes donations, transfers, agreements, invoices and reports.
 8. A token that's been revoked or replaced changes nothing, even by a request that it had begun.
 9. No new processor, distributor or ingredient differs from another in its list only by the case of
    A to Z, or by spaces at its ends.
@@ -24,6 +28,10 @@ None.
     negative.
 13. Making, writing off or deleting a claim changes no balance, no report and no `missing`.
 14. Only the director writes off a claim, or undoes that. Kitchens neither see nor change claims.
+15. A transfer neither makes nor loses weight. What leaves one balance is exactly what reaches the
+    other.
+16. A balance's `remaining_pounds` is its `donated_pounds`, plus `transferred_pounds`, less
+    `credited_pounds`.
 
 ## Other rules
 - One server and its database hold one district.
@@ -34,15 +42,21 @@ None.
 - When a delivery was only partly credited, the cases that were credited last go back first,
   beginning with any that carried nothing.
 - A delivery draws on the balance as it stood on its own day, so weight that arrives later doesn't
-  credit it. A donation or an agreement that's *entered* late, with its true date, does credit the
-  deliveries since that date.
-- Balances never expire, or move between processors. They carry over from year to year, and only
-  donations, deliveries and returns move them.
+  credit it. A donation, a transfer or an agreement that's *entered* late, with its true date, does
+  credit the deliveries since that date.
+- Balances never expire. They carry over from year to year, and only donations, transfers,
+  deliveries and returns move them.
+- A transfer draws on the balance as it stood on its own day, ahead of later deliveries. Weight that
+  arrives later doesn't make up a transfer that fell short, and a return after it restores weight to
+  the processor that made the cases.
+- A balance is listed once a donation, an agreement or either side of a transfer names it.
 - A delivery gets the agreement that's in force on the day it arrives. A substitute gets its own
   agreement, and draws on its own processor's balance.
-- Within a day, donations count first, and then receipts and returns in the order they were entered.
-- Adding or deleting an earlier donation, agreement, receipt or return works out the later credits
-  again. So a discount that has been shown can change.
+- Within a day, donations count first, then transfers, and then receipts and returns, each in the
+  order they were entered.
+- Adding or deleting an earlier donation, transfer, agreement, receipt or return works out the later
+  credits and transfers again. So a discount that has been shown can change, even another
+  processor's.
 - Deleting is permanent, and a receipt's returns go with it. An order with deliveries can only be
   closed. Names and products can't be changed or deleted.
 - Invoices match receipts by distributor, delivery ticket and product. Numbers, tickets and codes
@@ -55,8 +69,9 @@ None.
 - All that's billed on a ticket belongs to the day of its receipt, in searches and in reports, even a
   product that never came. Until there's a receipt, a product has the day of its first invoice.
 - A ticket and the number of an invoice, an order or a claim are each used once for a distributor, a
-  donation's once for a balance, and a pickup slip's once for a receipt line. A payment's number is
-  an invoice's.
+  donation's once for a balance, a transfer's once for the balance that it leaves, and a pickup
+  slip's once for a receipt line. A payment's number is an invoice's. A transfer may have a
+  donation's number.
 - A discount isn't missing until its cases are billed. Too much on one product or ticket doesn't
   make up for too little on another.
 - A credit memo may be entered before its invoice. What it takes back is then `not_yet_billed`, up
@@ -101,9 +116,9 @@ None.
 - A claim with a payment or a write-off can't be deleted, and neither can be for a day before it.
 - `/claim-ages` lists the distributors that have something open now. `on` only changes the day that's
   counted to, which is otherwise today in UTC. A claim that's after that day is in `up_to_30`.
-- A donation, a receipt, a return, a report, a claim, a payment or a write-off can't be for a day or
-  month that hasn't begun anywhere on Earth. Dates are in the years 2000 to 2999.
+- A donation, a transfer, a receipt, a return, a report, a claim, a payment or a write-off can't be
+  for a day or month that hasn't begun anywhere on Earth. Dates are in the years 2000 to 2999.
 - A line of an order, a receipt or a return has at most 100,000 cases. A case has at most 1,000 lb
-  of an ingredient, at up to $1,000 a pound, and a donation is at most 100,000,000 lb. A payment has
-  the limit of an invoice's line, which is $100,000,000,000.
+  of an ingredient, at up to $1,000 a pound, and a donation or a transfer is at most 100,000,000 lb.
+  A payment has the limit of an invoice's line, which is $100,000,000,000.
 - `ADMIN_TOKEN` can't be revoked by a route. Change the setting and restart.
