@@ -21,12 +21,12 @@ pub fn add_routes(edit router: access.Router) {
 data AgreementRow is Row { id: Int, product_id: Int, starts_on: Date }
 data ContentRow is Row { agreement_id: Int, content: Content }
 
-// Returns the agreements for all of a processor's products, oldest first.
-pub fn load(edit tx: Tx, processor_id: Int) -> Agreements {
+// Returns the agreements for all of these processors' products, oldest first.
+pub fn load(edit tx: Tx, processor_ids: [Int]) -> Agreements {
   rows = tx.all<AgreementRow>("""
     select agreement.* from {access.agreements()}
     join {access.products()} on product.id = agreement.product_id
-    where product.processor_id = {processor_id} order by starts_on
+    where product.processor_id = any({processor_ids}) order by starts_on
     """)
 
   var contents = Map<Int, List<Content>>()
@@ -48,7 +48,7 @@ pub fn load(edit tx: Tx, processor_id: Int) -> Agreements {
 
 fn list_agreements(_: KitchenReading, edit tx: Tx, id: Int) -> Items<Agreement> {
   product = error.found(tx.find<Product>(access.products(), id))
-  Items { items: load(edit tx, product.processor_id).by_product.get(id) else [] }
+  Items { items: load(edit tx, [product.processor_id]).by_product.get(id) else [] }
 }
 
 data NewAgreement is Json { contents: List<Content> }
@@ -71,7 +71,7 @@ fn put_agreement(office: Office, edit tx: Tx, id: Int, starts_on: wire.Day, new:
     office.contents(),
     new.contents.map(content => ContentRow { agreement_id, content }),
   )
-  ledger.settle(edit tx, office.turn, product.processor_id, starts_on)
+  ledger.settle(edit tx, office.turn, [product.processor_id], starts_on)
 }
 
 fn delete_agreement(office: Office, edit tx: Tx, id: Int, starts_on: wire.Day) {
@@ -79,5 +79,5 @@ fn delete_agreement(office: Office, edit tx: Tx, id: Int, starts_on: wire.Day) {
   tx.must_change(
     "delete from {office.agreements()} where product_id = {id} and starts_on = {starts_on}"
   )
-  ledger.settle(edit tx, office.turn, product.processor_id, starts_on)
+  ledger.settle(edit tx, office.turn, [product.processor_id], starts_on)
 }

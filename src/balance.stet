@@ -1,4 +1,4 @@
-// The district's balance of one ingredient with one processor, and how each event moves it.
+// The district's balances of one ingredient, and how each event moves them.
 import time { Date }
 import ./agreement { Agreements }
 import ./amounts { Cases, DonatedWeight, Pounds, Usd }
@@ -11,39 +11,54 @@ pub data Delivery { line_id: Int, product_id: Int, cases: Cases }
 pub data Return { id: Int, line_id: Int, cases: Cases }
 
 pub type Happening = donated(Donation) | received(Delivery) | returned(Return)
-pub data Event { day: Date, what: Happening }
+pub data Event { processor_id: Int, day: Date, what: Happening }
 
 // One line of a balance's statement. `pounds` is what it adds to the balance, and `discount` is
 // what it adds to the discounts that the district has earned.
 pub data Entry { event: Event, terms: Terms?, pounds: Pounds, discount: Usd, balance: Pounds }
 
-// `lots` has what each receipt line's cases still carry, by the line's id.
-pub type Balance {
+// `pounds` is by the processor's id. `lots` has what each receipt line's cases still carry, by the
+// line's id.
+pub type Balances {
   pub readonly ingredient_id: Int,
-  pub readonly pounds: Pounds,
+  pub readonly pounds: Map<Int, Pounds>,
   pub readonly lots: Map<Int, Lot>,
 }
-  claim @pounds >= 0
+  claim every _, left in @pounds { left >= 0 }
 
 // `lots` only needs the earlier lines that the events to come will return cases from.
-pub fn Balance.new(ingredient_id: Int, pounds: Pounds, take lots: Map<Int, Lot>) -> Balance {
-  require pounds >= 0
+pub fn Balances.new(
+  ingredient_id: Int,
+  take pounds: Map<Int, Pounds>,
+  take lots: Map<Int, Lot>,
+) -> Balances {
+  require pounds.all((_, left) => left >= 0)
 
-  Balance { ingredient_id, pounds, lots }
+  Balances { ingredient_id, pounds, lots }
 }
 
-// The weight that's still with the processor, plus the weight that's been credited.
-spec fn Balance.accounted_for(self) -> Int {
-  @pounds.units + @lots.values().sum(each => each.pounds.units)
+// A processor that isn't listed has had none of the ingredient.
+fn Balances.held_by(self, processor_id: Int) -> Pounds { @pounds.get(processor_id) else 0 }
+
+// The weight that's still with the processors, plus the weight that's been credited.
+spec fn Balances.accounted_for(self) -> Int {
+  @pounds.values().sum(left => left.units) + @lots.values().sum(each => each.pounds.units)
 }
 
 // Returns none if the event has nothing to do with this ingredient.
-fn Balance.post(edit self, event: Event, agreements: Agreements) -> Entry? {
+fn Balances.post(edit self, event: Event, agreements: Agreements) -> Entry? {
   claim @ingredient_id == old @ingredient_id
   claim if result is some(entry) {
-    entry.event == event and entry.balance == @pounds and @pounds == old @pounds + entry.pounds
+    entry.event == event
+      and entry.balance == @held_by(event.processor_id)
+      and entry.balance == (old self).held_by(event.processor_id) + entry.pounds
   } else {
     identical(self, old self)
+  }
+
+  // Other processors keep what they have.
+  claim every id: Int {
+    id == event.processor_id or @held_by(id) == (old self).held_by(id)
   }
 
   // Only a donation makes weight, and nothing loses any.
@@ -57,7 +72,7 @@ fn Balance.post(edit self, event: Event, agreements: Agreements) -> Entry? {
     if agreements.terms(delivery.product_id, @ingredient_id, event.day) is some(terms) {
       result is some(entry)
         and @lots.get(delivery.line_id) is some(drawn)
-        and drawn == Lot.drawn(terms, delivery.cases, old @pounds)
+        and drawn == Lot.drawn(terms, delivery.cases, (old self).held_by(event.processor_id))
         and entry.pounds == -drawn.pounds
         and entry.discount == drawn.discount()
     } else {
@@ -85,38 +100,49 @@ fn Balance.post(edit self, event: Event, agreements: Agreements) -> Entry? {
     is_earning(event, @ingredient_id, agreements)
   }
 
+  held = @held_by(event.processor_id)
   match event.what {
     :donated(donation) => {
       if donation.ingredient_id != @ingredient_id { return none }
-      @pounds += donation.pounds
-      Entry { event, terms: none, pounds: donation.pounds, discount: 0, balance: @pounds }
+      @record(event, none, donation.pounds, 0)
     }
     :received(delivery) => {
       terms = try agreements.terms(delivery.product_id, @ingredient_id, event.day)
       if @lots.has(delivery.line_id) { panic("a line is received once") }
-      drawn = Lot.drawn(terms, delivery.cases, @pounds)
+      drawn = Lot.drawn(terms, delivery.cases, held)
       @lots[delivery.line_id] = drawn
-      @pounds -= drawn.pounds
-      Entry { event, terms, pounds: -drawn.pounds, discount: drawn.discount(), balance: @pounds }
+      @record(event, terms, -drawn.pounds, drawn.discount())
     }
     :returned(back) => {
       before = try @lots.get(back.line_id)
       after = before.without(back.cases)
-      pounds = before.pounds - after.pounds
-      discount = after.discount() - before.discount()
       @lots[back.line_id] = after
-      @pounds += pounds
-      Entry { event, terms: after.terms, pounds, discount, balance: @pounds }
+      @record(
+        event,
+        after.terms,
+        before.pounds - after.pounds,
+        after.discount() - before.discount(),
+      )
     }
   }
 }
 
-// Returns the statement that follows from these events, taken in the order given.
-pub fn replay(opening: Balance, events: [Event], agreements: Agreements) -> List<Entry> {
-  // The balance is never overdrawn, and is always the sum of what came before.
+// Adds this weight to the balance that the event belongs to.
+fn Balances.record(edit self, event: Event, terms: Terms?, pounds: Pounds, discount: Usd) -> Entry {
+  proved require @held_by(event.processor_id).units + pounds.units >= 0
+
+  balance = @held_by(event.processor_id) + pounds
+  @pounds[event.processor_id] = balance
+  Entry { event, terms, pounds, discount, balance }
+}
+
+// Returns the entries that follow from these events, taken in the order given. A processor's
+// statement is the ones that are its own.
+pub fn replay(opening: Balances, events: [Event], agreements: Agreements) -> List<Entry> {
+  // No balance is overdrawn, and each is always the sum of what came before.
   claim every entry in result { entry.balance >= 0 }
   claim every at, entry in result {
-    entry.balance == entry.pounds + if at == 0 { opening.pounds } else { result[at - 1].balance }
+    entry.balance == entry.pounds + balance_after(opening, result[..at], entry.event.processor_id)
   }
 
   // Nothing earns a discount or uses weight but a case that arrived and contains the ingredient.
@@ -152,33 +178,33 @@ pub fn replay(opening: Balance, events: [Event], agreements: Agreements) -> List
     }
   }
 
-  var balance = copy opening, entries = List<Entry>()
+  var balances = copy opening, entries = List<Entry>()
   for done, event in events {
     invariant entries.map(entry => entry.event) == postable(opening, events[..done], agreements)
     invariant every id: Int {
-      balance.lots.has(id)
+      balances.lots.has(id)
         == (opening.lots.has(id) or any entry in entries { is_about_line(entry.event, id) })
     }
 
-    invariant balance.ingredient_id == opening.ingredient_id
-    invariant balance.pounds == balance_after(opening, entries)
-    invariant every id: Int { tracks(balance.lots, opening, entries, id) }
+    invariant balances.ingredient_id == opening.ingredient_id
+    invariant every id: Int { balances.held_by(id) == balance_after(opening, entries, id) }
+    invariant every id: Int { tracks(balances.lots, opening, entries, id) }
     invariant every at, entry in entries { follows(entry, entries[..at], opening, agreements) }
     invariant every id: Int {
-      opening.lots.has(id) or adds_up_to(entries, id, balance.lots.get(id))
+      opening.lots.has(id) or adds_up_to(entries, id, balances.lots.get(id))
     }
 
-    spec was = balance
-    if balance.post(event, agreements) is some(entry) {
+    spec was = balances
+    if balances.post(event, agreements) is some(entry) {
       prove follows(entry, entries, opening, agreements)
-          and every id: Int { tracks(balance.lots, opening, entries + [entry], id) } by {
-        one_more_entry(was, balance, entry, entries, opening, agreements)
+          and every id: Int { tracks(balances.lots, opening, entries + [entry], id) } by {
+        one_more_entry(was, balances, entry, entries, opening, agreements)
       }
 
       prove every id: Int {
-        if not opening.lots.has(id) { adds_up_to(entries + [entry], id, balance.lots.get(id)) }
+        if not opening.lots.has(id) { adds_up_to(entries + [entry], id, balances.lots.get(id)) }
       } by {
-        still_adds_up(was, balance, entry, entries, agreements, id)
+        still_adds_up(was, balances, entry, entries, agreements, id)
       }
 
       entries.push(entry)
@@ -205,7 +231,7 @@ spec fn is_earning(event: Event, ingredient_id: Int, agreements: Agreements) -> 
 }
 
 // The events that belong on the statement, each once and in the order given.
-spec fn postable(opening: Balance, events: [Event], agreements: Agreements) -> [Event] {
+spec fn postable(opening: Balances, events: [Event], agreements: Agreements) -> [Event] {
   last = events.last() else return []
   before = postable(opening, events[..events.size - 1], agreements)
   belongs = match last.what {
@@ -219,10 +245,10 @@ spec fn postable(opening: Balance, events: [Event], agreements: Agreements) -> [
 }
 
 // What a line's cases carried when they were credited, or in the opening balance.
-spec fn as_credited(opening: Balance, entries: [Entry], line_id: Int) -> Lot? {
+spec fn as_credited(opening: Balances, entries: [Entry], line_id: Int) -> Lot? {
   last = entries.last() else return opening.lots.get(line_id)
   before = entries[..entries.size - 1]
-  available = balance_after(opening, before)
+  available = balance_after(opening, before, last.event.processor_id)
   if last.event.what is :received(delivery)
       and delivery.line_id == line_id
       and last.terms is some(terms)
@@ -233,8 +259,10 @@ spec fn as_credited(opening: Balance, entries: [Entry], line_id: Int) -> Lot? {
   as_credited(opening, before, line_id)
 }
 
-spec fn balance_after(opening: Balance, entries: [Entry]) -> Pounds {
-  entries.last()?.balance else opening.pounds
+spec fn balance_after(opening: Balances, entries: [Entry], processor_id: Int) -> Pounds {
+  last = entries.last() else return opening.pounds.get(processor_id) else 0
+  if last.event.processor_id == processor_id { return last.balance }
+  balance_after(opening, entries[..entries.size - 1], processor_id)
 }
 
 spec fn cases_returned(entries: [Entry], line_id: Int) -> Int {
@@ -262,13 +290,13 @@ spec fn net_cents(entries: [Entry], line_id: Int) -> Int {
 }
 
 // Whether an entry has the right terms, weight and discount, given the entries before it.
-spec fn follows(entry: Entry, before: [Entry], opening: Balance, agreements: Agreements) -> Bool {
+spec fn follows(entry: Entry, before: [Entry], opening: Balances, agreements: Agreements) -> Bool {
   match entry.event.what {
     :donated(donation) => entry.pounds == donation.pounds and entry.discount == 0
     :received(delivery) => {
       terms = agreements.terms(delivery.product_id, opening.ingredient_id, entry.event.day)
         else return false
-      available = balance_after(opening, before)
+      available = balance_after(opening, before, entry.event.processor_id)
       if available < 0 { return false }
       drawn = Lot.drawn(terms, delivery.cases, available)
       entry.terms == terms
@@ -287,8 +315,8 @@ spec fn follows(entry: Entry, before: [Entry], opening: Balance, agreements: Agr
   }
 }
 
-// How one entry takes a balance's lots from what they were to what they are now.
-spec fn is_step(was: Balance, now: Balance, entry: Entry, agreements: Agreements) -> Bool {
+// How one entry takes the lots from what they were to what they are now.
+spec fn is_step(was: Balances, now: Balances, entry: Entry, agreements: Agreements) -> Bool {
   (every id: Int {
     is_about_line(entry.event, id) or now.lots.get(id) == was.lots.get(id)
   })
@@ -299,7 +327,7 @@ spec fn is_step(was: Balance, now: Balance, entry: Entry, agreements: Agreements
       ) is some(terms)
         and not was.lots.has(delivery.line_id)
         and now.lots.get(delivery.line_id) is some(drawn)
-        and drawn == Lot.drawn(terms, delivery.cases, was.pounds)
+        and drawn == Lot.drawn(terms, delivery.cases, was.held_by(entry.event.processor_id))
         and entry.terms == terms
         and entry.pounds.units == -drawn.pounds.units
         and entry.discount.units == drawn.cents_of_cases(0, delivery.cases)

@@ -67,7 +67,7 @@ fn load_outlook(edit tx: Tx, processor_id: Int) -> Outlook {
     where processor_id = {processor_id} and not is_closed and delivered_cases < cases
     order by due_on, order_id
     """)
-  agreements = agreement_store.load(edit tx, processor_id)
+  agreements = agreement_store.load(edit tx, [processor_id])
   Outlook { lines, agreements, today: time.date(Clock.now()) }
 }
 

@@ -51,12 +51,12 @@ fn add_donation(office: Office, edit tx: Tx, new: NewDonation) -> Created<Added>
     on conflict do nothing returning id
     """)
     else fail wire.already_recorded()
-  ledger.settle(edit tx, office.turn, new.processor_id, new.donated_on)
+  ledger.settle(edit tx, office.turn, [new.processor_id], new.donated_on)
   Created(added)
 }
 
 fn delete_donation(office: Office, edit tx: Tx, id: Int) {
   donation = error.found(tx.find<Donation>(access.donations(), id))
   tx.delete(office.donations(), donation)
-  ledger.settle(edit tx, office.turn, donation.processor_id, donation.donated_on)
+  ledger.settle(edit tx, office.turn, [donation.processor_id], donation.donated_on)
 }

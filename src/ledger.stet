@@ -5,10 +5,9 @@ import sql { Row }
 import time { Date }
 import server/db { Tx }
 import ./access { Turn }
-import ./agreement { Agreements }
 import ./agreement_store
 import ./amounts { CaseWeight, Cases, CasesOrZero, DonatedWeight, Pounds, Price, Usd }
-import ./balance { Balance, Delivery, Donation, Entry, Event, Return }
+import ./balance { Balances, Delivery, Donation, Entry, Event, Return }
 import ./lot { Lot, Terms }
 
 pub data BalanceKey is Row { processor_id: Int, ingredient_id: Int }
@@ -24,42 +23,60 @@ pub fn balance_keys() -> sql.Rows<BalanceKey> {
     """
 }
 
-// Works out again everything that a processor's balances have credited, from this day on. Call it
-// after any change to a donation, an agreement, a receipt or a return, with that record's day.
-pub fn settle(edit tx: Tx, turn: Turn, processor_id: Int, from: Date) {
-  agreements = agreement_store.load(edit tx, processor_id)
-  events = load_events(edit tx, processor_id, from)
+// Works out again everything that these processors' balances have credited, from this day on. Call
+// it after any change to a donation, an agreement, a receipt or a return, with that record's day.
+pub fn settle(edit tx: Tx, turn: Turn, processor_ids: [Int], from: Date) {
+  for processor_id in processor_ids { settle_together(edit tx, turn, [processor_id], from) }
+}
+
+fn settle_together(edit tx: Tx, turn: Turn, processor_ids: [Int], from: Date) {
+  agreements = agreement_store.load(edit tx, processor_ids)
+  events = load_events(edit tx, processor_ids, from)
 
   // The second part finds an ingredient whose only donation or agreement has just been deleted.
-  for ingredient_id in tx.all<Int>("""
-    select ingredient_id from {balance_keys()} balance where processor_id = {processor_id}
+  keys = tx.all<BalanceKey>("""
+    select processor_id, ingredient_id from {balance_keys()} balance
+    where processor_id = any({processor_ids})
     union
-    select ingredient_id from {access.entries()} where processor_id = {processor_id} and day >= {from}
-    order by 1
-    """) {
-    settle_balance(
-      edit tx,
-      turn,
-      BalanceKey { processor_id, ingredient_id },
-      from,
-      events,
-      agreements,
-    )
+    select processor_id, ingredient_id from {access.entries()}
+    where processor_id = any({processor_ids}) and day >= {from}
+    order by ingredient_id, processor_id
+    """)
+  for ingredient_id, holders in keys.group_by(key => key.ingredient_id) {
+    starts = holders.map(key => load_start(edit tx, key, from))
+    pounds = Map.of(starts, start => (start.key.processor_id, start.pounds))
+    lots = load_lots(edit tx, ingredient_id, from, events)
+    entries = balance.replay(Balances.new(ingredient_id, pounds, lots), events, agreements)
+    for start in starts { save_statement(edit tx, turn, start, entries) }
   }
 }
 
 // ## Events
 
-data DonationRow is Row { day: Date, id: Int, ingredient_id: Int, pounds: DonatedWeight }
-data MoveRow is Row { day: Date, line_id: Int, return_id: Int?, product_id: Int, cases: Cases }
+data DonationRow is Row {
+  processor_id: Int,
+  day: Date,
+  id: Int,
+  ingredient_id: Int,
+  pounds: DonatedWeight,
+}
 
-fn load_events(edit tx: Tx, processor_id: Int, from: Date) -> List<Event> {
+data MoveRow is Row {
+  processor_id: Int,
+  day: Date,
+  line_id: Int,
+  return_id: Int?,
+  product_id: Int,
+  cases: Cases,
+}
+
+fn load_events(edit tx: Tx, processor_ids: [Int], from: Date) -> List<Event> {
   donations = tx.all<DonationRow>("""
-    select donated_on as day, id, ingredient_id, pounds from {access.donations()}
-    where processor_id = {processor_id} and donated_on >= {from} order by id
+    select processor_id, donated_on as day, id, ingredient_id, pounds from {access.donations()}
+    where processor_id = any({processor_ids}) and donated_on >= {from} order by id
     """)
   moves = tx.all<MoveRow>("""
-    select day, line_id, return_id, product_id, cases from (
+    select processor_id, day, line_id, return_id, product_id, cases from (
       select received_on as day, receipt_line.id as line_id, null::bigint as return_id,
         product_id, cases
       from {access.receipts()} join {access.receipt_lines()} on receipt_id = receipt.id
@@ -68,7 +85,7 @@ fn load_events(edit tx: Tx, processor_id: Int, from: Date) -> List<Event> {
       from {access.returns()} join {access.receipt_lines()} on receipt_line.id = line_id
     ) move
     join {access.products()} on product.id = product_id
-    where processor_id = {processor_id} and day >= {from}
+    where processor_id = any({processor_ids}) and day >= {from}
     order by coalesce(return_id, line_id)
     """)
 
@@ -94,16 +111,20 @@ fn by_day(take donations: List<Event>, take moves: List<Event>) -> List<Event> {
 
 fn DonationRow.event(self) -> Event {
   donation = Donation { id: @id, ingredient_id: @ingredient_id, pounds: @pounds }
-  Event { day: @day, what: :donated(donation) }
+  Event { processor_id: @processor_id, day: @day, what: :donated(donation) }
 }
 
 fn MoveRow.event(self) -> Event {
   if @return_id is some(id) {
-    return Event { day: @day, what: :returned(Return { id, line_id: @line_id, cases: @cases }) }
+    return Event {
+      processor_id: @processor_id,
+      day: @day,
+      what: :returned(Return { id, line_id: @line_id, cases: @cases }),
+    }
   }
 
   delivery = Delivery { line_id: @line_id, product_id: @product_id, cases: @cases }
-  Event { day: @day, what: :received(delivery) }
+  Event { processor_id: @processor_id, day: @day, what: :received(delivery) }
 }
 
 // ## Stored entries
@@ -176,22 +197,25 @@ pub fn entries_of(key: BalanceKey) -> sql.Rows<access.Entries> {
     .where("processor_id = {key.processor_id} and ingredient_id = {key.ingredient_id}")
 }
 
-fn settle_balance(
-  edit tx: Tx,
-  turn: Turn,
-  key: BalanceKey,
-  from: Date,
-  events: [Event],
-  agreements: Agreements,
-) {
+// Where a statement starts again: the position of its next entry, and the balance before that.
+data Start { key: BalanceKey, position: Int, pounds: Pounds }
+
+fn load_start(edit tx: Tx, key: BalanceKey, from: Date) -> Start {
   last = tx.one<StoredEntry>("""
     select * from {entries_of(key)} where day < {from} order by day desc, position desc limit 1
     """)
-  first_position = (last?.position else 0) + 1
-  lots = load_lots(edit tx, key, from, events)
-  opening = Balance.new(key.ingredient_id, last?.balance else 0, lots)
-  entries = balance.replay(opening, events, agreements)
-  wanted = List.filled_by(entries.size, at => to_stored(entries[at], first_position + at))
+  Start { key, position: (last?.position else 0) + 1, pounds: last?.balance else 0 }
+}
+
+// Ends a statement with those of the entries that are its own.
+fn save_statement(edit tx: Tx, turn: Turn, start: Start, entries: [Entry]) {
+  (key, first_position) = (start.key, start.position)
+  var wanted = List<StoredEntry>()
+  for entry in entries {
+    if entry.event.processor_id == key.processor_id {
+      wanted.push(to_stored(entry, first_position + wanted.size))
+    }
+  }
 
   // Most changes only add to the end, so the entries that are already right stay.
   stored = tx.all<StoredEntry>(
@@ -217,13 +241,14 @@ data LotRow is Row {
 }
 
 // Returns what the lines that these events return cases from carried, just before this day.
-fn load_lots(edit tx: Tx, key: BalanceKey, from: Date, events: [Event]) -> Map<Int, Lot> {
+fn load_lots(edit tx: Tx, ingredient_id: Int, from: Date, events: [Event]) -> Map<Int, Lot> {
   line_ids =
     events.filter_map(event => if event.what is :returned(back) { back.line_id } else { none })
   rows = tx.all<LotRow>("""
     select line_id, pounds_per_case, price_per_pound, sum(cases)::bigint as cases,
       -sum(pounds) as pounds
-    from {entries_of(key)} where day < {from} and line_id = any({line_ids})
+    from {access.entries()}
+    where ingredient_id = {ingredient_id} and day < {from} and line_id = any({line_ids})
     group by line_id, pounds_per_case, price_per_pound
     """)
   Map.of(rows, found => {

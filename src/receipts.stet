@@ -98,10 +98,8 @@ fn add_receipt(kitchen: Kitchen, edit tx: Tx, new: NewReceipt) -> Created<Added>
       cases: line.cases,
     }),
   )
-  for processor_id in processors_of(edit tx, added.id) {
-    ledger.settle(edit tx, kitchen.turn, processor_id, new.received_on)
-  }
-
+  processor_ids = processors_of(edit tx, added.id)
+  ledger.settle(edit tx, kitchen.turn, processor_ids, new.received_on)
   Created(added)
 }
 
@@ -132,9 +130,7 @@ fn delete_receipt(office: Office, edit tx: Tx, id: Int) {
   receipt = error.found(tx.find<Receipt>(access.receipts(), id))
   processor_ids = processors_of(edit tx, id)
   tx.delete(office.receipts(), receipt)
-  for processor_id in processor_ids {
-    ledger.settle(edit tx, office.turn, processor_id, receipt.received_on)
-  }
+  ledger.settle(edit tx, office.turn, processor_ids, receipt.received_on)
 }
 
 fn processors_of(edit tx: Tx, receipt_id: Int) -> List<Int> {

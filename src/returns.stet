@@ -66,7 +66,7 @@ fn add_return(kitchen: Kitchen, edit tx: Tx, new: NewReturn) -> Created<Added> {
     values ({new.line_id}, {number}, {new.returned_on}, {new.cases}, {kitchen.account_id})
     returning id
     """))
-  ledger.settle(edit tx, kitchen.turn, line.processor_id, new.returned_on)
+  ledger.settle(edit tx, kitchen.turn, [line.processor_id], new.returned_on)
   Created(added)
 }
 
@@ -75,5 +75,5 @@ fn delete_return(office: Office, edit tx: Tx, id: Int) {
   found = error.found(tx.find<Return>(access.returns(), id))
   line = row.required(find_line(edit tx, found.line_id))
   tx.delete(office.returns(), found)
-  ledger.settle(edit tx, office.turn, line.processor_id, found.returned_on)
+  ledger.settle(edit tx, office.turn, [line.processor_id], found.returned_on)
 }

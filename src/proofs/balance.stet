@@ -1,8 +1,8 @@
-// Carries what `Balance.post` does for one event up to a whole statement.
+// Carries what `Balances.post` does for one event up to a whole statement.
 part of balance
 
 // Whether `lots` has what's left of a line after these entries.
-spec fn tracks(lots: Map<Int, Lot>, opening: Balance, entries: [Entry], line_id: Int) -> Bool {
+spec fn tracks(lots: Map<Int, Lot>, opening: Balances, entries: [Entry], line_id: Int) -> Bool {
   credited = as_credited(opening, entries, line_id)
     else return not lots.has(line_id) and cases_returned(entries, line_id) == 0
   lots.get(line_id) is some(left)
@@ -11,15 +11,16 @@ spec fn tracks(lots: Map<Int, Lot>, opening: Balance, entries: [Entry], line_id:
 }
 
 proof fn one_more_entry(
-  was: Balance,
-  now: Balance,
+  was: Balances,
+  now: Balances,
   entry: Entry,
   before: [Entry],
-  opening: Balance,
+  opening: Balances,
   agreements: Agreements,
 ) {
   require is_step(was, now, entry, agreements)
-  require was.ingredient_id == opening.ingredient_id, was.pounds == balance_after(opening, before)
+  require was.ingredient_id == opening.ingredient_id
+  require every id: Int { was.held_by(id) == balance_after(opening, before, id) }
   require every id: Int { tracks(was.lots, opening, before, id) }
 
   claim follows(entry, before, opening, agreements)
@@ -45,8 +46,8 @@ spec fn adds_up_to(entries: [Entry], line_id: Int, left: Lot?) -> Bool {
 }
 
 proof fn still_adds_up(
-  was: Balance,
-  now: Balance,
+  was: Balances,
+  now: Balances,
   entry: Entry,
   before: [Entry],
   agreements: Agreements,
