@@ -192,6 +192,11 @@ Donations is tables.Shared { name = "donation" }
 pub fn donations() -> Rows<Donations> { Donations.rows().read_only() }
 pub fn Office.donations(self) -> Writable<Donations> { Donations.rows() }
 
+pub type Transfers {}
+Transfers is tables.Shared { name = "transfer" }
+pub fn transfers() -> Rows<Transfers> { Transfers.rows().read_only() }
+pub fn Office.transfers(self) -> Writable<Transfers> { Transfers.rows() }
+
 pub type Receipts {}
 Receipts is tables.Shared { name = "receipt" }
 pub fn receipts() -> Rows<Receipts> { Receipts.rows().read_only() }

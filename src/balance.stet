@@ -7,15 +7,30 @@ import ./lot { Lot, Terms }
 part proofs/balance
 
 pub data Donation { id: Int, ingredient_id: Int, pounds: DonatedWeight }
+pub data Transfer { id: Int, ingredient_id: Int, to_processor_id: Int, pounds: DonatedWeight }
 pub data Delivery { line_id: Int, product_id: Int, cases: Cases }
 pub data Return { id: Int, line_id: Int, cases: Cases }
 
-pub type Happening = donated(Donation) | received(Delivery) | returned(Return)
+pub type Happening =
+  | donated(Donation)
+  | transferred(Transfer)
+  | received(Delivery)
+  | returned(Return)
+
+// A transfer belongs to the processor that its weight leaves.
 pub data Event { processor_id: Int, day: Date, what: Happening }
+  where not (@what is :transferred(transfer) and transfer.to_processor_id == @processor_id)
 
 // One line of a balance's statement. `pounds` is what it adds to the balance, and `discount` is
 // what it adds to the discounts that the district has earned.
-pub data Entry { event: Event, terms: Terms?, pounds: Pounds, discount: Usd, balance: Pounds }
+pub data Entry {
+  processor_id: Int,
+  event: Event,
+  terms: Terms?,
+  pounds: Pounds,
+  discount: Usd,
+  balance: Pounds,
+}
 
 // `pounds` is by the processor's id. `lots` has what each receipt line's cases still carry, by the
 // line's id.
@@ -45,20 +60,28 @@ spec fn Balances.accounted_for(self) -> Int {
   @pounds.values().sum(left => left.units) + @lots.values().sum(each => each.pounds.units)
 }
 
-// Returns none if the event has nothing to do with this ingredient.
+// Returns the entry for the event's own processor, or none if it has nothing to do with this
+// ingredient.
 fn Balances.post(edit self, event: Event, agreements: Agreements) -> Entry? {
   claim @ingredient_id == old @ingredient_id
   claim if result is some(entry) {
     entry.event == event
+      and entry.processor_id == event.processor_id
       and entry.balance == @held_by(event.processor_id)
       and entry.balance == (old self).held_by(event.processor_id) + entry.pounds
   } else {
     identical(self, old self)
   }
 
-  // Other processors keep what they have.
+  // Other processors keep what they have, and one gains what a transfer took.
   claim every id: Int {
-    id == event.processor_id or @held_by(id) == (old self).held_by(id)
+    id == event.processor_id
+      or @held_by(id).units - (old self).held_by(id).units
+        == (if result is some(entry) and is_transfer_to(event, id) {
+          -entry.pounds.units
+        } else {
+          0
+        })
   }
 
   // Only a donation makes weight, and nothing loses any.
@@ -96,7 +119,7 @@ fn Balances.post(edit self, event: Event, agreements: Agreements) -> Entry? {
     is_about_line(event, id) or @lots.get(id) == (old @lots).get(id)
   }
 
-  claim if result is some(entry) and (entry.discount > 0 or entry.pounds < 0) {
+  claim if result is some(entry) and (entry.discount > 0 or uses_weight(entry)) {
     is_earning(event, @ingredient_id, agreements)
   }
 
@@ -105,6 +128,12 @@ fn Balances.post(edit self, event: Event, agreements: Agreements) -> Entry? {
     :donated(donation) => {
       if donation.ingredient_id != @ingredient_id { return none }
       @record(event, none, donation.pounds, 0)
+    }
+    :transferred(transfer) => {
+      if transfer.ingredient_id != @ingredient_id { return none }
+      moved = min(transfer.pounds, held)
+      @pounds[transfer.to_processor_id] = @held_by(transfer.to_processor_id) + moved
+      @record(event, none, -moved, 0)
     }
     :received(delivery) => {
       terms = try agreements.terms(delivery.product_id, @ingredient_id, event.day)
@@ -133,7 +162,12 @@ fn Balances.record(edit self, event: Event, terms: Terms?, pounds: Pounds, disco
 
   balance = @held_by(event.processor_id) + pounds
   @pounds[event.processor_id] = balance
-  Entry { event, terms, pounds, discount, balance }
+  Entry { processor_id: event.processor_id, event, terms, pounds, discount, balance }
+}
+
+// Returns the second entry of a transfer that has just been posted.
+fn Balances.arrival(self, sent: Entry, to: Int) -> Entry {
+  Entry { ..sent, processor_id: to, pounds: -sent.pounds, balance: @held_by(to) }
 }
 
 // Returns the entries that follow from these events, taken in the order given. A processor's
@@ -142,13 +176,13 @@ pub fn replay(opening: Balances, events: [Event], agreements: Agreements) -> Lis
   // No balance is overdrawn, and each is always the sum of what came before.
   claim every entry in result { entry.balance >= 0 }
   claim every at, entry in result {
-    entry.balance == entry.pounds + balance_after(opening, result[..at], entry.event.processor_id)
+    entry.balance == entry.pounds + balance_after(opening, result[..at], entry.processor_id)
   }
 
   // Nothing earns a discount or uses weight but a case that arrived and contains the ingredient.
   claim every entry in result { events.has(entry.event) }
   claim every entry in result {
-    if entry.discount > 0 or entry.pounds < 0 {
+    if entry.discount > 0 or uses_weight(entry) {
       is_earning(entry.event, opening.ingredient_id, agreements)
     }
   }
@@ -208,6 +242,9 @@ pub fn replay(opening: Balances, events: [Event], agreements: Agreements) -> Lis
       }
 
       entries.push(entry)
+      if event.what is :transferred(transfer) {
+        entries.push(balances.arrival(entry, transfer.to_processor_id))
+      }
     }
   }
 
@@ -218,10 +255,19 @@ pub fn replay(opening: Balances, events: [Event], agreements: Agreements) -> Lis
 
 spec fn is_about_line(event: Event, line_id: Int) -> Bool {
   match event.what {
-    :donated(_) => false
+    :donated(_) | :transferred(_) => false
     :received(delivery) => delivery.line_id == line_id
     :returned(back) => back.line_id == line_id
   }
+}
+
+spec fn is_transfer_to(event: Event, processor_id: Int) -> Bool {
+  event.what is :transferred(transfer) and transfer.to_processor_id == processor_id
+}
+
+// Whether the district has less weight after this entry. A transfer only moves some.
+spec fn uses_weight(entry: Entry) -> Bool {
+  entry.pounds < 0 and entry.event.what is not :transferred(_)
 }
 
 // Whether this is the receipt of a product that contains the ingredient.
@@ -230,25 +276,28 @@ spec fn is_earning(event: Event, ingredient_id: Int, agreements: Agreements) -> 
     and agreements.terms(delivery.product_id, ingredient_id, event.day) is not none
 }
 
-// The events that belong on the statement, each once and in the order given.
+// The events that belong on the statements, in the order given. Each is there once, but a transfer
+// is there for both of its sides.
 spec fn postable(opening: Balances, events: [Event], agreements: Agreements) -> [Event] {
   last = events.last() else return []
   before = postable(opening, events[..events.size - 1], agreements)
   belongs = match last.what {
     :donated(donation) => donation.ingredient_id == opening.ingredient_id
+    :transferred(transfer) => transfer.ingredient_id == opening.ingredient_id
     :received(_) => is_earning(last, opening.ingredient_id, agreements)
     :returned(back) => opening.lots.has(back.line_id)
       or any other in before { is_about_line(other, back.line_id) }
   }
 
-  if belongs { before + [last] } else { before }
+  if not belongs { return before }
+  if last.what is :transferred(_) { before + [last] + [last] } else { before + [last] }
 }
 
 // What a line's cases carried when they were credited, or in the opening balance.
 spec fn as_credited(opening: Balances, entries: [Entry], line_id: Int) -> Lot? {
   last = entries.last() else return opening.lots.get(line_id)
   before = entries[..entries.size - 1]
-  available = balance_after(opening, before, last.event.processor_id)
+  available = balance_after(opening, before, last.processor_id)
   if last.event.what is :received(delivery)
       and delivery.line_id == line_id
       and last.terms is some(terms)
@@ -261,7 +310,7 @@ spec fn as_credited(opening: Balances, entries: [Entry], line_id: Int) -> Lot? {
 
 spec fn balance_after(opening: Balances, entries: [Entry], processor_id: Int) -> Pounds {
   last = entries.last() else return opening.pounds.get(processor_id) else 0
-  if last.event.processor_id == processor_id { return last.balance }
+  if last.processor_id == processor_id { return last.balance }
   balance_after(opening, entries[..entries.size - 1], processor_id)
 }
 
@@ -289,14 +338,31 @@ spec fn net_cents(entries: [Entry], line_id: Int) -> Int {
   entries.sum(entry => if is_about_line(entry.event, line_id) { entry.discount.units } else { 0 })
 }
 
+// Whether one entry takes a transfer's weight from its first processor, and the other gives that
+// same weight to its second.
+spec fn are_both_sides(sent: Entry, arrived: Entry) -> Bool {
+  sent.event == arrived.event
+    and sent.processor_id == sent.event.processor_id
+    and is_transfer_to(sent.event, arrived.processor_id)
+    and arrived.pounds.units == -sent.pounds.units
+}
+
 // Whether an entry has the right terms, weight and discount, given the entries before it.
 spec fn follows(entry: Entry, before: [Entry], opening: Balances, agreements: Agreements) -> Bool {
   match entry.event.what {
     :donated(donation) => entry.pounds == donation.pounds and entry.discount == 0
+    // Its stated weight leaves, or all that's left if that's less, and the next entry brings that.
+    :transferred(transfer) => entry.discount == 0
+      and if entry.processor_id == transfer.to_processor_id {
+        before.last() is some(sent) and are_both_sides(sent, entry)
+      } else {
+        -entry.pounds.units
+          == min(transfer.pounds.units, balance_after(opening, before, entry.processor_id).units)
+      }
     :received(delivery) => {
       terms = agreements.terms(delivery.product_id, opening.ingredient_id, entry.event.day)
         else return false
-      available = balance_after(opening, before, entry.event.processor_id)
+      available = balance_after(opening, before, entry.processor_id)
       if available < 0 { return false }
       drawn = Lot.drawn(terms, delivery.cases, available)
       entry.terms == terms
@@ -322,12 +388,14 @@ spec fn is_step(was: Balances, now: Balances, entry: Entry, agreements: Agreemen
   })
     and match entry.event.what {
       :donated(donation) => entry.pounds == donation.pounds and entry.discount == 0
+      :transferred(transfer) => entry.discount == 0
+        and -entry.pounds.units == min(transfer.pounds.units, was.held_by(entry.processor_id).units)
       :received(delivery) => agreements.terms(
         delivery.product_id, was.ingredient_id, entry.event.day,
       ) is some(terms)
         and not was.lots.has(delivery.line_id)
         and now.lots.get(delivery.line_id) is some(drawn)
-        and drawn == Lot.drawn(terms, delivery.cases, was.held_by(entry.event.processor_id))
+        and drawn == Lot.drawn(terms, delivery.cases, was.held_by(entry.processor_id))
         and entry.terms == terms
         and entry.pounds.units == -drawn.pounds.units
         and entry.discount.units == drawn.cents_of_cases(0, delivery.cases)

@@ -26,6 +26,7 @@ data Totals is Json, Row {
   ingredient_id: Int,
   ingredient: Text,
   donated_pounds: Pounds,
+  transferred_pounds: Pounds,
   credited_pounds: Pounds,
   remaining_pounds: Weight,
   discounts_earned: Usd,
@@ -39,7 +40,8 @@ fn totals() -> Rows<Totals> {
     join {access.processors()} on processor.id = processor_id
     join {access.ingredients()} on ingredient.id = ingredient_id
     cross join lateral (
-      select coalesce(sum(pounds) filter (where line_id is null), 0) as donated_pounds,
+      select coalesce(sum(pounds) filter (where donation_id is not null), 0) as donated_pounds,
+        coalesce(sum(pounds) filter (where transfer_id is not null), 0) as transferred_pounds,
         coalesce(-sum(pounds) filter (where line_id is not null), 0) as credited_pounds,
         coalesce(sum(pounds), 0) as remaining_pounds, coalesce(sum(discount), 0) as discounts_earned
       from {access.entries()}

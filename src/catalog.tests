@@ -112,10 +112,10 @@ fn after_upgrade(records: Sql, steps: fn()) {
   })
 }
 
-// What the last build showed for each of those.
+// What the last build showed for each of those, along with the newer `transferred_pounds`.
 fn untouched_balance(processor_id: Int, processor: Str) -> Text {
   "<'processor_id':{processor_id},'processor':'{processor}','ingredient_id':1,"
-    + "'ingredient':'Cheese','donated_pounds':1000.0000,'credited_pounds':0.0000,"
+    + "'ingredient':'Cheese','donated_pounds':1000.0000,'transferred_pounds':0.0000,'credited_pounds':0.0000,"
     + "'remaining_pounds':1000.0000,'discounts_earned':0.00,'pounds_on_order':0.0000,"
     + "'pounds_left_after_orders':1000.0000,'pounds_short':0.0000,'used_up_by':null>"
 }

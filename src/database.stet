@@ -437,5 +437,76 @@ pub Migrations is db.Schema {
           reason text not null)
         """,
     ).ignorable(),
+    db.step(
+      "create_transfer",
+      """
+        create table transfer (
+          id bigserial primary key,
+          from_processor_id bigint not null references processor,
+          to_processor_id bigint not null references processor,
+          ingredient_id bigint not null references ingredient,
+          number text not null,
+          moved_on date not null,
+          pounds numeric(18, 4) not null check (pounds > 0),
+          check (from_processor_id <> to_processor_id),
+          unique (from_processor_id, ingredient_id, number));
+        create index transfer_by_day on transfer (moved_on)
+        """,
+    ).ignorable(),
+    // A transfer has an entry on each of two statements. An older build would show those as
+    // donations, so this step isn't ignorable.
+    db.step(
+      "post_transfers",
+      """
+        alter table entry
+          add column transfer_id bigint references transfer deferrable initially deferred;
+        create unique index one_entry_for_each_side on entry (transfer_id, processor_id)
+          where transfer_id is not null
+        """,
+    ),
+    // This is the check from "entries_match_their_records", with a first case for transfers.
+    db.step(
+      "entries_match_their_transfers",
+      """
+        create or replace function check_added_weights() returns trigger language plpgsql
+        set enable_seqscan = off as $$ begin
+          if exists (
+            select 1 from added where case
+              when transfer_id is not null then (
+                select ingredient_id = added.ingredient_id and moved_on = added.day
+                  and case added.processor_id
+                    when from_processor_id then
+                      -added.pounds = least(pounds, added.balance - added.pounds)
+                    when to_processor_id then added.pounds >= 0
+                  end
+                from transfer where id = added.transfer_id
+              ) and num_nonnulls(donation_id, line_id, return_id) = 0
+              when return_id is not null then (
+                select line_id = added.line_id and returned_on = added.day and cases = -added.cases
+                from case_return where id = added.return_id
+              ) and (
+                select -sum(pounds) - added.pounds
+                  = least(-sum(pounds), (sum(cases) + added.cases) * added.pounds_per_case)
+                from entry
+                where line_id = added.line_id and ingredient_id = added.ingredient_id
+                  and position < added.position and pounds_per_case = added.pounds_per_case
+                  and price_per_pound = added.price_per_pound)
+              when line_id is not null then (
+                select received_on = added.day and cases = added.cases
+                from receipt_line join receipt on receipt.id = receipt_id
+                where receipt_line.id = added.line_id
+              ) and pounds_per_case is not null
+                and -pounds = least(cases * pounds_per_case, balance - pounds)
+              else (
+                select processor_id = added.processor_id and ingredient_id = added.ingredient_id
+                  and donated_on = added.day and pounds = added.pounds
+                from donation where id = added.donation_id)
+            end is not true
+          ) then raise check_violation using message = 'An entry does not match its record.';
+          end if;
+          return null;
+        end $$
+        """,
+    ).ignorable(),
   ]
 }

@@ -1,5 +1,5 @@
-// Keeps each balance's stored statement equal to a replay of its donations, receipts and returns.
-// Paperwork is often typed in late, so credit goes by each record's own day.
+// Keeps each balance's stored statement equal to a replay of its donations, transfers, receipts and
+// returns. Paperwork is often typed in late, so credit goes by each record's own day.
 import json { Json }
 import sql { Row }
 import time { Date }
@@ -7,15 +7,20 @@ import server/db { Tx }
 import ./access { Turn }
 import ./agreement_store
 import ./amounts { CaseWeight, Cases, CasesOrZero, DonatedWeight, Pounds, Price, Usd }
-import ./balance { Balances, Delivery, Donation, Entry, Event, Return }
+import ./balance { Balances, Delivery, Donation, Entry, Event, Return, Transfer }
 import ./lot { Lot, Terms }
 
 pub data BalanceKey is Row { processor_id: Int, ingredient_id: Int }
 
-// A balance exists once a donation or an agreement names its processor and its ingredient.
+// A balance exists once a donation, a transfer or an agreement names its processor and its
+// ingredient.
 pub fn balance_keys() -> sql.Rows<BalanceKey> {
   """
     select processor_id, ingredient_id from {access.donations()}
+    union
+    select from_processor_id, ingredient_id from {access.transfers()}
+    union
+    select to_processor_id, ingredient_id from {access.transfers()}
     union
     select processor_id, ingredient_id from {access.contents()}
     join {access.agreements()} on agreement.id = agreement_id
@@ -24,16 +29,37 @@ pub fn balance_keys() -> sql.Rows<BalanceKey> {
 }
 
 // Works out again everything that these processors' balances have credited, from this day on. Call
-// it after any change to a donation, an agreement, a receipt or a return, with that record's day.
+// it after any change to a donation, a transfer, an agreement, a receipt or a return, with that
+// record's day.
 pub fn settle(edit tx: Tx, turn: Turn, processor_ids: [Int], from: Date) {
-  for processor_id in processor_ids { settle_together(edit tx, turn, [processor_id], from) }
+  var settled = Set<Int>()
+  for processor_id in processor_ids {
+    if settled.has(processor_id) { continue }
+    linked = linked_to(edit tx, processor_id, from)
+    settle_together(edit tx, turn, linked, from)
+    settled.extend(linked)
+  }
+}
+
+// Returns this processor, and all that a chain of transfers ties it to from this day on. What a
+// transfer moves depends on the balance that it leaves, so a change can reach any of them.
+fn linked_to(edit tx: Tx, processor_id: Int, from: Date) -> List<Int> {
+  tx.all<Int>("""
+    with recursive linked (id) as (
+      select {processor_id}::bigint
+      union
+      select case when from_processor_id = linked.id then to_processor_id else from_processor_id end
+      from linked join {access.transfers()} on linked.id in (from_processor_id, to_processor_id)
+      where moved_on >= {from})
+    select id from linked
+    """)
 }
 
 fn settle_together(edit tx: Tx, turn: Turn, processor_ids: [Int], from: Date) {
   agreements = agreement_store.load(edit tx, processor_ids)
   events = load_events(edit tx, processor_ids, from)
 
-  // The second part finds an ingredient whose only donation or agreement has just been deleted.
+  // The second part finds an ingredient whose only record has just been deleted.
   keys = tx.all<BalanceKey>("""
     select processor_id, ingredient_id from {balance_keys()} balance
     where processor_id = any({processor_ids})
@@ -61,6 +87,15 @@ data DonationRow is Row {
   pounds: DonatedWeight,
 }
 
+data TransferRow is Row {
+  id: Int,
+  from_processor_id: Int,
+  to_processor_id: Int,
+  ingredient_id: Int,
+  moved_on: Date,
+  pounds: DonatedWeight,
+}
+
 data MoveRow is Row {
   processor_id: Int,
   day: Date,
@@ -74,6 +109,10 @@ fn load_events(edit tx: Tx, processor_ids: [Int], from: Date) -> List<Event> {
   donations = tx.all<DonationRow>("""
     select processor_id, donated_on as day, id, ingredient_id, pounds from {access.donations()}
     where processor_id = any({processor_ids}) and donated_on >= {from} order by id
+    """)
+  transfers = tx.all<TransferRow>("""
+    select * from {access.transfers()}
+    where from_processor_id = any({processor_ids}) and moved_on >= {from} order by id
     """)
   moves = tx.all<MoveRow>("""
     select processor_id, day, line_id, return_id, product_id, cases from (
@@ -89,13 +128,21 @@ fn load_events(edit tx: Tx, processor_ids: [Int], from: Date) -> List<Event> {
     order by coalesce(return_id, line_id)
     """)
 
-  by_day(donations.map(each => each.event()), moves.map(each => each.event()))
+  by_day(
+    donations.map(each => each.event()),
+    transfers.map(each => each.event()),
+    moves.map(each => each.event()),
+  )
 }
 
-// Both lists are in the order they were entered. A day's donations come first, and then its
-// receipts and returns.
-fn by_day(take donations: List<Event>, take moves: List<Event>) -> List<Event> {
-  spec given = old donations + old moves
+// Each list is in the order it was entered. A day's donations come first, then its transfers, and
+// then its receipts and returns.
+fn by_day(
+  take donations: List<Event>,
+  take transfers: List<Event>,
+  take moves: List<Event>,
+) -> List<Event> {
+  spec given = old donations + old transfers + old moves
   claim is_permutation(result, given)
   claim every at in 1..result.size { result[at - 1].day <= result[at].day }
   claim every later in 0..result.size {
@@ -104,7 +151,7 @@ fn by_day(take donations: List<Event>, take moves: List<Event>) -> List<Event> {
     }
   }
 
-  var events = donations + moves
+  var events = donations + transfers + moves
   events.sort_by_int(event => event.day.day_number())
   events
 }
@@ -112,6 +159,17 @@ fn by_day(take donations: List<Event>, take moves: List<Event>) -> List<Event> {
 fn DonationRow.event(self) -> Event {
   donation = Donation { id: @id, ingredient_id: @ingredient_id, pounds: @pounds }
   Event { processor_id: @processor_id, day: @day, what: :donated(donation) }
+}
+
+fn TransferRow.event(self) -> Event {
+  transfer = Transfer {
+    id: @id,
+    ingredient_id: @ingredient_id,
+    to_processor_id: @to_processor_id,
+    pounds: @pounds,
+  }
+
+  Event { processor_id: @from_processor_id, day: @moved_on, what: :transferred(transfer) }
 }
 
 fn MoveRow.event(self) -> Event {
@@ -134,6 +192,7 @@ pub data StoredEntry is Json, Row {
   position: Int,
   day: Date,
   donation_id: Int? = none,
+  transfer_id: Int? = none,
   line_id: Int? = none,
   return_id: Int? = none,
   cases: Int = 0,
@@ -160,7 +219,7 @@ fn to_stored(entry: Entry, position: Int) -> StoredEntry {
   }
 
   claim match entry.event.what {
-    :donated(_) => result.line_id is none and result.cases == 0
+    :donated(_) | :transferred(_) => result.line_id is none and result.cases == 0
     :received(delivery) => result.line_id == delivery.line_id and result.cases == delivery.cases
     :returned(back) => result.line_id == back.line_id and result.cases == -back.cases
   }
@@ -178,6 +237,7 @@ fn to_stored(entry: Entry, position: Int) -> StoredEntry {
 
   match entry.event.what {
     :donated(donation) => StoredEntry { ..common, donation_id: donation.id }
+    :transferred(transfer) => StoredEntry { ..common, transfer_id: transfer.id }
     :received(delivery) => StoredEntry {
       ..common,
       line_id: delivery.line_id,
@@ -212,7 +272,7 @@ fn save_statement(edit tx: Tx, turn: Turn, start: Start, entries: [Entry]) {
   (key, first_position) = (start.key, start.position)
   var wanted = List<StoredEntry>()
   for entry in entries {
-    if entry.event.processor_id == key.processor_id {
+    if entry.processor_id == key.processor_id {
       wanted.push(to_stored(entry, first_position + wanted.size))
     }
   }

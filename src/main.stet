@@ -25,6 +25,7 @@ import ./receipts
 import ./report_check
 import ./reports
 import ./returns
+import ./transfers
 import ./write_offs
 
 fn add_routes(edit router: access.Router) {
@@ -33,6 +34,7 @@ fn add_routes(edit router: access.Router) {
   agreement_store.add_routes(edit router)
   orders.add_routes(edit router)
   donations.add_routes(edit router)
+  transfers.add_routes(edit router)
   receipts.add_routes(edit router)
   returns.add_routes(edit router)
   invoices.add_routes(edit router)

@@ -7,7 +7,8 @@ import server/scenarios { Reply }
 import ./scene {
   acme, added, admin, agree, arrived, billed, body, cheese, content, database_accepts, hire, melt,
   members, order_everything, pizza, post_donation, post_invoice, post_order, post_receipt,
-  post_claim, post_payment, post_return, write_off, receive, reported, send_report, with_catalog,
+  post_claim, post_payment, post_return, post_transfer, write_off, receive, reported, send_report,
+  with_catalog,
 }
 
 with scenarios
@@ -36,6 +37,7 @@ fn set_up_staff(name: Str) -> Customer {
   order = added(post_order("PO-{name}", "2027-03-05", [(pizza, 5), (melt, 2)]))
   _ = added(post_donation("D-{name}", "2027-02-01", cheese, "12"))
   _ = agree(pizza, "2027-02-01", [content(cheese, "4", "2")])
+  _ = added(post_transfer("X-{name}", "2027-02-03", "1"))
   line = receive("T-{name}", "2027-02-02", arrived(order, pizza, 4))
   _ = added(post_return("R-{name}", "2027-02-03", line, 1))
   _ = added(post_invoice("I-{name}", [billed("T-{name}", pizza, 4, "1")]))
@@ -79,22 +81,30 @@ const settled_check: Sql = """
             where product_id = receipt_line.product_id and starts_on <= received_on
             order by starts_on desc limit 1))
         select 1 from (
-          select id, null::bigint, null::bigint, ingredient_id, null::numeric, null::numeric
+          select id, null::bigint, null::bigint, ingredient_id, null::numeric, null::numeric,
+            null::bigint, null::bigint
           from donation
           union all
-          select null, id, null, ingredient_id, pounds_per_case, price_per_pound from credited
+          select null, null, null, ingredient_id, null, null, id, side
+          from transfer, unnest(array[from_processor_id, to_processor_id]) side
           union all
-          select null, line_id, case_return.id, ingredient_id, pounds_per_case, price_per_pound
+          select null, id, null, ingredient_id, pounds_per_case, price_per_pound, null, null
+          from credited
+          union all
+          select null, line_id, case_return.id, ingredient_id, pounds_per_case, price_per_pound,
+            null, null
           from case_return join credited on credited.id = line_id
           union all
-          select donation_id, line_id, return_id, ingredient_id, pounds_per_case, price_per_pound
+          select donation_id, line_id, return_id, ingredient_id, pounds_per_case, price_per_pound,
+            transfer_id, case when transfer_id is not null then processor_id end
           from entry
         ) listed group by listed.* having count(*) <> 2
       ) then raise 'A route did not settle the ledger.';
       end if;
       return null;
     end $$;
-    foreach name in array array['donation', 'agreement', 'content', 'receipt_line', 'case_return']
+    foreach name in array array[
+      'donation', 'transfer', 'agreement', 'content', 'receipt_line', 'case_return']
     loop
       execute format('create constraint trigger settled after insert or update or delete on %I
         deferrable initially deferred for each row execute function check_settled()', name);

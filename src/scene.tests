@@ -115,6 +115,22 @@ pub fn post_donation(
   )
 }
 
+pub fn post_transfer(
+  number: Str,
+  day: Str,
+  pounds: Str,
+  from: Int = acme,
+  to: Int = birch,
+  ingredient_id: Int = cheese,
+  client: TestClient = admin(),
+) -> Reply {
+  whose = "'from_processor_id':{from},'to_processor_id':{to},'ingredient_id':{ingredient_id}"
+  client.post(
+    "/transfers",
+    body("<{whose},'number':'{number}','moved_on':'{day}','pounds':{pounds}>"),
+  )
+}
+
 // Orders 100 cases of each product.
 pub fn order_everything(from: Int = metro) -> Int {
   added(post_order("ALL", "2027-03-05", [pizza, melt, bread, patty].map(id => (id, 100)), from))

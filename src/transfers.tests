@@ -1,0 +1,115 @@
+import server/scenarios
+import ./autumn { refusal }
+import ./scene {
+  acme, added, admin, agree, arrived, billed, birch, cheese, chicken, content, each_of, hire,
+  members, order_everything, patty, pizza, post_donation, post_invoice, post_transfer, receive,
+  with_catalog,
+}
+
+with scenarios
+
+// These are the ids that `with_cheese_at_acme` gives.
+const birch_melt = patty
+const order = 1
+
+// Acme got 1,000 lb of cheese, and 40 pizzas have used 200 lb. Birch's product has 4 lb at $2.50,
+// and Birch has had no donation.
+fn with_cheese_at_acme(steps: fn()) {
+  with_catalog(() => {
+    _ = agree(birch_melt, "2026-07-01", [content(cheese, "4", "2.5")])
+    _ = added(post_donation("D-1", "2026-08-03", cheese, "1000"))
+    _ = order_everything()
+    _ = receive("T-1", "2026-09-08", arrived(order, pizza, 40))
+    _ = added(post_invoice("I-1", [billed("T-1", pizza, 40, "400")]))
+    steps()
+  })
+}
+
+fn post_x1() -> Int { added(post_transfer("X-1", "2026-10-01", "300")) }
+
+// A processor's cheese: what's donated, transferred, credited and remaining.
+fn cheese_at(processor: Int) -> Text {
+  shown = admin().get("/balances/{processor}/{cheese}")
+  ["donated", "transferred", "credited", "remaining"]
+    .map(name => shown.json_at("{name}_pounds").replace(".0000", ""))
+    .join(" ")
+}
+
+fn statement(processor: Int) -> List<Text> {
+  each_of(admin().get("/balances/{processor}/{cheese}/entries"), "items", "pounds balance")
+    .map(line => line.replace(".0000", ""))
+}
+
+test "a transfer moves weight from one balance to the other, until it's deleted" {
+  with_cheese_at_acme(() => {
+    id = post_x1()
+    expect cheese_at(acme) == "1000 -300 200 500" and cheese_at(birch) == "0 300 0 300"
+    expect statement(acme) == ["1000 1000", "-200 800", "-300 500"]
+    expect statement(birch) == ["300 300"]
+    for (processor, last) in [(acme, 2), (birch, 0)] {
+      entries = admin().get("/balances/{processor}/{cheese}/entries")
+      expect members(entries, "items.{last}", "transfer_id day cases discount")
+        == "transfer_id={id} day=\"2026-10-01\" cases=0 discount=0.00"
+    }
+
+    expect admin().delete("/transfers/{id}").status() == 204
+    expect cheese_at(acme) == "1000 0 200 800" and cheese_at(birch) == "0 0 0 0"
+    expect admin().delete("/transfers/{id}").status() == 404
+  })
+}
+
+test "weight can go back on the same day, under the same number" {
+  with_cheese_at_acme(() => {
+    _ = post_x1()
+    _ = added(post_transfer("X-1", "2026-10-01", "50.1234", birch, acme))
+    expect cheese_at(acme) == "1000 -249.8766 200 550.1234"
+    expect cheese_at(birch) == "0 249.8766 0 249.8766"
+
+    names = "id from_processor_id to_processor_id ingredient_id number moved_on pounds moved_pounds"
+    listed: List<Text> = [
+      `1 1 2 1 "X-1" "2026-10-01" 300.0000 300.0000`,
+      `2 2 1 1 "X-1" "2026-10-01" 50.1234 50.1234`,
+    ]
+    expect each_of(admin().get("/transfers"), "items", names) == listed
+    first = admin().get("/transfers?limit=1")
+    second = admin().get("/transfers?limit=1&after={first.text_at("next")}")
+    expect each_of(first, "items", names) + each_of(second, "items", names) == listed
+  })
+}
+
+test "a transfer that makes no sense is refused, and so is a kitchen's" {
+  with_cheese_at_acme(() => {
+    (id, day) = (post_x1(), "2026-10-01")
+    expect refusal(post_transfer(" x-1 ", day, "1")) == "409 already_recorded"
+    expect refusal(post_transfer("X-2", day, "1", acme, acme)) == "422 same_processor"
+    expect refusal(post_transfer("X-2", "2099-10-01", "1")) == "422 future_day"
+    expect refusal(post_transfer("X-2", day, "1", 99, birch)) == "422 unknown_processor"
+    expect refusal(post_transfer("X-2", day, "1", acme, 99)) == "422 unknown_processor"
+    expect refusal(post_transfer("X-2", day, "1", ingredient_id: 99)) == "422 unknown_ingredient"
+    expect post_transfer("X-2", "0026-10-01", "1").status() == 400
+    for pounds in ["0", "-1", "0.00001", "100000000.0001"] {
+      expect post_transfer("X-2", day, pounds).status() == 400
+    }
+
+    cook = hire("cook", "kitchen")
+    expect post_transfer("X-2", day, "1", client: cook).status() == 403
+    expect cook.get("/transfers").status() == 403 and cook.delete("/transfers/{id}").status() == 403
+    expect cheese_at(acme) == "1000 -300 200 500"
+
+    // The number is still free for another balance, and a donation's was never taken.
+    clerk = hire("clerk", "office")
+    _ = added(post_transfer("X-1", day, "1", ingredient_id: chicken, client: clerk))
+    _ = added(post_transfer("D-1", day, "1", client: clerk))
+  })
+}
+
+test "the second processor needn't have a balance yet" {
+  with_catalog(() => {
+    _ = added(post_donation("D-1", "2026-08-03", cheese, "1000"))
+    expect admin().get("/balances/{birch}/{cheese}").status() == 404
+    id = post_x1()
+    expect cheese_at(birch) == "0 300 0 300"
+    expect admin().delete("/transfers/{id}").status() == 204
+    expect admin().get("/balances/{birch}/{cheese}").status() == 404
+  })
+}
