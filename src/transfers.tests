@@ -1,9 +1,9 @@
 import server/scenarios
-import ./autumn { refusal }
+import ./autumn { missing, refusal }
 import ./scene {
   acme, added, admin, agree, arrived, billed, birch, cheese, chicken, content, each_of, hire,
-  members, order_everything, patty, pizza, post_donation, post_invoice, post_transfer, receive,
-  with_catalog,
+  members, order_everything, patty, pizza, post_donation, post_invoice, post_order, post_return,
+  post_transfer, receive, reported, send_report, add_named, with_catalog,
 }
 
 with scenarios
@@ -111,5 +111,100 @@ test "the second processor needn't have a balance yet" {
     expect cheese_at(birch) == "0 300 0 300"
     expect admin().delete("/transfers/{id}").status() == 204
     expect admin().get("/balances/{birch}/{cheese}").status() == 404
+  })
+}
+
+// ## What follows from a transfer
+
+test "a transfer that's entered late credits the deliveries from its own day on" {
+  with_cheese_at_acme(() => {
+    for (ticket, day, cases) in [("T-2", "2026-09-30", 10), ("T-3", "2026-10-01", 20)] {
+      _ = receive(ticket, day, arrived(order, birch_melt, cases))
+      _ = added(post_invoice("I-{ticket}", [billed(ticket, birch_melt, cases, "0")]))
+    }
+
+    expect missing("total") == "total=0.00"
+    _ = post_x1()
+    expect missing("total") == "total=200.00"
+    expect each_of(admin().get("/missing-discounts"), "items", "ticket missing") == [`"T-3" 200.00`]
+    expect cheese_at(birch) == "0 300 80 220"
+  })
+}
+
+test "the forecast follows a transfer" {
+  with_cheese_at_acme(() => {
+    _ = admin().patch("/orders/{order}", `{"is_closed":true}`)
+    open = added(post_order("PO-2", "2026-11-02", [(pizza, 120)]))
+    expect members(admin().get("/balances"), "items.0", "pounds_left_after_orders used_up_by")
+      == "pounds_left_after_orders=200.0000 used_up_by=null"
+
+    _ = post_x1()
+    expect members(admin().get("/balances"), "items.0", "pounds_short used_up_by.order_id")
+      == "pounds_short=100.0000 used_up_by.order_id={open}"
+  })
+}
+
+test "reports' closing balances follow a transfer, from its own month on" {
+  with_cheese_at_acme(() => {
+    _ = post_x1()
+    _ = send_report("2026-09", [reported(pizza, 40, [(cheese, 200)])], [(cheese, 800)])
+    _ = send_report("2026-10", [], [(cheese, 500)])
+    _ = send_report("2026-10", [], [(cheese, 300)], birch)
+    for report in ["{acme}/2026-09", "{acme}/2026-10", "{birch}/2026-10"] {
+      expect admin().get("/reports/{report}").json_at("agrees") == "true"
+    }
+  })
+}
+
+test "within a day, transfers count after donations and before receipts and returns" {
+  with_cheese_at_acme(() => {
+    day = "2026-10-01"
+    _ = added(post_return("R-1", day, 1, 2))
+    _ = receive("T-2", day, arrived(order, pizza, 4))
+    _ = added(post_transfer("X-2", day, "850"))
+    _ = added(post_transfer("X-1", day, "5", birch, acme))
+    _ = added(post_donation("D-2", day, cheese, "50"))
+    expect statement(acme)[2..] == ["50 850", "-850 0", "5 5", "10 15", "-15 0"]
+  })
+}
+
+// ## Transfers that the balance can't cover
+
+fn moved() -> Text {
+  each_of(admin().get("/transfers"), "items", "moved_pounds").join(" ").replace(".0000", "")
+}
+
+test "a transfer moves no more than its balance had on its day" {
+  with_cheese_at_acme(() => {
+    _ = added(post_transfer("X-1", "2026-10-01", "900"))
+    _ = added(post_transfer("X-0", "2026-08-02", "1"))
+    expect moved() == "800 0"
+    expect cheese_at(acme) == "1000 -800 200 0" and cheese_at(birch) == "0 800 0 800"
+
+    // Weight that comes later doesn't make it up, and weight that's only typed in later does.
+    _ = added(post_return("R-1", "2026-10-02", 1, 2))
+    expect moved() == "800 0" and cheese_at(acme) == "1000 -800 190 10"
+    _ = added(post_donation("D-2", "2026-09-20", cheese, "150"))
+    expect moved() == "900 0" and cheese_at(birch) == "0 900 0 900"
+  })
+}
+
+test "a correction reaches every balance that transfers have passed its weight to" {
+  with_cheese_at_acme(() => {
+    cedar = added(add_named("/processors", "Cedar"))
+    _ = added(post_transfer("X-1", "2026-10-01", "800"))
+    _ = receive("T-2", "2026-10-02", arrived(order, birch_melt, 25))
+    _ = added(post_transfer("X-2", "2026-10-03", "700", birch, cedar))
+    _ = added(post_transfer("X-3", "2026-10-04", "650", cedar, acme))
+    expect moved() == "800 700 650"
+
+    // A kitchen's late receipt uses 100 lb before any of them.
+    _ = receive("T-0", "2026-09-30", arrived(order, pizza, 20))
+    expect moved() == "700 600 600"
+    expect [acme, birch, cedar].map(id => cheese_at(id))
+      == ["1000 -100 300 600", "0 100 100 0", "0 0 0 0"]
+
+    expect admin().delete("/donations/1").status() == 204
+    for id in [acme, birch, cedar] { expect cheese_at(id) == "0 0 0 0" }
   })
 }
