@@ -508,5 +508,31 @@ pub Migrations is db.Schema {
         end $$
         """,
     ).ignorable(),
+    // A transfer's two entries are written one statement at a time, so this waits for the commit.
+    // Unlike one of db_rules, it doesn't run for other entries.
+    db.step(
+      "transfers_add_up",
+      """
+        create function check_both_sides() returns trigger language plpgsql
+        set enable_seqscan = off as $$ declare checked bigint; begin
+          if tg_table_name = 'transfer' then checked = new.id;
+          else checked = coalesce(new.transfer_id, old.transfer_id);
+          end if;
+          if exists (select 1 from transfer where id = checked)
+            and (select count(*) <> 2 or sum(pounds) <> 0 from entry where transfer_id = checked)
+          then raise check_violation using message = 'A transfer makes or loses weight.';
+          end if;
+          return null;
+        end $$;
+        create constraint trigger added_side_adds_up after insert on entry
+          deferrable initially deferred for each row when (new.transfer_id is not null)
+          execute function check_both_sides();
+        create constraint trigger deleted_side_adds_up after delete on entry
+          deferrable initially deferred for each row when (old.transfer_id is not null)
+          execute function check_both_sides();
+        create constraint trigger transfer_adds_up after insert on transfer
+          deferrable initially deferred for each row execute function check_both_sides()
+        """,
+    ).ignorable(),
   ]
 }

@@ -2,9 +2,9 @@ import sim
 import tasks
 import server/scenarios
 import ./scene {
-  added, admin, agree, arrived, birch, body, bread, cheese, chicken, content, database_accepts,
-  database_accepts_all, melt, order_everything, patty, pizza, post_donation, post_receipt,
-  post_return, receive, with_catalog, with_old_database,
+  acme, added, admin, agree, arrived, birch, body, bread, cheese, chicken, content,
+  database_accepts, database_accepts_all, melt, order_everything, patty, pizza, post_donation,
+  post_receipt, post_return, post_transfer, receive, with_catalog, with_old_database,
 }
 
 with scenarios
@@ -226,6 +226,69 @@ test "the database refuses a second entry for a donation, a delivery or a return
           || jsonb_build_object('position', entry.position + 1, 'balance', entry.balance + entry.pounds)) again
         where entry.position = {position}
         """)
+    }
+  })
+}
+
+// Acme got 25 lb, and then a transfer moved 10 lb to Birch.
+fn with_transfer(steps: fn()) {
+  with_catalog(() => {
+    _ = added(post_donation("D-1", "2027-02-01", cheese, "25"))
+    _ = added(post_transfer("X-1", "2027-02-02", "10"))
+    steps()
+  })
+}
+
+// Writes the transfer's entries again, with changes to Acme's and to Birch's.
+fn accepts_sides(sent: Str, arrival: Str) -> Bool {
+  rows = scene.select("select jsonb_agg(entry)::text from entry")[0][0] else panic("there are some")
+  (at_acme, at_birch) = (body("<{sent}>"), body("<{arrival}>"))
+  database_accepts_all([
+    "delete from entry where transfer_id = 1",
+    """
+      insert into entry
+      select again.* from jsonb_populate_recordset(null::entry, {rows}::jsonb) saved,
+        jsonb_populate_record(saved, case when processor_id = 1 then {at_acme}::jsonb
+          else {at_birch}::jsonb end) again
+      where saved.transfer_id = 1
+      """,
+  ])
+}
+
+test "the database refuses a transfer that makes or loses weight" {
+  with_transfer(() => {
+    expect accepts_sides("", "")
+    expect not accepts_sides("", "'pounds':9,'balance':9")
+    expect not accepts_sides("", "'pounds':11,'balance':11")
+    for side in [acme, birch] {
+      expect not database_accepts(
+        "delete from entry where transfer_id = 1 and processor_id = {side}"
+      )
+    }
+
+    expect not database_accepts("delete from entry where transfer_id = 1")
+    expect not database_accepts("delete from transfer")
+    expect not database_accepts("""
+      insert into transfer
+        (from_processor_id, to_processor_id, ingredient_id, number, moved_on, pounds)
+      values (1, 2, 1, 'X-2', '2027-02-03', 1)
+      """)
+  })
+}
+
+test "the database refuses a transfer's entries that aren't its record's" {
+  with_transfer(() => {
+    cedar = added(scene.add_named("/processors", "Cedar"))
+    for (sent, arrival) in [
+      ("'pounds':-9,'balance':16", "'pounds':9,'balance':9"),
+      ("'pounds':-11,'balance':14", "'pounds':11,'balance':11"),
+      ("'day':'2027-02-03'", ""),
+      ("", "'day':'2027-02-03'"),
+      ("", "'processor_id':{cedar}"),
+      ("", "'ingredient_id':{chicken}"),
+      ("", "'discount':1"),
+    ] {
+      expect not accepts_sides(sent, arrival)
     }
   })
 }
