@@ -10,11 +10,14 @@ import ./plain_shares { Split }
 import ./scene {
   acme, added, admin, agree, arrived, billed, birch, body, bread, cheese, chicken, content, each_of,
   melt, invoice_day, members, metro, patty, pizza, post_claim, post_donation, post_invoice,
-  post_order, post_payment, post_receipt, post_return, reported, send_report, valley, with_catalog,
-  write_off,
+  post_order, post_payment, post_receipt, post_return, post_transfer, reported, send_report, valley,
+  with_catalog, write_off,
 }
 
 with scenarios
+
+// A third processor, which makes nothing. Transfers can pass weight through it.
+const cedar = 3
 
 type Day = Int where 1 <= it <= last_day
 type AnyDay = Int where 1 <= it <= 7
@@ -22,6 +25,7 @@ type Few = Int where 1 <= it <= 4
 type Weight = Int where 1 <= it <= 30
 type Product = Int where pizza <= it <= patty
 type Processor = Int where acme <= it <= birch
+type Holder = Int where acme <= it <= cedar
 type Distributor = Int where metro <= it <= valley
 type Ingredient = Int where cheese <= it <= chicken
 type Month = Int where 1 <= it <= 2
@@ -51,6 +55,7 @@ type Quarters = Int where 1 <= it <= 5
 
 type Action =
   | donate(Day, Processor, Ingredient, Weight)
+  | transfer(Day, Holder, Holder, Ingredient, Weight)
   | order(Distributor, AnyDay, Few)
   | reschedule(Pick, AnyDay)
   | close_or_reopen(Pick)
@@ -278,6 +283,15 @@ fn Office.act(edit self, action: Action) {
       path = "/donations/{added(post_donation(number, date(day), ingredient, "{pounds}", to))}"
       @papers.push(Paper { day, path, fact: :gift(to, ingredient, pounds) })
     }
+    :transfer(day, from, to, ingredient, pounds) => {
+      reply = post_transfer(number, date(day), "{pounds}", from, to, ingredient)
+      if from == to {
+        expect reply.text_at("code") == "same_processor"
+      } else {
+        path = "/transfers/{added(reply)}"
+        @papers.push(Paper { day, path, fact: :transfer(from, to, ingredient, pounds) })
+      }
+    }
     :order(distributor, due, size) => @order(distributor, due, size)
     :reschedule(pick, due) => if not @orders.is_empty() {
       edit order = @orders[pick % @orders.size]
@@ -351,6 +365,8 @@ fn Office.act(edit self, action: Action) {
 
 // ## Comparing
 
+const weight_members: Str = "donated_pounds transferred_pounds credited_pounds remaining_pounds"
+
 fn Office.compare_balances(self) {
   pantry = pantry_after(@papers)
   shown = admin().get("/balances")
@@ -362,13 +378,16 @@ fn Office.compare_balances(self) {
       .filter(case => paperwork.maker_of(case.product) == key.0)
       .flat_map(case => case.carried.filter(part => part.ingredient == key.1))
     (credited, cents) = (parts.sum(part => part.pounds), parts.sum(part => part.cents))
-    expect each_of(shown, "items", "donated_pounds credited_pounds remaining_pounds")[at]
-      == in_pounds([credited + left, credited, left])
+    transferred = pantry.transferred.get(key) else 0
+    expect each_of(shown, "items", weight_members)[at]
+      == in_pounds([credited + left - transferred, transferred, credited, left])
     expect shown.json_at("items.{at}.discounts_earned") == dollars(cents)
     @compare_forecast(key.0, key.1, left, shown, "items.{at}.")
   }
 
   expect unseen.is_empty()
+  expect each_of(admin().get("/transfers?limit=500"), "items", "moved_pounds")
+    == @papers.filter_map(paper => pantry.moved.get(paper.path).map(went => in_pounds([went])))
 }
 
 // `listed` is the reply to GET /balances, and `place` is where this balance is in it.
@@ -602,6 +621,7 @@ const opening: List<Action> = [
 fn run(actions: [Action]) -> Int {
   var agreeing = 0
   with_catalog(() => {
+    expect added(scene.add_named("/processors", "Cedar")) == cedar
     var office = Office {}
     for action in opening { office.act(action) }
     for action in actions {
@@ -751,6 +771,31 @@ test "the server agrees with the model on claims, as the paperwork behind them c
       actions.push(any_action(edit rng))
       actions.push(any_claim_action(edit rng))
     }
+  }
+
+  _ = run(actions)
+}
+
+fn any_transfer(edit rng: Rng) -> Action {
+  from = any_of(edit rng, acme, cedar)
+  to = (from + rng.below(2)) % 3 + 1
+  (day, ingredient) = (any_of(edit rng, 1, last_day), any_of(edit rng, cheese, chicken))
+  :transfer(day, from, to, ingredient, any_of(edit rng, 1, 20))
+}
+
+// The balances are small, so many transfers fall short, and pass a correction on to another.
+test "the server agrees with the model on transfers, as the paperwork around them changes" {
+  set_time_limit(5m)
+  var rng = random.new(each(0..12)), actions: List<Action> = [:report(birch, 1, :honest)]
+  for _ in 0..3 {
+    actions.push(any_receipt(edit rng))
+    for _ in 0..6 {
+      actions.push(any_transfer(edit rng))
+      actions.push(any_action(edit rng))
+    }
+
+    actions.push(any_report(edit rng))
+    actions.push(any_claim_action(edit rng))
   }
 
   _ = run(actions)

@@ -31,6 +31,7 @@ pub data Report {
 
 pub type Fact =
   | gift(processor: Int, ingredient: Int, pounds: Int)
+  | transfer(from: Int, to: Int, ingredient: Int, pounds: Int)
   | terms(product: Int, recipes: List<Recipe>)
   | receipt(ticket: TicketId, lines: List<Line>)
   | pickup(line: Int, cases: Int)
@@ -70,11 +71,14 @@ pub data Carried { ingredient: Int, pounds: Int, cents: Int }
 pub data Case { ticket: TicketId, line: Int, product: Int, carried: List<Carried> }
 
 // `balances` is by processor and ingredient. `cases` are the ones that haven't gone back. `moves`
-// has each case that came, with 1, and each that went back, with -1.
+// has each case that came, with 1, and each that went back, with -1. `transferred` is what came
+// in less what went out, and `moved` is what each transfer moved, by its path.
 pub data Pantry {
   balances: Map<(Int, Int), Int> = Map(),
   cases: List<Case> = [],
   moves: List<(Case, Int)> = [],
+  transferred: Map<(Int, Int), Int> = Map(),
+  moved: Map<Text, Int> = Map(),
 }
 
 pub fn Pantry.balance(self, processor: Int, ingredient: Int) -> Int {
@@ -83,6 +87,21 @@ pub fn Pantry.balance(self, processor: Int, ingredient: Int) -> Int {
 
 fn Pantry.add(edit self, processor: Int, ingredient: Int, pounds: Int) {
   @balances.get_or_insert((processor, ingredient), 0) += pounds
+}
+
+// Carries a pound at a time, while there's one to carry. Returns how many went.
+fn Pantry.carry(edit self, from: Int, to: Int, ingredient: Int, pounds: Int) -> Int {
+  var went = 0
+  while went < pounds and @balance(from, ingredient) > 0 {
+    for (processor, change) in [(from, -1), (to, 1)] {
+      @add(processor, ingredient, change)
+      @transferred.get_or_insert((processor, ingredient), 0) += change
+    }
+
+    went += 1
+  }
+
+  went
 }
 
 fn Pantry.take_in(edit self, ticket: TicketId, line: Line, recipes: [Recipe]) {
@@ -112,6 +131,13 @@ pub fn pantry_after(papers: [Paper], end: Int = last_day) -> Pantry {
     todays = papers.filter(paper => paper.day == day)
     for paper in todays {
       if paper.fact is :gift(to, ingredient, pounds) { pantry.add(to, ingredient, pounds) }
+    }
+
+    for paper in todays {
+      if paper.fact is :transfer(from, to, ingredient, pounds) {
+        went = pantry.carry(from, to, ingredient, pounds)
+        pantry.moved[paper.path] = went
+      }
     }
 
     for paper in todays {
@@ -256,10 +282,11 @@ pub fn verdicts_in(papers: [Paper], product: Int, month: Int) -> List<Verdict> {
   })
 }
 
-// Whether a donation or an agreement names this processor and this ingredient.
+// Whether a donation, a transfer or an agreement names this processor and this ingredient.
 pub fn has_balance(papers: [Paper], processor: Int, ingredient: Int) -> Bool {
   (processor, ingredient) != (birch, cheese) or papers.any(paper => match paper.fact {
     :gift(to, given, _) => to == birch and given == cheese
+    :transfer(from, to, moved, _) => (from == birch or to == birch) and moved == cheese
     :terms(product, recipes) => product == patty and recipes.any(each => each.ingredient == cheese)
     else => false
   })
