@@ -1,9 +1,11 @@
+import sim
+import tasks
 import server/scenarios
 import ./autumn { missing, refusal }
 import ./scene {
   acme, added, admin, agree, arrived, billed, birch, cheese, chicken, content, each_of, hire,
-  members, order_everything, patty, pizza, post_donation, post_invoice, post_order, post_return,
-  post_transfer, receive, reported, send_report, add_named, with_catalog,
+  members, order_everything, patty, pizza, post_donation, post_invoice, post_order, post_receipt,
+  post_return, post_transfer, receive, reported, send_report, add_named, with_catalog,
 }
 
 with scenarios
@@ -206,5 +208,39 @@ test "a correction reaches every balance that transfers have passed its weight t
 
     expect admin().delete("/donations/1").status() == 204
     for id in [acme, birch, cedar] { expect cheese_at(id) == "0 0 0 0" }
+  })
+}
+
+// ## At the same time, and with faults
+
+test "transfers, a correction and both processors' receipts can overlap in any order" {
+  set_time_limit(3m)
+  with_cheese_at_acme(() => {
+    mistake = added(post_transfer("X-0", "2026-09-01", "900"))
+    statuses = simulate(only: [], () => tasks.map_index(6, at => {
+      reply = match at {
+        0 => admin().delete("/transfers/{mistake}")
+        1 => post_receipt("T-2", "2026-09-30", [arrived(order, pizza, 20)])
+        2 => post_receipt("T-3", "2026-10-02", [arrived(order, birch_melt, 25)])
+        3 => post_transfer("X-2", "2026-10-03", "650", birch, acme)
+        else => post_transfer("X-1", "2026-10-01", "750")
+      }
+
+      reply.status()
+    }))
+
+    expect statuses[..4] == [204, 201, 201, 201] and statuses[4..].sorted() == [201, 409]
+    expect statement(acme) == ["1000 1000", "-200 800", "-100 700", "-700 0", "600 600"]
+    expect statement(birch) == ["700 700", "-100 600", "-600 0"]
+  })
+}
+
+test "whatever fails, a transfer that's sent again moves its weight once" {
+  set_time_limit(10m)
+  with_cheese_at_acme(() => {
+    client = admin().with_header("idempotency-key", "k")
+    _ = simulate(() => post_transfer("X-1", "2026-10-01", "300", client: client))
+    _ = added(post_transfer("X-1", "2026-10-01", "300", client: client))
+    expect cheese_at(acme) == "1000 -300 200 500" and cheese_at(birch) == "0 300 0 300"
   })
 }

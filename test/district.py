@@ -3,7 +3,7 @@
 
 Kitchens write through both at once, until the balances run out. Then every view is checked and
 timed, along with the largest requests, ones that are too large, and a correction that changes the
-whole history. Last, all that's missing is claimed and paid.
+whole history. Last, all that's missing is claimed and paid, and weight goes round by transfers.
 WEEKS and SCHOOLS set the size.
 """
 import http.client, json, os, subprocess, tempfile, time, urllib.error, urllib.request
@@ -61,6 +61,11 @@ def add(path, **body):
 
 def content(ingredient, pounds, price):
     return {"ingredient_id": ingredient, "pounds_per_case": pounds, "price_per_pound": price}
+
+
+def transfer(number, source, target, ingredient, pounds):
+    return dict(from_processor_id=source, to_processor_id=target, ingredient_id=ingredient,
+                number=number, moved_on=START, pounds=pounds)
 
 
 def filled(body, line):
@@ -144,6 +149,12 @@ def run():
     assert call("GET", "/missing-discounts")["total"] == pounds * 4 + 2
     timed("DELETE", f"/donations/{late}")
 
+    # So does a transfer.
+    birch = add("/processors", name="Birch")
+    late = timed("POST", "/transfers", transfer("X1", acme, birch, cheese, 1))["id"]
+    assert call("GET", "/missing-discounts")["total"] == pounds * 4 - 2
+    timed("DELETE", f"/transfers/{late}")
+
     # The largest receipt has the most cases on every line, as substitutes for a range of products.
     others = [add("/products", processor_id=acme, code=f"Q{i}", name="Q") for i in range(1600)]
     order = timed("POST", "/orders", dict(
@@ -188,6 +199,7 @@ def run():
     follow_claim(metro, pounds * 4)
     check_lump_sum(acme, cheese)
     check_largest_claims(others)
+    check_ring_of_transfers(cheese)
 
 
 def statuses_at_once(path, bodies):
@@ -266,6 +278,33 @@ def check_largest_claims(products):
                            cases=0, discount=-1))
         call("POST", "/invoices", invoice)
         follow_claim(distributor, len(invoice["lines"]))
+
+
+def check_ring_of_transfers(ingredient):
+    """The largest transfers go round ten processors, and then a donation changes what each moves."""
+    ring = [add("/processors", name=f"R{n}") for n in range(10)]
+    most, count = 100_000_000, WEEKS // 2 * 10 + 1
+
+    def weights():
+        return [(each["transferred_pounds"], each["remaining_pounds"])
+                for each in timed("GET", "/balances")["items"] if each["processor_id"] in ring]
+
+    for n in range(count):
+        call("POST", "/transfers",
+             transfer(f"X{n}", ring[n % 10], ring[(n + 1) % 10], ingredient, most), n % 2)
+    assert weights() == [(0, 0)] * 10
+    timed("POST", "/donations", dict(processor_id=ring[0], ingredient_id=ingredient, number="D",
+                                     donated_on=START, pounds=most))
+    assert weights() == [(-most, 0), (most, most)] + [(0, 0)] * 8
+    pages = [timed("GET", "/transfers?limit=500")]
+    while after := pages[-1].get("next"):
+        pages.append(call("GET", f"/transfers?limit=500&after={after}"))
+    assert [each["moved_pounds"] for page in pages for each in page["items"]] == [most] * count
+
+    # Four numbers are each sent twice at once, and together ask for more than there is.
+    bodies = [transfer(f"Y{n // 2}", ring[1], ring[2], ingredient, most // 3) for n in range(8)]
+    assert statuses_at_once("/transfers", bodies) == [201] * 4 + [409] * 4
+    assert weights() == [(-most, 0), (0, 0), (most, most)] + [(0, 0)] * 7
 
 
 log = tempfile.TemporaryFile("a+")
