@@ -205,7 +205,21 @@ pub fn replay(opening: Balances, events: [Event], agreements: Agreements) -> Lis
     }
   }
 
-  // No such delivery is left out.
+  // What a transfer takes from one balance reaches the other at once.
+  claim every at, entry in result {
+    if entry.processor_id == entry.event.processor_id and entry.event.what is :transferred(_) {
+      result.get(at + 1) is some(next) and are_both_sides(entry, next)
+    }
+  }
+
+  // No transfer makes or loses weight, and no other event touches another processor's balance.
+  claim every transfer_id: Int { net_transferred(result, transfer_id) == 0 }
+  claim every entry in result {
+    entry.processor_id == entry.event.processor_id
+      or is_transfer_to(entry.event, entry.processor_id)
+  }
+
+  // No delivery that earns is left out.
   claim every event in events {
     if is_earning(event, opening.ingredient_id, agreements) {
       any entry in result { entry.event == event }
@@ -336,6 +350,13 @@ spec fn net_weight(entries: [Entry], line_id: Int) -> Int {
 
 spec fn net_cents(entries: [Entry], line_id: Int) -> Int {
   entries.sum(entry => if is_about_line(entry.event, line_id) { entry.discount.units } else { 0 })
+}
+
+spec fn net_transferred(entries: [Entry], transfer_id: Int) -> Int {
+  entries.sum(entry => match entry.event.what {
+    :transferred(transfer) if transfer.id == transfer_id => entry.pounds.units
+    else => 0
+  })
 }
 
 // Whether one entry takes a transfer's weight from its first processor, and the other gives that

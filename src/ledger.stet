@@ -224,6 +224,11 @@ fn to_stored(entry: Entry, position: Int) -> StoredEntry {
     :returned(back) => result.line_id == back.line_id and result.cases == -back.cases
   }
 
+  // A balance's totals go by these, so each entry is donated, transferred or credited weight.
+  claim (result.donation_id is not none) == (entry.event.what is :donated(_))
+  claim result.transfer_id
+    == if entry.event.what is :transferred(transfer) { some(transfer.id) } else { none }
+
   common = StoredEntry {
     position,
     day: entry.event.day,

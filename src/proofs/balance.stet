@@ -19,7 +19,7 @@ proof fn one_more_entry(
   agreements: Agreements,
 ) {
   require is_step(was, now, entry, agreements)
-  require was.ingredient_id == opening.ingredient_id
+  require was.ingredient_id == opening.ingredient_id, entry.processor_id == entry.event.processor_id
   require every id: Int { was.held_by(id) == balance_after(opening, before, id) }
   require every id: Int { tracks(was.lots, opening, before, id) }
 
