@@ -3,11 +3,11 @@
 An HTTP service on Postgres that checks whether a school district's invoices for prepared foods give
 full credit for the donated ingredients in them.
 
-Kitchens record what arrives and what goes back. The office records donations, agreed weights,
-orders, invoices and processors' monthly reports. The service works out the discount that each case
-has earned. The food director sees which discounts are missing, where a processor's report
-disagrees, and which open orders will use up each balance. The office claims what's missing from
-each distributor, and follows each claim until it's paid, cleared or written off.
+Kitchens record what arrives and what goes back. The office records donations, transfers between
+processors, agreed weights, orders, invoices and processors' monthly reports. The service works out
+the discount that each case has earned. The food director sees which discounts are missing, where a
+processor's report disagrees, and which open orders will use up each balance. The office claims
+what's missing from each distributor, and follows each claim until it's paid, cleared or written off.
 
 ## Running it
 Build it with `stet release`, which writes the program to out/. It creates its own tables, and any
@@ -58,6 +58,12 @@ api POST /claims '{"distributor_id":1,"number":"C-1","claimed_on":"2026-10-01"}'
 api POST /claims/1/payments '{"number":"CM-1","paid_on":"2026-10-20","amount":50}'
 api GET /claims/1  # $30 is open.
 api PUT /claims/1/write-off '{"written_off_on":"2026-12-01","reason":"Not worth another letter"}'
+
+# The state moves 100 lb from Acme to Birch, which leaves Acme 110 lb.
+api POST /processors '{"name":"Birch Farms"}'
+api POST /transfers \
+  '{"from_processor_id":1,"to_processor_id":2,"ingredient_id":1,"number":"X-1","moved_on":"2026-10-01","pounds":100}'
+api GET /balances
 ```
 
 ## Routes
@@ -74,15 +80,16 @@ The example shows most bodies.
 | `POST /claims/:id/payments` | office | Records an invoice with lines of 0 cases, and replies with its `id`. Deleting that invoice undoes the payment. More than is unpaid gets 422 `more_than_claimed` |
 | `PUT`, `DELETE /claims/:id/write-off` | director | What's written off is still missing, and can still be paid |
 | `DELETE /claims/:id` | office | For a mistake. With a payment or a write-off, it gets 409 `claim_in_use` |
-| `GET /balances` | office | Each balance, and the order that it's `used_up_by` |
+| `GET /balances` | office | Each balance, and the order that it's `used_up_by`. `transferred_pounds` is what came in by transfers, less what went out |
 | `GET /balances/:processor_id/:ingredient_id` | office | The same for one, with each open order's share. Add `/entries` for its statement |
 | `GET /reports`; `PUT`, `GET`, `DELETE /reports/:processor_id/:month` | office | A monthly report, net of returns. `GET` compares it with the receipts and the invoices |
 | `GET`, `POST /receipts`; `GET /receipts/:id` | kitchen | A line's `product_id` is what arrived. For a substitute, add `substitute_for` with the product that was ordered |
 | `POST /returns` | kitchen | `line_id` is a line's id in `GET /receipts/:id`, and `number` is the pickup slip's |
 | `GET`, `POST /invoices`; `GET /invoices/:id` | office | `discount` is the whole line's. A credit memo has negative `cases` and `discount`, and a discount that's paid late has 0 cases |
 | `GET`, `POST /donations` | office | |
+| `GET`, `POST /transfers` | office | Moves weight to another processor, from `moved_on`. Both statements get a line with its `transfer_id`. **If the balance had less than `pounds` on that day, only that much moves,** and the list shows it as `moved_pounds`. Naming one processor twice gets 422 `same_processor` |
 | `GET /orders`, `/orders/:id`; `POST /orders`; `PATCH /orders/:id` | kitchen reads, office writes | `PATCH` takes `due_on` or `is_closed` |
-| `DELETE /receipts/:id`, `/returns/:id`, `/invoices/:id`, `/donations/:id`, `/orders/:id` | office | To correct a mistake, delete the record and enter it again |
+| `DELETE /receipts/:id`, `/returns/:id`, `/invoices/:id`, `/donations/:id`, `/transfers/:id`, `/orders/:id` | office | To correct a mistake, delete the record and enter it again |
 | `GET`, `POST /processors`, `/distributors`, `/ingredients`, `/products` | kitchen reads, office writes | A processor, a distributor or an ingredient gets 409 `name_taken` if its list has that name, ignoring the case of A to Z and spaces at its ends |
 | `GET /products/:id/agreements`; `PUT`, `DELETE /products/:id/agreements/:starts_on` | kitchen reads, office writes | An agreement holds until the product's next one starts |
 | `GET`, `POST /accounts`; `POST`, `DELETE /accounts/:id/token` | director | An account is `{"name":"Ann","role":"kitchen"}` |
@@ -152,11 +159,14 @@ loading and saving those records is checked or tested.
 These hold whenever the calculation returns. If it's given a line twice, or more returns than cases,
 the request fails and saves nothing.
 
-- **A balance's statement** has each of its donations, each delivery of a product that contains the
-  ingredient on that day, and each return from those deliveries. Each appears once, in the order
-  given, and nothing else does. That order is by day, with donations first, and otherwise as loaded.
-- Nothing earns a discount or uses weight but such a delivery. It takes its agreed weight, or all
+- **A balance's statement** has each of its donations, each transfer from it or to it, each delivery
+  of a product that contains the ingredient on that day, and each return from those deliveries. Each
+  appears once, in the order given, and nothing else does. That order is by day, with donations
+  first and transfers next, and otherwise as loaded.
+- Nothing earns a discount or uses up weight but such a delivery. It takes its agreed weight, or all
   that's left if that's less, and its discount is the sum of its cases', each to the nearest cent.
+- A transfer takes its stated weight, or all that's left if that's less. Exactly that weight reaches
+  the other balance, on the same day, and neither line has a discount.
 - No balance is below zero, and each is the one before plus that line's weight.
 - A return restores exactly the weight, and reverses exactly the discount, that its cases were
   credited with. They're the line's last cases that haven't gone back, so none goes twice, and a
@@ -188,6 +198,8 @@ parts add up to its amount, and none is negative.
   weight, and isn't for an earlier day. Lines are only added and removed at the end.
 - A new line has its record's day, and its donation's weight or its cases. The weight of a delivery
   or a return follows from the line's terms. Nothing is on a statement twice.
+- A transfer has one line on each of its two statements, and their weights cancel. What leaves is its
+  stated weight, or all that's left if that's less.
 - A discount belongs to a receipt, no more cases go back than came, and no document's number is used
   twice.
 - No new processor, distributor or ingredient matches another in its list, ignoring the case of A to
@@ -196,15 +208,17 @@ parts add up to its amount, and none is negative.
   between nothing and its amount. A claim with a payment or a write-off can't be deleted.
 
 It doesn't check that a line's terms are the agreement's, that its discount is right, or that no
-record is left off. The upgrade that adds these checks adds up the stored balances once, and the
-server doesn't start if one is wrong.
+donation, delivery or return is left off. The upgrade that adds these checks adds up the stored
+balances once, and the server doesn't start if one is wrong.
 
 ### Only tested
-- Loading the right records, starting again from a stored line, and saving after each change.
-  Matching invoices. Finding the cases that orders await, and a report's figures. All of these are
-  compared with a model that follows one case at a time. Its paperwork is generated, with two
-  processors, two distributors, several orders, tickets of several lines, substitutes, returns,
-  credit memos, wrong codes, late entries and deletions.
+- Loading the right records for each processor, finding the processors that transfers tie together,
+  starting again from a stored line, and saving after each change. Adding up a balance's donated,
+  transferred, credited and remaining pounds. Matching invoices. Finding the cases that orders await,
+  and a report's figures. All of these are compared with a model that follows one case at a time.
+  Its paperwork is generated, with three processors, two distributors, several orders, tickets of
+  several lines, substitutes, returns, transfers, credit memos, wrong codes, late entries and
+  deletions.
 - Choosing and holding back a claim's lines, sharing what's missing, loading and saving a payment,
   and each claim's totals and status. These are compared with that model too, as its paperwork
   changes, which also tests that a claim or a write-off changes no balance, report or `missing`.
