@@ -152,46 +152,67 @@ If the distributor really billed cases that never came, neither helps, and it ha
 invoice.
 
 ## What's proved, and what's tested
-A proof can't see into SQL. So each proof covers a calculation, for whatever records it's given, and
-loading and saving those records is checked or tested.
+A proof can't see into SQL. So each proof covers a calculation, for whatever records it's given.
+Finding the right records, saving the answers and adding them up aren't proved. The database checks
+some of that, and the rest is only tested.
+
+That includes where a statement starts. After a change, the server works it out again only from that
+change's day. It reads the balance before that day from the database, along with what earlier
+deliveries' cases still carry. So most returns depend on that reading as well as on the proof.
 
 ### Proved
-These hold whenever the calculation returns. If it's given a line twice, or more returns than cases,
-the request fails and saves nothing.
+These hold whenever the calculation gives an answer. If it's given a receipt's line twice, or more
+returns than cases, the request fails and saves nothing.
 
-- **A balance's statement** has each of its donations, each transfer from it or to it, each delivery
-  of a product that contains the ingredient on that day, and each return from those deliveries. Each
-  appears once, in the order given, and nothing else does. That order is by day, with donations
-  first and transfers next, and otherwise as loaded.
-- Nothing earns a discount or uses up weight but such a delivery. It takes its agreed weight, or all
-  that's left if that's less, and its discount is the sum of its cases', each to the nearest cent.
+**Balances**
+- Every donation gets one line of a statement. So does every delivery of a product that contains the
+  ingredient on that day, and every return from such a delivery. A transfer gets one line for each
+  of its two processors. Nothing else gets a line.
+- The lines go by day. Within a day, donations come first, then transfers, and then deliveries and
+  returns.
+- No balance is below zero, and each is the one before plus that line's weight.
+- Only such a delivery earns a discount or uses up weight. It takes its agreed weight, or all that's
+  left if that's less. Its discount is the sum of its cases', each to the nearest cent.
 - A transfer takes its stated weight, or all that's left if that's less. Exactly that weight reaches
   the other balance, on the same day, and neither line has a discount.
-- No balance is below zero, and each is the one before plus that line's weight.
 - A return restores exactly the weight, and reverses exactly the discount, that its cases were
-  credited with. They're the line's last cases that haven't gone back, so none goes twice, and a
+  credited with. It takes the line's last cases that haven't gone back, so none goes twice, and a
   delivery that's all returned nets to nothing.
-- **The forecast** has each open order that uses the ingredient once. It needs the agreed weight of
-  its awaited cases, on its due day's terms, or today's if it's overdue. Orders that are loaded by
-  due day are served that way. They share the balance or their total need, whichever is less, and
-  `used_up_by` is the one that takes the last pound.
-- **A report** `agrees` just when its stated balances match, and so do the cases and weights of each
-  product that was loaded for it, and those products' invoices have nothing to correct.
-- **A payment** is spread over the lines that were loaded for it: in order up to their shares, and
-  then again up to their unpaid amounts. The parts add up to the payment, no line gets more than it
-  has unpaid, and none gets more than its share while another gets less. Spreading it fails just when
-  it's more than they have unpaid.
 
-**The amount that's missing is worked out in SQL, so it isn't proved.** Its rule is, in the plain
-version in src/plain_matching.stet, and the server is tested against that. There, a billed case
-counts for at most one substitute. Every cent that's earned was given, is shown as missing, or is on
-a case that's shown as unbilled. Paying what's missing never gives more than was earned. Nothing is
-missing if every case that counts as billed or taken back had its whole discount.
+**The forecast**
+- Each open order that uses the ingredient appears once. It needs the agreed weight of the cases
+  that it's waiting for, on its due day's terms, or today's if it's overdue.
+- The orders are served in turn, and together get the balance or their total need, whichever is
+  less. Putting them in order of due day is only tested.
+- `used_up_by` is the order that takes the last pound. It's null if some is left over, and also if
+  the balance is already empty.
 
-**Nor are claims' shares proved, for the same reason.** Their rule is, in src/plain_shares.stet, and
-the server is tested against that. There, every missing cent of a match is unclaimed, or is open or
-written off on one line. Only what's beyond its lines' unpaid amounts is unclaimed. A line's four
-parts add up to its amount, and none is negative.
+**Reports**
+- A report `agrees` just when its stated balances match the district's, and each product that's
+  compared has matching cases and weights, and nothing to correct on its invoices. Choosing those
+  products, and working out the district's figures, are only tested.
+
+**Payments**
+- A payment goes to its claim's lines in order, up to their shares, and then again up to their unpaid
+  amounts. It's too large just when it's more than they have unpaid.
+- The parts add up to the payment. No line gets more than it has unpaid, and none gets more than its
+  share while another gets less than its own.
+
+### Proved of a rule, but only tested in the server
+**The amounts that the server shows as missing, and claims' shares of them, aren't proved,** because
+it works them out in SQL. Each rule is written a second time without SQL. That version is proved, and
+tests compare the server's answers with it.
+
+What's missing, in src/plain_matching.stet:
+- A billed case counts for at most one substitute.
+- Every cent that's earned was given, is shown as missing, or is on a case that's shown as unbilled.
+- Paying what's missing never gives more than was earned.
+- Nothing is missing if every case that counts as billed or taken back had its whole discount.
+
+Claims' shares, in src/plain_shares.stet:
+- Every missing cent of a match is unclaimed, or is open or written off on one claim's line.
+- A cent is unclaimed only if it's beyond what the match's claims have unpaid.
+- A line's `paid`, `open`, `written_off` and `cleared` add up to its amount, and none is negative.
 
 ### Checked by the database, at every write
 - No balance is below zero. Each new line of a statement has the balance before it plus its own
