@@ -43,3 +43,47 @@ case of Acme's pizza has 5 lb of cheese and earns $10.
    an open order for 100 pizzas, the warning is `pounds_short` of 500, and no order is named.
 
 A ticket with substitutes can still be misread as README.md says, which the owner has accepted.
+
+## 2027-01-09, a second look at the same code (723aff9)
+**No bug found.** This looked where the review above didn't, on the running server:
+- Upgrades with generated paperwork, from the first build (faad3d5) to the one with claims (7cdfce1),
+  and on to this one. No balance or statement changed, nor any match or claim in the second. An old
+  copy that was left running couldn't overwrite a transfer. A dump and a restore also worked.
+- 2,000 generated steps from five callers, with retries, while the database's connections were cut
+  459 times. No donation or transfer was lost or doubled, and a replay from the first day changed
+  nothing. Totals that were read during those writes always matched their own lines.
+- Reports' cases and weights, each open order's share, and each claim's lines, against a separate
+  model of that district. A return in the month after its delivery.
+- Misspelled fields, odd numbers, dates and months, another list's `after`, and text such as `NULL`,
+  `{a,b}` and a zero byte in claims and write-offs. One `Idempotency-Key` from two accounts.
+- 180,000 receipt lines again, but with 60 products of up to three ingredients, substitutes, 3,500
+  returns and 18,000 claimed lines. No request failed. `/missing-discounts` took 5 s, and a receipt
+  for the first day 11 s. Thirty kitchens behind three such receipts waited 20 s, of the 30 s that a
+  request may take.
+
+### For the owner to decide
+These are new, and the five above still stand. As there, a pizza has 5 lb of cheese and earns $10.
+
+6. **A paid discount can be claimed again after its receipt's product is corrected.** The kitchen
+   records 10 pizzas as a substitute with the same terms, and they're billed as pizzas with no
+   discount. The $100 is claimed and paid. Then the receipt is entered again as pizzas. The payment
+   stays on the substitute as an excess, the pizzas show $100 `unclaimed`, and a second claim takes
+   it with nothing `held_back`. One product's excess doesn't make up for another's shortfall, by
+   NOTES.md, but its rule 11 could be read as ruling this out.
+7. **Replacement cases fill the order a second time, so the forecast runs low.** Acme has 480 lb, and
+   100 pizzas are ordered. 40 arrive, and the balance is `used_up_by` that order, 20 lb short. Then
+   10 go back, and their replacements are received on that order. 60 are still to come, but the
+   forecast waits for 50, and the warning is gone.
+8. **Correcting a receipt drops its returns, with a plain 204.** 10 pizzas arrive and 2 go back, and
+   the invoice gives $80. Delete the receipt and enter it again, as README.md says to. Unless someone
+   knows to enter the return again too, the balance is 10 lb low, and $20 can be claimed.
+9. **A product whose agreement was never entered looks like one with nothing donated.** Acme has
+   1,000 lb, and 10 pizzas with no agreement are billed with no discount. Nothing is missing, no
+   finding lists them, and a report that leaves them out `agrees`.
+10. **If a ticket has a product on two lines, the line that a return names decides what's owed.** Acme
+    has 50 lb. One ticket brings 10 pizzas for each of two orders, billed with no discount, and 10 go
+    back with a credit memo. $100 is missing if the return names the second line, and $0 if it names
+    the first. A kitchen can't tell those cases apart.
+11. **An invisible character makes a number new.** Invoice `I-1` is accepted again with a zero-width
+    space (U+200B) at its end, as pasted text may have. If it gave $50 of $100, nothing is missing any
+    more, and the sign is `overbilled_cases`. `Acme` can be added twice in the same way.
