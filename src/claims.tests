@@ -2,8 +2,9 @@ import tasks
 import server/scenarios { Reply }
 import ./autumn { lines_of, missing, order, refusal, standing, with_claim, with_short_invoices }
 import ./scene {
-  acme, added, admin, arrived, billed, birch, bread, chicken, each_of, order_everything, patty,
-  pizza, post_claim, post_donation, post_invoice, receive, valley,
+  acme, added, admin, agree, arrived, billed, birch, bread, cheese, chicken, content, each_of, melt,
+  order_everything, patty, pizza, post_claim, post_donation, post_invoice, post_payment,
+  post_receipt, receive, valley, with_catalog,
 }
 
 with scenarios
@@ -182,5 +183,108 @@ test "a claim that's sent again with its key gets its first reply" {
     first = post_claim("C-1", "2026-10-01", client: client)
     again = post_claim("C-1", "2026-10-01", client: client)
     expect added(again) == added(first) and again.body == first.body
+  })
+}
+
+// ## After a receipt's product is corrected
+
+const twin = bread  // `with_twin` gives it the pizza's terms.
+
+fn with_twin(steps: fn()) {
+  with_catalog(() => {
+    _ = agree(twin, "2026-07-01", [content(cheese, "5", "2")])
+    _ = added(post_donation("D-1", "2026-08-03", cheese, "1000"))
+    _ = order_everything()
+    steps()
+  })
+}
+
+// T-1's 10 pizzas are recorded as twins, and billed with no discount. C-1 claims the $100.
+fn claim_for_twins() -> Int {
+  _ = receive("T-1", "2026-09-08", arrived(order, twin, 10, pizza))
+  _ = added(post_invoice("I-1", [billed("T-1", pizza, 10, "0")]))
+  added(post_claim("C-1", "2026-10-01"))
+}
+
+// T-1 is corrected to pizzas. T-2 brings 6 more, which are billed with no discount.
+fn correct_to_pizzas() {
+  expect admin().delete("/receipts/1").status() == 204
+  _ = receive("T-1", "2026-09-08", arrived(order, pizza, 10))
+  _ = receive("T-2", "2026-09-15", arrived(order, pizza, 6))
+  _ = added(post_invoice("I-2", [billed("T-2", pizza, 6, "0")]))
+}
+
+test "what a claim has got under another product waits for a claim that names its ticket" {
+  is_payment = each(true, false)
+  with_twin(() => {
+    first = claim_for_twins()
+    _ = added(
+      if is_payment {
+        post_payment(first, "CM-1", "2026-10-20", "100")
+      } else {
+        post_invoice("CM-1", [billed("T-1", twin, 0, "100")])
+      }
+    )
+
+    correct_to_pizzas()
+    second = post_claim("C-2", "2026-11-01")
+    expect lines_of(added(second), "ticket amount") == [`"T-2" 60.00`]
+    expect held_back(second) == [`"T-1" "Pizza" 100.00`]
+    expect missing("total claimed unclaimed") == "total=160.00 claimed=60.00 unclaimed=100.00"
+    expect refusal(post_claim("C-3", "2026-11-02")) == "422 nothing_to_claim"
+
+    named = post_claim("C-3", "2026-11-02", ",'ticket':'T-1'")
+    expect lines_of(added(named), "ticket product amount") == [`"T-1" "Pizza" 100.00`]
+    expect held_back(named) == []
+  })
+}
+
+test "entering the payment again under the right product settles a corrected ticket" {
+  with_twin(() => {
+    first = claim_for_twins()
+    payment = added(post_payment(first, "CM-1", "2026-10-20", "100"))
+    correct_to_pizzas()
+    _ = added(post_claim("C-2", "2026-11-01"))
+
+    expect admin().delete("/invoices/{payment}").status() == 204
+    _ = added(post_invoice("CM-1", [billed("T-1", pizza, 0, "100")]))
+    expect each_of(admin().get("/matches?ticket=T-1"), "items", "missing excess") == ["0.00 0.00"]
+    expect standing(first, "status cleared") == `status="settled" cleared=100.00`
+  })
+}
+
+test "an excess on a product that no claim has asked for holds nothing back" {
+  with_twin(() => {
+    lines = [arrived(order, pizza, 10), arrived(order, twin, 10)]
+    _ = added(post_receipt("T-1", "2026-09-08", lines))
+    _ = added(post_invoice("I-1", [billed("T-1", pizza, 10, "0"), billed("T-1", twin, 10, "200")]))
+    first = post_claim("C-1", "2026-10-01")
+    expect lines_of(added(first), "product amount") == [`"Pizza" 100.00`]
+    expect held_back(first) == []
+
+    // Nor does it once the ticket has a line for some other product.
+    _ = added(post_invoice("I-2", [billed("T-1", melt, 0, "-5")]))
+    second = post_claim("C-2", "2026-10-02")
+    expect lines_of(added(second), "product amount") == [`"Melt" 5.00`]
+    expect held_back(second) == []
+  })
+}
+
+test "a claimed product's excess holds back a match, whichever processor and days are chosen" {
+  choice = each("", ",'processor_id':{acme}", ",'from':'2027-01-01'")
+  with_twin(() => {
+    _ = added(post_donation("D-2", "2026-08-03", chicken, "1000", birch))
+    _ = receive("T-1", "2026-09-08", arrived(order, patty, 2, pizza))
+    _ = added(post_invoice("I-1", [billed("T-1", pizza, 2, "0"), billed("T-1", pizza, 0, "-7")]))
+    first = added(post_claim("C-1", "2026-12-01", ",'processor_id':{birch}"))
+    _ = added(post_payment(first, "CM-1", "2026-12-02", "30"))
+
+    // With no receipt, each product has its own invoice's day: December for the patty, and February
+    // for the pizza.
+    expect admin().delete("/receipts/1").status() == 204
+    _ = added(post_invoice("I-2", [billed("T-2", pizza, 0, "-1")]))
+    second = post_claim("C-2", "2026-10-01", choice)
+    expect lines_of(added(second), "ticket amount") == [`"T-2" 1.00`]
+    expect held_back(second) == [`"T-1" "Pizza" 7.00`]
   })
 }
