@@ -61,7 +61,8 @@ pub fn draft(
   var taken = List<ClaimLine>(), held = List<ClaimLine>()
   for id, ticket in paperwork.tickets_of(papers) {
     day = paperwork.receipt_for(papers, id).map(paper => dates[paper.day - 1]) else invoice_day
-    shows_excess = ticket.tallies.any((product, _) => (ticket.verdict(product)?.excess else 0) > 0)
+    in_excess =
+      ticket.tallies.keys().filter(product => (ticket.verdict(product)?.excess else 0) > 0)
     for product, _ in ticket.tallies {
       is_chosen = match choice {
         :everything => true
@@ -74,15 +75,20 @@ pub fn draft(
       line = ClaimLine { item, day, cents: standing(papers, claims, item).unclaimed }
       if id.distributor != distributor or not is_chosen or line.cents == 0 { continue }
       is_misbilled = (ticket.verdict(product)?.misbilled else 0) > 0
-      if is_misbilled and shows_excess and choice is not :ticket(_) {
-        held.push(line)
-      } else {
-        taken.push(line)
-      }
+      may_have_come = in_excess.any(other => {
+        is_misbilled
+          or (other != product and was_claimed(claims, Item { ticket: id, product: other }))
+      })
+
+      if may_have_come and choice is not :ticket(_) { held.push(line) } else { taken.push(line) }
     }
   }
 
   (in_order(taken), in_order(held))
+}
+
+fn was_claimed(claims: [Claim], item: Item) -> Bool {
+  claims.any(each => each.lines.any(line => line.item == item))
 }
 
 fn in_order(lines: [ClaimLine]) -> List<ClaimLine> {

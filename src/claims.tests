@@ -1,3 +1,4 @@
+import random
 import tasks
 import server/scenarios { Reply }
 import ./autumn { lines_of, missing, order, refusal, standing, with_claim, with_short_invoices }
@@ -286,5 +287,62 @@ test "a claimed product's excess holds back a match, whichever processor and day
     second = post_claim("C-2", "2026-10-01", choice)
     expect lines_of(added(second), "ticket amount") == [`"T-2" 1.00`]
     expect held_back(second) == [`"T-1" "Pizza" 7.00`]
+  })
+}
+
+// Has the distributor pay all or half of a claim, by a payment or by an ordinary invoice under the
+// claim's products. Returns how many dollars that was.
+fn make_good(id: Int, is_payment: Bool, divisor: Int) -> Int {
+  shown = admin().get("/claims/{id}")
+  parts = List.filled_by(shown.int_at("lines.size"), at => {
+    (shown.int_at("lines.{at}.product_id"), whole_dollars(shown, "lines.{at}.amount") / divisor)
+  })
+
+  total = parts.sum(part => part.1)
+  if total == 0 { return 0 }
+  _ = added(
+    if is_payment {
+      post_payment(id, "CM-{id}", "2026-10-20", "{total}")
+    } else {
+      post_invoice(
+        "CM-{id}",
+        parts.map(((product, dollars)) => billed("T-1", product, 0, "{dollars}")),
+      )
+    }
+  )
+
+  total
+}
+
+fn whole_dollars(reply: Reply, path: Str) -> Int {
+  reply.json_at(path).strip_suffix(".00")?.to_int() else panic("it has no cents")
+}
+
+// This takes no notice of the rule for holding back. It only adds up the money.
+test "however a receipt's products are corrected, claims never get more than its cases earned" {
+  var rng = random.new(each(0..24))
+  (ordered, cases) = ([pizza, melt], [1 + rng.below(4), 1 + rng.below(4)])
+  with_twin(() => {
+    _ = added(post_donation("D-2", "2026-08-03", chicken, "1000"))
+    _ = added(post_donation("D-3", "2026-08-03", chicken, "1000", birch))
+    _ = added(post_invoice("I-1", [0, 1].map(at => billed("T-1", ordered[at], cases[at], "0"))))
+    var products = [pizza + rng.below(4), pizza + rng.below(4)], got = 0
+    for round in 0..5 {
+      lines = [0, 1].map(at => arrived(order, products[at], cases[at], ordered[at]))
+      receipt = added(post_receipt("T-1", "2026-09-08", lines))
+      earned = [0, 1].sum(at => cases[at] * if products[at] == patty { 15 } else { 10 })
+      choice = ["", "", ",'processor_id':{acme}", ",'processor_id':{birch}"][rng.below(4)]
+      reply = post_claim("C-{round}", "2026-10-01", choice)
+      if got == 0 and choice == "" { expect missing("unclaimed") == "unclaimed=0.00" }
+      if reply.status() == 201 {
+        expect got + whole_dollars(admin().get("/claims/{added(reply)}"), "amount") <= earned
+        got += make_good(added(reply), rng.chance(0.5), 1 + rng.below(2))
+      } else {
+        expect refusal(reply) == "422 nothing_to_claim"
+      }
+
+      expect admin().delete("/receipts/{receipt}").status() == 204
+      products[rng.below(2)] = pizza + rng.below(4)
+    }
   })
 }

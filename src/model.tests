@@ -62,6 +62,7 @@ type Action =
   | cancel(Pick)
   | change_terms(AnyDay, Product, Few?, Few?)
   | receive(Day, Arrival, MoreArrivals)
+  | correct(Pick, Product)
   | send_back(Day, Pick, Few)
   | bill(Pick, Code, Few, Weight)
   | credit(Pick, Code, Few, Weight)
@@ -142,16 +143,44 @@ fn Office.receive(edit self, day: Int, arrivals: [Arrival]) {
     number: @tickets.count(other => other.distributor == distributor),
   }
 
+  @tickets.push(ticket)
+  @enter_receipt(day, ticket, lines)
+}
+
+fn Office.enter_receipt(edit self, day: Int, ticket: TicketId, take lines: List<Line>) {
   listed = lines.map(line => arrived(line.order, line.product, line.cases, line.ordered))
-  path = "/receipts/{added(post_receipt("T-{ticket.number}", date(day), listed, distributor))}"
+  path =
+    "/receipts/{added(post_receipt("T-{ticket.number}", date(day), listed, ticket.distributor))}"
   shown = admin().get(path)
   for at in 0..lines.size {
     lines[at].id = shown.int_at("lines.{at}.id")
     @sent.push(Sent { ticket, line: lines[at] })
   }
 
-  @tickets.push(ticket)
   @papers.push(Paper { day, path, fact: :receipt(ticket, lines) })
+}
+
+// Deletes a receipt, and enters it again with another product on one line.
+fn Office.correct(edit self, pick: Int, product: Int) {
+  sent = picked(@sent, pick) else return
+  paper = paperwork.receipt_for(@papers, sent.ticket) else return
+  :receipt(_, lines) = paper.fact else panic("it's a receipt")
+  corrected =
+    lines.map(line => if line.id == sent.line.id { Line { ..line, product } } else { line })
+  if Set.of(corrected.map(line => (line.order, line.ordered, line.product))).size < lines.size {
+    return
+  }
+
+  @delete(paper)
+  @enter_receipt(paper.day, sent.ticket, corrected)
+}
+
+fn Office.delete(edit self, gone: Paper) {
+  expect admin().delete(gone.path).status() == 204
+  @papers.retain(paper => paper.path != gone.path)
+  if gone.fact is :receipt(_, lines) {
+    @papers.retain(paper => not (paper.fact is :pickup(id, _) and lines.any(line => line.id == id)))
+  }
 }
 
 fn Office.can_return(self, wanted: Int, day: Int, count: Int) -> Bool {
@@ -318,6 +347,7 @@ fn Office.act(edit self, action: Action) {
       @papers.push(Paper { day, path, fact: :terms(product, recipes) })
     }
     :receive(day, first, more) => @receive(day, [first] + more)
+    :correct(pick, product) => @correct(pick, product)
     :send_back(day, pick, cases) => {
       line = (picked(@sent, pick) else return).line.id
       reply = post_return(number, date(day), line, cases)
@@ -351,15 +381,7 @@ fn Office.act(edit self, action: Action) {
       expect reply.status() == 204
     }
     :withdraw(pick) => @withdraw(pick)
-    :delete(pick) => if not @papers.is_empty() {
-      gone = @papers.remove(@papers.size - 1 - pick % @papers.size)
-      expect admin().delete(gone.path).status() == 204
-      if gone.fact is :receipt(_, lines) {
-        @papers.retain(paper => {
-          not (paper.fact is :pickup(id, _) and lines.any(line => line.id == id))
-        })
-      }
-    }
+    :delete(pick) => @delete(picked(@papers, pick) else return)
   }
 }
 
@@ -771,6 +793,26 @@ test "the server agrees with the model on claims, as the paperwork behind them c
       actions.push(any_action(edit rng))
       actions.push(any_claim_action(edit rng))
     }
+  }
+
+  _ = run(actions)
+}
+
+test "the server agrees with the model on claims, as paid tickets' products are corrected" {
+  set_time_limit(5m)
+  var rng = random.new(each(0..8)), actions = List<Action>()
+  for (processor, ingredient) in [(acme, cheese), (acme, chicken), (birch, chicken)] {
+    for _ in 0..2 { actions.push(:donate(1, processor, ingredient, 30)) }
+  }
+
+  actions.push(any_receipt(edit rng))
+  actions.push(:bill_as_ordered(0))
+  for round in 0..6 {
+    actions.push(:make_claim(0, :for_all))
+    actions.push(:pay(round, any_of(edit rng, 1, 4)))
+    actions.push(:correct(rng.below(2), any_of(edit rng, pizza, patty)))
+    actions.push(any_claim_action(edit rng))
+    actions.push(any_action(edit rng))
   }
 
   _ = run(actions)
