@@ -6,6 +6,12 @@
   For now it's accepted, and moves all that's left. `GET /transfers` shows that as `moved_pounds`.
   Moving it all would overdraw the balance, against rule 2. Refusing would turn away a kitchen's true
   receipt, or make the outcome depend on which paper was typed first, against rule 5.
+- **Should a ticket still be held back once its payment has been moved to another product?** Say a
+  claim on TWIN is paid, the receipt is corrected to melts, and the office enters the payment again
+  under melts. If the receipt is then corrected to pizzas, the excess is on melts, which no claim
+  has a line for. So a claim takes the pizzas' $100, against rule 17. Nothing on record tells that
+  invoice from any other excess, and holding back for those would go beyond the owner's rule. For
+  now README.md tells the office to move the invoice again.
 
 ## Rules that must always hold
 1. A case earns a discount only if a kitchen received it, and the product that arrived contains
@@ -32,6 +38,8 @@
     other.
 16. A balance's `remaining_pounds` is its `donated_pounds`, plus `transferred_pounds`, less
     `credited_pounds`.
+17. Correcting a receipt's product never makes us claim again, on that ticket, what a claim has
+    already got us, unless we name the ticket.
 
 ## Other rules
 - One server and its database hold one district.
@@ -101,8 +109,10 @@
 - A claim takes all that's unclaimed on the matches that it chooses. Its lines keep their ticket, day,
   product, amount and invoices' numbers as they were then, with the invoices in the order entered.
 - Unless a claim names its ticket, it holds back a match that has misbilled cases while that ticket
-  shows an excess. The excess may be on any processor's product. If everything is held back, there's
-  nothing to claim.
+  shows an excess. It also holds back any match while another product on that ticket both shows an
+  excess and has a line there on a claim that was entered earlier, even one that's written off. The
+  excess may be on any processor's product, and outside the claim's days. No amount moves between
+  products. If everything is held back, there's nothing to claim.
 - What a match is missing is shared among its claims' lines in the order the claims were entered,
   whatever their days, each up to its unpaid amount. The rest of that amount is `cleared`, and comes
   back if the shortfall does. A written-off claim keeps its place, and can still be paid.

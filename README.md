@@ -117,8 +117,19 @@ product, `amount` and `invoices` as they were then, and its amount is split by h
 
 A claim is `open` if anything is open, else `written_off` if anything is, and otherwise `settled`.
 
-A match with misbilled cases is held back while its ticket shows an excess, since its discount may
-have come under the wrong code. To claim it anyway, make a claim that names its `ticket`.
+A claim holds back a match whose discount may have come under another product's code. That's so if:
+- the match has misbilled cases, and its ticket shows an excess, or
+- another product on its ticket both shows an excess and has a line there on an earlier claim, as
+  when a receipt's product is corrected after the claim was paid.
+
+To claim it anyway, make a claim that names its `ticket`.
+
+No amount moves between products by itself. **To settle a ticket that was corrected after it was
+paid,** delete the payment's invoice, and enter it again as an ordinary invoice on that ticket, under
+the product that arrived, with 0 cases and the same discount. It can keep its number. If it paid
+other lines too, give each of those a line of 0 cases as well. The ticket then has nothing missing
+and no excess, and the claim shows the amount as `cleared`. If that receipt's product is corrected
+once more, move the invoice again before the next claim, since its excess no longer holds one back.
 
 ## Tickets that can be misread
 Distributors may bill a substitute under the code of the product that was ordered, and their papers
@@ -244,6 +255,8 @@ balances once, and the server doesn't start if one is wrong.
   and each claim's totals and status. These are compared with that model too, as its paperwork
   changes, which also tests that a claim or a write-off changes no balance, report or `missing`.
   Claims' ages, and the invoices that a line names, are tested by examples.
+- That as a receipt's products are corrected, claims that don't name its ticket never get more than
+  its cases earned, so long as what's paid stays under the product that was claimed.
 - That no route leaves a record off its statement, or a delivery on terms that aren't its
   agreement's. This search finds the routes by itself, so it covers new ones too.
 - That with ample balances, a distributor that bills correctly is never shown as owing anything, and

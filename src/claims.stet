@@ -8,6 +8,7 @@ import server/http { Created }
 import server/row_ids
 import server/verbs { Verbs }
 import ./access { Office, OfficeReading }
+import ./amounts { Usd }
 import ./catalog
 import ./matching { Scope }
 import ./payments
@@ -52,39 +53,55 @@ fn NewClaim.scope(self) -> Scope {
   }
 }
 
-// The matches that a claim takes. If a ticket shows an excess, a discount for its misbilled cases
-// may have come under the wrong code, so they wait for a claim that names the ticket. That code may
-// be another processor's.
-fn claimable(reader: OfficeReading, scope: Scope) -> Rows<ClaimedMatch> {
-  whole_tickets = matching.matches_in(reader, Scope { ..scope, processor_id: none })
-  var rows: Rows<ClaimedMatch> = """
-    select * from (
-      select *, bool_or(excess > 0) over (partition by distributor_id, ticket) as shows_excess
-      from {whole_tickets} matched
+data Unclaimed is Row { ticket: Text, day: Date, product_id: Int, amount: Usd, is_in_doubt: Bool }
+
+// An excess on a ticket may be another product's discount: that of misbilled cases, or one that a
+// claim got before the receipt was corrected. A match that it may belong to is in doubt.
+//
+// The excess may be outside the scope, since a ticket's products may be any processor's, and until
+// it has a receipt they may be on different days.
+fn find_unclaimed(edit tx: Tx, reader: OfficeReading, scope: Scope) -> List<Unclaimed> {
+  whole_tickets = matching.matches_in(reader, Scope {
+    distributor_id: scope.distributor_id,
+    ticket: scope.ticket,
+  })
+
+  is_in_days: sql.Fragment<ClaimedMatch> =
+    "day between coalesce({scope.from}, day) and coalesce({scope.to}, day)"
+  tx.all<Unclaimed>("""
+    select ticket, day, product_id, unclaimed as amount, is_in_doubt from (
+      select *, (misbilled_cases > 0 and bool_or(excess > 0) over whole_ticket)
+        or bool_or(excess > 0 and exists (
+          select 1 from {access.claim_lines(reader)}
+          where claim_line.distributor_id = matched.distributor_id
+            and claim_line.ticket = matched.ticket and claim_line.product_id = matched.product_id
+        )) over whole_ticket as is_in_doubt
+      from {whole_tickets} matched where (receipt_id is null or {is_in_days})
+      window whole_ticket as (partition by distributor_id, ticket)
     ) judged
-    where unclaimed > 0 and ({scope.ticket is not none} or not (misbilled_cases > 0 and shows_excess))
-    """
-  if scope.processor_id is some(id) { rows = rows.where("processor_id = {id}") }
-  rows
+    where unclaimed > 0 and {is_in_days}
+      and processor_id = coalesce({scope.processor_id}, processor_id)
+    """)
 }
 
-// Returns false if there's nothing to claim.
-fn add_lines(office: Office, edit tx: Tx, id: Int, scope: Scope) -> Bool {
+fn add_lines(office: Office, edit tx: Tx, id: Int, distributor_id: Int, lines: [Unclaimed]) {
   reader = office.reader()
   tx.execute("""
     insert into {office.claim_lines()}
       (claim_id, distributor_id, ticket, day, product_id, amount, invoices)
-    select {id}, distributor_id, ticket, day, product_id, unclaimed, array(
+    select {id}, {distributor_id}, ticket, day, product_id, amount, array(
       select number from (
         select distinct invoice_id from {access.invoice_lines(reader)}
         where invoice_line.ticket = chosen.ticket and invoice_line.product_id = chosen.product_id
       ) naming
       join {access.invoices(reader)} on invoice.id = invoice_id
-      where invoice.distributor_id = chosen.distributor_id order by invoice.id)
-    from {claimable(reader, scope)} chosen order by day, ticket, product_id
+      where invoice.distributor_id = {distributor_id} order by invoice.id)
+    from unnest(
+      {lines.map(line => line.ticket)}::text[], {lines.map(line => line.day)}::date[],
+      {lines.map(line => line.product_id)}::bigint[], {lines.map(line => line.amount)}::numeric[]
+    ) chosen (ticket, day, product_id, amount)
+    order by day, ticket, product_id
     """)
-  tx.one<Int>("select id from {access.claim_lines(reader)} where claim_id = {id} limit 1")
-    is not none
 }
 
 data Made is Json { id: Int, held_back: List<ClaimedMatch> }
@@ -103,13 +120,17 @@ fn add_claim(office: Office, edit tx: Tx, new: NewClaim) -> Created<Made> {
     else fail wire.already_recorded()
 
   matching.skip_compiling(edit tx)
-  has_lines = add_lines(office, edit tx, added.id, new.scope())
-  wire.check(has_lines, "There's nothing to claim.", "nothing_to_claim")
+  unclaimed = find_unclaimed(edit tx, office.reader(), new.scope())
+  taken = unclaimed.filter(each => new.ticket is not none or not each.is_in_doubt)
+  wire.check(not taken.is_empty(), "There's nothing to claim.", "nothing_to_claim")
+  add_lines(office, edit tx, added.id, new.distributor_id, taken)
 
-  // Whatever is still unclaimed was held back. Asking for misbilled cases only saves time.
+  // Whatever is still unclaimed was held back. Naming the tickets only saves time.
+  tickets = unclaimed.filter(each => each.is_in_doubt).map(each => each.ticket)
+  matching.plan_for_each_list(edit tx)
   held_back = tx.all<ClaimedMatch>("""
     select * from {matching.matches_in(office.reader(), new.scope())} matched
-    where misbilled_cases > 0 and unclaimed > 0 order by day, ticket, product_id
+    where ticket = any({tickets}) and unclaimed > 0 order by day, ticket, product_id
     """)
   Created(Made { id: added.id, held_back })
 }

@@ -192,6 +192,12 @@ pub fn matches(reader: OfficeReading) -> Rows<Match> {
 // more than it saves. This turns that off until the transaction ends.
 pub fn skip_compiling(edit tx: Tx) { _ = tx.one<Text>("select set_config('jit', 'off', true)") }
 
+// A plan that's made for any list of tickets would search a long one again for each row. This has
+// each statement planned for its own values until the transaction ends.
+pub fn plan_for_each_list(edit tx: Tx) {
+  _ = tx.one<Text>("select set_config('plan_cache_mode', 'force_custom_plan', true)")
+}
+
 pub data Scope is http.Query {
   distributor_id: Int? = none,
   processor_id: Int? = none,

@@ -79,9 +79,7 @@ pub data LineSplit is Row { id: Int, claim_id: Int, split: Split }
 // twenty times as long whenever Postgres's statistics were out of date.
 pub fn lines(edit tx: Tx, reader: OfficeReading, claim_ids: [Int]) -> Rows<LineSplit> {
   matching.skip_compiling(edit tx)
-
-  // A plan that's made for any list would search a long one again for each row.
-  _ = tx.one<Text>("select set_config('plan_cache_mode', 'force_custom_plan', true)")
+  matching.plan_for_each_list(edit tx)
   tickets = tx.all<Text>(
     "select distinct ticket from {access.claim_lines(reader)} where claim_id = any({claim_ids})"
   )
