@@ -1,8 +1,9 @@
 import tasks
 import server/scenarios
+import ./autumn { missing }
 import ./scene {
-  added, admin, arrived, database_accepts, hire, order_everything, pizza, post_return, receive,
-  with_catalog,
+  acme, added, admin, arrived, billed, cheese, database_accepts, hire, order_everything, pizza,
+  post_donation, post_invoice, post_return, receive, with_catalog,
 }
 
 with scenarios
@@ -40,5 +41,49 @@ test "the database refuses more returns than cases" {
     _ = added(post_return("R-1", "2027-02-10", line, 3))
     expect database_accepts("update case_return set cases = 5")
     expect not database_accepts("update case_return set cases = 6")
+  })
+}
+
+// ## Only a request to delete a return removes it
+
+fn remaining() -> Text {
+  admin().get("/balances/{acme}/{cheese}").json_at("remaining_pounds")
+}
+
+test "a receipt can't be deleted until its returns have been" {
+  with_catalog(() => {
+    _ = added(post_donation("D-1", "2027-02-01", cheese, "1000"))
+    line = receive("T-1", "2027-02-10", arrived(order_everything(), pizza, 10))
+    id = added(post_return("R-1", "2027-02-11", line, 2))
+    _ = added(post_invoice("I-1", [billed("T-1", pizza, 10, "80")]))
+    before = admin().get("/receipts/1").body
+
+    refused = admin().delete("/receipts/1")
+    expect refused.status() == 409 and refused.text_at("code") == "has_returns"
+    expect admin().get("/receipts/1").body == before
+    expect remaining() == "960.0000" and missing("total") == "total=0.00"
+
+    expect admin().delete("/returns/{id}").status() == 204
+    expect admin().delete("/receipts/1").status() == 204
+    expect remaining() == "1000.0000"
+  })
+}
+
+test "a return that's accepted while its receipt is being deleted is kept" {
+  set_time_limit(3m)
+  with_catalog(() => {
+    line = receive("T-1", "2027-02-10", arrived(order_everything(), pizza, 10))
+    statuses = simulate(only: [], () => tasks.map_index(2, at => {
+      reply = if at == 0 {
+        post_return("R-1", "2027-02-11", line, 2)
+      } else {
+        admin().delete("/receipts/1")
+      }
+
+      reply.status()
+    }))
+
+    expect (statuses, scene.select("select id from case_return").size) is ([201, 409], 1)
+      | ([422, 204], 0)
   })
 }
