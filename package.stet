@@ -8,4 +8,5 @@ limits src/main.stet
   // One file says who may write each table.
   only src/access may use server/tables
   only src/ledger may use src/access.Turn.entries
+  only src/returns may use src/access.Kitchen.returns, src/access.Office.returns
   nobody may use db.unchecked

@@ -171,16 +171,21 @@ fn Office.correct(edit self, pick: Int, product: Int) {
     return
   }
 
-  @delete(paper)
-  @enter_receipt(paper.day, sent.ticket, corrected)
+  if @delete(paper) { @enter_receipt(paper.day, sent.ticket, corrected) }
 }
 
-fn Office.delete(edit self, gone: Paper) {
-  expect admin().delete(gone.path).status() == 204
-  @papers.retain(paper => paper.path != gone.path)
-  if gone.fact is :receipt(_, lines) {
-    @papers.retain(paper => not (paper.fact is :pickup(id, _) and lines.any(line => line.id == id)))
+// Returns false if it's refused. No other paper goes with it.
+fn Office.delete(edit self, gone: Paper) -> Bool {
+  reply = admin().delete(gone.path)
+  if gone.fact is :receipt(_, lines)
+      and @papers.any(paper => paper.fact is :pickup(id, _) and lines.any(line => line.id == id)) {
+    expect reply.status() == 409 and reply.text_at("code") == "has_returns"
+    return false
   }
+
+  expect reply.status() == 204
+  @papers.retain(paper => paper.path != gone.path)
+  true
 }
 
 fn Office.can_return(self, wanted: Int, day: Int, count: Int) -> Bool {
@@ -381,7 +386,7 @@ fn Office.act(edit self, action: Action) {
       expect reply.status() == 204
     }
     :withdraw(pick) => @withdraw(pick)
-    :delete(pick) => @delete(picked(@papers, pick) else return)
+    :delete(pick) => _ = @delete(picked(@papers, pick) else return)
   }
 }
 

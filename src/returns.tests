@@ -2,8 +2,8 @@ import tasks
 import server/scenarios
 import ./autumn { missing }
 import ./scene {
-  acme, added, admin, arrived, billed, cheese, database_accepts, hire, order_everything, pizza,
-  post_donation, post_invoice, post_return, receive, with_catalog,
+  acme, added, admin, arrived, billed, bread, cheese, database_accepts, hire, order_everything,
+  pizza, post_donation, post_invoice, post_return, receive, with_catalog,
 }
 
 with scenarios
@@ -85,5 +85,26 @@ test "a return that's accepted while its receipt is being deleted is kept" {
 
     expect (statuses, scene.select("select id from case_return").size) is ([201, 409], 1)
       | ([422, 204], 0)
+  })
+}
+
+// This finds each table by itself. Bread is on no statement, so no entry protects its return.
+test "the database keeps a return, whichever other table's rows are deleted" {
+  with_catalog(() => {
+    line = receive("T-1", "2027-02-10", arrived(order_everything(), bread, 5))
+    _ = added(post_return("R-1", "2027-02-11", line, 2))
+    expect database_accepts("""
+      do $$ declare name text; begin
+        for name in
+          select tablename from pg_tables
+          where schemaname = current_schema and tablename <> 'case_return' and tablename !~ '^st_'
+        loop
+          begin execute format('delete from %I', name);
+          exception when foreign_key_violation then null;
+          end;
+        end loop;
+      end $$
+      """)
+    expect scene.select("select number from case_return") == [["R-1"]]
   })
 }
