@@ -40,6 +40,7 @@
     `credited_pounds`.
 17. Correcting a receipt's product never makes us claim again, on that ticket, what a claim has
     already got us, unless we name the ticket.
+18. A return is removed only by a request to delete that return.
 
 ## Other rules
 - One server and its database hold one district.
@@ -65,8 +66,8 @@
 - Adding or deleting an earlier donation, transfer, agreement, receipt or return works out the later
   credits and transfers again. So a discount that has been shown can change, even another
   processor's.
-- Deleting is permanent, and a receipt's returns go with it. An order with deliveries can only be
-  closed. Names and products can't be changed or deleted.
+- Deleting is permanent. A receipt can't be deleted while it has returns, and an order with
+  deliveries can only be closed. Names and products can't be changed or deleted.
 - Invoices match receipts by distributor, delivery ticket and product. Numbers, tickets and codes
   ignore the case of A to Z, and spaces at their ends. Those are any of Unicode's, such as a
   no-break space.

@@ -89,7 +89,7 @@ The example shows most bodies.
 | `GET`, `POST /donations` | office | |
 | `GET`, `POST /transfers` | office | Moves weight to another processor, from `moved_on`. Both statements get a line with its `transfer_id`. **If the balance had less than `pounds` on that day, only that much moves,** and the list shows it as `moved_pounds`. Naming one processor twice gets 422 `same_processor` |
 | `GET /orders`, `/orders/:id`; `POST /orders`; `PATCH /orders/:id` | kitchen reads, office writes | `PATCH` takes `due_on` or `is_closed` |
-| `DELETE /receipts/:id`, `/returns/:id`, `/invoices/:id`, `/donations/:id`, `/transfers/:id`, `/orders/:id` | office | To correct a mistake, delete the record and enter it again |
+| `DELETE /receipts/:id`, `/returns/:id`, `/invoices/:id`, `/donations/:id`, `/transfers/:id`, `/orders/:id` | office | To correct a mistake, delete the record and enter it again. A receipt that has returns gets 409 `has_returns`, so delete those first, and enter them again afterwards |
 | `GET`, `POST /processors`, `/distributors`, `/ingredients`, `/products` | kitchen reads, office writes | A processor, a distributor or an ingredient gets 409 `name_taken` if its list has that name, ignoring the case of A to Z and spaces at its ends |
 | `GET /products/:id/agreements`; `PUT`, `DELETE /products/:id/agreements/:starts_on` | kitchen reads, office writes | An agreement holds until the product's next one starts |
 | `GET`, `POST /accounts`; `POST`, `DELETE /accounts/:id/token` | director | An account is `{"name":"Ann","role":"kitchen"}` |
@@ -234,6 +234,7 @@ Claims' shares, in src/plain_shares.stet:
   stated weight, or all that's left if that's less.
 - A discount belongs to a receipt, no more cases go back than came, and no document's number is used
   twice.
+- A receipt that has returns can't be deleted.
 - No new processor, distributor or ingredient matches another in its list, ignoring the case of A to
   Z and spaces at its ends.
 - A claim's lines never change, and it has at most one for a match. What a line has been paid is

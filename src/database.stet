@@ -534,5 +534,13 @@ pub Migrations is db.Schema {
           deferrable initially deferred for each row execute function check_both_sides()
         """,
     ).ignorable(),
+    // A line that has returns can't be deleted.
+    db.step(
+      "keep_returns",
+      """
+        alter table case_return drop constraint case_return_line_id_fkey,
+          add constraint case_return_line_id_fkey foreign key (line_id) references receipt_line
+        """,
+    ).ignorable(),
   ]
 }

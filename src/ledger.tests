@@ -50,7 +50,7 @@ test "a return reverses what its cases carried, after the terms have changed" {
     _ = added(post_donation("D-1", "2027-02-01", cheese, "12"))
     line = receive("T-1", "2027-02-02", arrived(order_everything(), pizza, 4))
     _ = agree(pizza, "2027-02-03", [content(cheese, "9", "9")])
-    for day in 4..8 { _ = added(post_return("R-{day}", "2027-02-0{day}", line, 1)) }
+    ids = [4, 5, 6, 7].map(day => added(post_return("R-{day}", "2027-02-0{day}", line, 1)))
     expect statement()[1..] == [
       "-12 lb, $24, 0 left",
       "0 lb, $0, 0 left",
@@ -59,6 +59,7 @@ test "a return reverses what its cases carried, after the terms have changed" {
       "5 lb, $-10, 12 left",
     ]
 
+    for id in ids { expect admin().delete("/returns/{id}").status() == 204 }
     expect admin().delete("/receipts/1").status() == 204
     expect statement() == ["12 lb, $0, 12 left"]
   })

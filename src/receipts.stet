@@ -125,9 +125,14 @@ fn check_ordered(edit tx: Tx, new: NewReceipt) {
   }
 }
 
-// This is for a receipt that was entered by mistake. Its returns go with it.
+// This is for a receipt that was entered by mistake.
 fn delete_receipt(office: Office, edit tx: Tx, id: Int) {
   receipt = error.found(tx.find<Receipt>(access.receipts(), id))
+  line_ids = tx.all<Int>("select id from {access.receipt_lines()} where receipt_id = {id}")
+  if not returns.of_lines(edit tx, line_ids).is_empty() {
+    fail error.conflict("That receipt has returns. Delete them first.", code: "has_returns")
+  }
+
   processor_ids = processors_of(edit tx, id)
   tx.delete(office.receipts(), receipt)
   ledger.settle(edit tx, office.turn, processor_ids, receipt.received_on)
