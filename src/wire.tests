@@ -1,10 +1,12 @@
 // Characters that can't be seen, in numbers, tickets, codes and names.
+import json
+import random
 import server/scenarios { Reply }
 import ./autumn { lines_of, missing, refusal }
 import ./scene {
   acme, add_named, added, admin, arrived, billed, body, cheese, each_of, order_everything, pizza,
-  post_claim, post_donation, post_invoice, post_payment, post_return, receive, with_catalog,
-  with_old_database,
+  post_claim, post_donation, post_invoice, post_order, post_payment, post_receipt, post_return,
+  post_transfer, receive, with_catalog, with_old_database,
 }
 
 with scenarios
@@ -57,6 +59,125 @@ test "products' and accounts' names may have an invisible character" {
   with_catalog(() => {
     _ = added(post_product("PZ", "Pizza \u{2764}\u{fe0f}"))
     _ = scene.hire("Ann\u{200c}", "kitchen")
+  })
+}
+
+// ## Every place that takes one
+
+// Unicode 17's control, format and default-ignorable characters, as the first and last of each run.
+// The zero byte is left out, since it gets 400.
+const invisible_runs = [
+  (0x1, 0x1f),
+  (0x7f, 0x9f),
+  (0xad, 0xad),
+  (0x34f, 0x34f),
+  (0x600, 0x605),
+  (0x61c, 0x61c),
+  (0x6dd, 0x6dd),
+  (0x70f, 0x70f),
+  (0x890, 0x891),
+  (0x8e2, 0x8e2),
+  (0x115f, 0x1160),
+  (0x17b4, 0x17b5),
+  (0x180b, 0x180f),
+  (0x200b, 0x200f),
+  (0x202a, 0x202e),
+  (0x2060, 0x206f),
+  (0x3164, 0x3164),
+  (0xfe00, 0xfe0f),
+  (0xfeff, 0xfeff),
+  (0xffa0, 0xffa0),
+  (0xfff0, 0xfffb),
+  (0x110bd, 0x110bd),
+  (0x110cd, 0x110cd),
+  (0x13430, 0x1343f),
+  (0x1bca0, 0x1bca3),
+  (0x1d173, 0x1d17a),
+  (0xe0000, 0xe0fff),
+]
+
+// The controls that are also spaces.
+const ignored_at_ends = [0x9, 0xa, 0xb, 0xc, 0xd, 0x85]
+
+fn should_refuse(code: Int, is_at_an_end: Bool) -> Bool {
+  invisible_runs.any(((first, last)) => first <= code <= last)
+    and not (is_at_an_end and ignored_at_ends.has(code))
+}
+
+table Place      | column: Str {
+  processor      | "processor.name"
+  distributor    | "distributor.name"
+  ingredient     | "ingredient.name"
+  product        | "product.code"
+  order          | "purchase_order.number"
+  donation       | "donation.number"
+  transfer       | "transfer.number"
+  receipt        | "receipt.ticket"
+  pickup_slip    | "case_return.number"
+  invoice        | "invoice.number"
+  invoice_ticket | "invoice_line.ticket"
+  claim_number   | "claim.number"
+  payment        | "invoice.number"
+}
+
+// Sends a request that's fine apart from this text. `count` is different each time.
+fn Place.send(self, text: Str, count: Int) -> Reply {
+  (quoted, day) = (json.quote(text), "2027-02-20")
+  typed = quoted[1..quoted.size - 1]
+  match self {
+    :processor | :distributor | :ingredient => add_named("/{@name}s", text)
+    :product => post_product(typed)
+    :order => post_order(typed, day, [(pizza, 1)])
+    :donation => post_donation(typed, day, cheese, "1")
+    :transfer => post_transfer(typed, day, "1")
+    :receipt => post_receipt(typed, day, [arrived(1, pizza, 1)])
+    :pickup_slip => post_return(typed, day, 1, 1)
+    :invoice => post_invoice(typed, [billed("T-1", pizza, 0, "1")])
+    :invoice_ticket =>
+      post_invoice("N-{count}", [billed("T-1", pizza, 0, "1"), billed(typed, pizza, 0, "1")])
+    :claim_number => {
+      _ = post_invoice("N-{count}", [billed("T-1", pizza, 0, "-1")])
+      post_claim(typed, day)
+    }
+    :payment => post_payment(1, typed, day, "1")
+  }
+}
+
+test "each number, ticket, code and name is refused just when it has an invisible character" {
+  place = each(Place.all)
+  var rng = random.new(Int(place))
+  edges = invisible_runs.flat_map(((first, last)) => [max(first - 1, 1), first, last, last + 1])
+  with_catalog(() => {
+    _ = receive("T-1", "2027-02-10", arrived(order_everything(), pizza, 1000))
+    _ = added(post_invoice("I-1", [billed("T-1", pizza, 0, "-1000")]))
+    _ = added(post_claim("C-1", "2027-02-20"))
+    for count, code in edges + ignored_at_ends + ignored_at_ends {
+      (char, at) = (Char.of(u32(code)) else panic("it's a character"), rng.below(3))
+      text = ["{char}X{count}", "X{char}{count}", "X{count}{char} "][at]
+      reply = place.send(text, count)
+      if should_refuse(code, at != 1) {
+        expect reply.status() == 422 and reply.text_at("code") == "invisible_character"
+
+        // Nothing was recorded, so the same request is still new once its text has been retyped.
+        expect place.send("X{count}", count).status() == 201
+      } else {
+        expect reply.status() == 201
+      }
+    }
+  })
+}
+
+// A table that's added later fails this until it has a `Place`. A claim's lines only copy tickets.
+test "every column of numbers, tickets or codes is one of those places" {
+  with_catalog(() => {
+    others = scene.select("""
+      select table_name || '.' || column_name from information_schema.columns
+      where table_schema = current_schema and table_name !~ '^st_'
+        and column_name in ('number', 'ticket', 'code', 'name')
+        and table_name || '.' || column_name <> all({Place.all.map(place => place.column)}::text[])
+      order by 1
+      """)
+    expect others == [["account.name"], ["claim_line.ticket"], ["product.name"]]
   })
 }
 
