@@ -41,6 +41,8 @@
 17. Correcting a receipt's product never makes us claim again, on that ticket, what a claim has
     already got us, unless we name the ticket.
 18. A return is removed only by a request to delete that return.
+19. No new number, ticket or code, and no new name of a processor, distributor or ingredient, has an
+    invisible character.
 
 ## Other rules
 - One server and its database hold one district.
@@ -73,6 +75,12 @@
   no-break space.
 - The names of processors, distributors and ingredients are compared in the same way, each within
   its own list, and are shown as they were typed. Products' and accounts' names may repeat.
+- The invisible characters are Unicode's control, format and default-ignorable ones, apart from
+  spaces at the ends. So a tab is ignored at an end, and refused in the middle. Products' and
+  accounts' names, and a write-off's reason, may have them.
+- A record that already has an invisible character keeps it. Searches and a claim's `ticket` find it
+  by that exact text, and a claim's lines and payments copy its ticket. A new receipt or invoice
+  can't name that ticket, so to bill it further the office enters its papers again without one.
 - If a database already has a name in several spellings, each keeps its id and its records, and can
   still be used. They aren't merged, so a donation under one credits only that one's deliveries.
 - All that's billed on a ticket belongs to the day of its receipt, in searches and in reports, even a

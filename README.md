@@ -98,6 +98,11 @@ The example shows most bodies.
 - `/matches` and `/missing-discounts` take `distributor_id`, `processor_id`, `ticket`, `from` and
   `to`, and so does the body of `POST /claims`. `/orders` and `/invoices` take `number`, and
   `/receipts` takes `ticket`.
+- A new number, ticket or code, or a new name of a processor, distributor or ingredient, gets 422
+  `invisible_character` if it has one of Unicode's control, format or default-ignorable characters,
+  as pasted text may. Spaces at its ends are ignored, and a zero byte gets 400. Older records that
+  have one can still be searched for and claimed. **Letters that only look alike still differ,** such
+  as a Latin A and a Cyrillic А, or an é that's one character and one that's two.
 - A long list comes in pages of up to 500. Pass its `next` as `after`.
 - Pounds and prices per pound have up to four places, and dollars have two. A body may be 1 MiB, and
   a longer one gets 413.
@@ -265,6 +270,8 @@ balances once, and the server doesn't start if one is wrong.
   both ways of settling one are tested.
 - That names ignore the same spaces and letter cases as numbers do, and that the upgrade keeps names
   that were already doubled, with their ids and balances.
+- That each new number, ticket, code and name is refused just when it has an invisible character,
+  and that older records with one can still be found, claimed and paid.
 - Roles, that a token is shown only once, that a revoked one can't finish a write, and the limit on
   a body.
 - Writes at the same time, from one copy or two, and retries after crashes and lost replies.

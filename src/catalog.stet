@@ -27,6 +27,7 @@ fn list_processors(_: KitchenReading, paging: Paging) -> Page<Named> {
 }
 
 fn add_processor(office: Office, edit tx: Tx, new: NewName) -> Created<Added> {
+  wire.check_visible(new.name)
   named(tx.execute_one<Added>("""
     insert into {office.processors()} (name) values ({new.name}) on conflict do nothing returning id
     """))
@@ -37,6 +38,7 @@ fn list_distributors(_: KitchenReading, paging: Paging) -> Page<Named> {
 }
 
 fn add_distributor(office: Office, edit tx: Tx, new: NewName) -> Created<Added> {
+  wire.check_visible(new.name)
   named(tx.execute_one<Added>("""
     insert into {office.distributors()} (name) values ({new.name})
     on conflict do nothing returning id
@@ -48,6 +50,7 @@ fn list_ingredients(_: KitchenReading, paging: Paging) -> Page<Named> {
 }
 
 fn add_ingredient(office: Office, edit tx: Tx, new: NewName) -> Created<Added> {
+  wire.check_visible(new.name)
   named(tx.execute_one<Added>("""
     insert into {office.ingredients()} (name) values ({new.name})
     on conflict do nothing returning id
@@ -71,7 +74,7 @@ fn add_product(office: Office, edit tx: Tx, new: NewProduct) -> Created<Added> {
   check_processor(edit tx, new.processor_id)
   added = tx.execute_one<Added>("""
     insert into {office.products()} (processor_id, code, name)
-    values ({new.processor_id}, {wire.canonical(new.code)}, {new.name})
+    values ({new.processor_id}, {wire.to_record(new.code)}, {new.name})
     on conflict do nothing returning id
     """)
   Created(added else fail error.conflict("That processor has that code.", code: "code_taken"))

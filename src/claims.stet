@@ -114,7 +114,7 @@ fn add_claim(office: Office, edit tx: Tx, new: NewClaim) -> Created<Made> {
   catalog.check_distributor(edit tx, new.distributor_id)
   added = tx.execute_one<Added>("""
     insert into {office.claims()} (distributor_id, number, claimed_on)
-    values ({new.distributor_id}, {wire.canonical(new.number)}, {new.claimed_on})
+    values ({new.distributor_id}, {wire.to_record(new.number)}, {new.claimed_on})
     on conflict do nothing returning id
     """)
     else fail wire.already_recorded()

@@ -46,7 +46,7 @@ fn add_donation(office: Office, edit tx: Tx, new: NewDonation) -> Created<Added>
 
   added = tx.execute_one<Added>("""
     insert into {office.donations()} (processor_id, ingredient_id, number, donated_on, pounds)
-    values ({new.processor_id}, {new.ingredient_id}, {wire.canonical(new.number)},
+    values ({new.processor_id}, {new.ingredient_id}, {wire.to_record(new.number)},
       {new.donated_on}, {new.pounds})
     on conflict do nothing returning id
     """)

@@ -72,7 +72,7 @@ pub fn add_heading(
 ) -> Added {
   tx.execute_one<Added>("""
     insert into {office.invoices()} (distributor_id, number, invoiced_on)
-    values ({distributor_id}, {wire.canonical(number)}, {day})
+    values ({distributor_id}, {wire.to_record(number)}, {day})
     on conflict do nothing returning id
     """)
     else fail wire.already_recorded()
@@ -93,7 +93,7 @@ fn add_invoice(office: Office, edit tx: Tx, new: NewInvoice) -> Created<Added> {
   added = add_heading(office, edit tx, new.distributor_id, new.number, new.invoiced_on)
   rows = new.lines.map(line => LineRow {
     invoice_id: added.id,
-    ticket: wire.canonical(line.ticket),
+    ticket: wire.to_record(line.ticket),
     product_id: line.product_id,
     cases: line.cases,
     discount: line.discount,

@@ -71,7 +71,7 @@ fn add_order(office: Office, edit tx: Tx, new: NewOrder) -> Created<Added> {
 
   added = tx.execute_one<Added>("""
     insert into {office.orders()} (distributor_id, number, due_on)
-    values ({new.distributor_id}, {wire.canonical(new.number)}, {new.due_on})
+    values ({new.distributor_id}, {wire.to_record(new.number)}, {new.due_on})
     on conflict do nothing returning id
     """)
     else fail wire.already_recorded()

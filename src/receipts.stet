@@ -83,7 +83,7 @@ fn add_receipt(kitchen: Kitchen, edit tx: Tx, new: NewReceipt) -> Created<Added>
 
   added = tx.execute_one<Added>("""
     insert into {kitchen.receipts()} (distributor_id, ticket, received_on, recorded_by)
-    values ({new.distributor_id}, {wire.canonical(new.ticket)}, {new.received_on},
+    values ({new.distributor_id}, {wire.to_record(new.ticket)}, {new.received_on},
       {kitchen.account_id})
     on conflict do nothing returning id
     """)

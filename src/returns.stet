@@ -54,7 +54,7 @@ fn add_return(kitchen: Kitchen, edit tx: Tx, new: NewReturn) -> Created<Added> {
     "before_receipt",
   )
 
-  number = wire.canonical(new.number)
+  number = wire.to_record(new.number)
   earlier = of_lines(edit tx, [new.line_id])
   if earlier.any(other => other.number == number) { fail wire.already_recorded() }
   if earlier.sum(other => other.cases) + new.cases > line.cases {

@@ -66,7 +66,7 @@ fn add_transfer(office: Office, edit tx: Tx, new: NewTransfer) -> Created<Added>
     insert into {office.transfers()}
       (from_processor_id, to_processor_id, ingredient_id, number, moved_on, pounds)
     values ({new.from_processor_id}, {new.to_processor_id}, {new.ingredient_id},
-      {wire.canonical(new.number)}, {new.moved_on}, {new.pounds})
+      {wire.to_record(new.number)}, {new.moved_on}, {new.pounds})
     on conflict do nothing returning id
     """)
     else fail wire.already_recorded()

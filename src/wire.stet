@@ -6,15 +6,36 @@ import time { Date }
 import unicode
 import server/owned
 
-pub type Name = Text where 1 <= it.char_count() <= 200 and not it.is_blank()
+// Postgres can't store a zero byte, so text with one is malformed.
+pub type Name = Text where 1 <= it.char_count() <= 200 and not it.is_blank() and not it.has(0)
 
-// A number or a code that's copied from paper, such as an invoice's. Store and look up its
-// `canonical` form, so that two people's copies match.
-pub type Reference = Text where it.char_count() <= 64 and not unicode.trim(it).is_empty()
+// A number or a code that's copied from paper, such as an invoice's. Store its `to_record` form and
+// look up its `canonical` one, so that two people's copies match.
+pub type Reference = Text
+  where it.char_count() <= 64 and not unicode.trim(it).is_empty() and not it.has(0)
 
 pub fn canonical(reference: Str) -> Text { unicode.trim(reference).upper_ascii() }
 
 expect canonical(" dt-104a ") == "DT-104A"
+
+pub fn to_record(reference: Str) -> Text {
+  check_visible(reference)
+  canonical(reference)
+}
+
+// A character that can't be seen would make a second copy count as new. This isn't part of the
+// types, since a search has to find older records that have one.
+pub fn check_visible(text: Str) {
+  check(
+    not unicode.trim(text).chars.any(is_invisible),
+    "A number, a ticket, a code or a name has an invisible character. Type it in by hand.",
+    "invisible_character",
+  )
+}
+
+fn is_invisible(char: Char) -> Bool {
+  unicode.category(char) is :control | :format or unicode.is_default_ignorable(char)
+}
 
 // A year such as 0027 is a typing mistake, and would put a record ahead of all the others.
 pub type Day = Date where 2000 <= it.year <= 2999, "must be in the years 2000 to 2999"

@@ -104,6 +104,21 @@ fn should_refuse(code: Int, is_at_an_end: Bool) -> Bool {
     and not (is_at_an_end and ignored_at_ends.has(code))
 }
 
+test "all of Unicode is sorted into visible and invisible, in the middle and at the ends" {
+  for code in 1..=0x10ffff {
+    char = Char.of(u32(code)) else continue
+    expect is_invisible(char) == should_refuse(code, false)
+    if code <= 0xffff {
+      expect is_refused("{char}X{char}") == should_refuse(code, true)
+    }
+  }
+}
+
+fn is_refused(text: Str) -> Bool {
+  check_visible(text) catch _ { return true }
+  false
+}
+
 table Place      | column: Str {
   processor      | "processor.name"
   distributor    | "distributor.name"
