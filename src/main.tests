@@ -40,6 +40,7 @@ fn set_up_staff(name: Str) -> Customer {
   _ = added(post_transfer("X-{name}", "2027-02-03", "1"))
   line = receive("T-{name}", "2027-02-02", arrived(order, pizza, 4))
   _ = added(post_return("R-{name}", "2027-02-03", line, 1))
+  _ = receive("U-{name}", "2027-02-04", arrived(order, melt, 1))  // It can be deleted.
   _ = added(post_invoice("I-{name}", [billed("T-{name}", pizza, 4, "1")]))
   _ = send_report("2027-02", [reported(pizza, 4, [(cheese, 12)])], [(cheese, 0)])
   set_up_claims(name)
