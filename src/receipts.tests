@@ -1,6 +1,8 @@
 import server/scenarios
+import ./autumn { refusal, totals }
 import ./scene {
-  added, admin, arrived, hire, melt, pizza, post_order, post_receipt, valley, with_catalog,
+  acme, added, admin, arrived, cheese, each_of, hire, melt, pizza, post_donation, post_order,
+  post_receipt, post_return, receive, replacing, valley, with_catalog,
 }
 
 with scenarios
@@ -38,5 +40,59 @@ test "a receipt that's a repeat or makes no sense is refused" {
     expect post_receipt("T-2", day, [arrived(order, melt, 1)]).text_at("code") == "not_ordered"
     expect post_receipt("T-2", day, [arrived(order, 99, 1, pizza)]).text_at("code")
       == "unknown_product"
+  })
+}
+
+// ## Replacements
+
+// Acme has 480 lb. 40 of 100 pizzas have come, and 10 went back. The steps are given the order's
+// id.
+fn with_returned_pizzas(steps: fn(Int)) {
+  with_catalog(() => {
+    _ = added(post_donation("D-1", "2027-02-01", cheese, "480"))
+    order = added(post_order("PO-1", "2027-02-10", [(pizza, 100)]))
+    _ = added(
+      post_return("R-1", "2027-02-11", receive("T-1", "2027-02-10", arrived(order, pizza, 40)), 10)
+    )
+    steps(order)
+  })
+}
+
+test "replacements don't fill an order a second time, and earn like any other cases" {
+  (replacements, delivered, forecast) = each(
+    (10, 55, "pounds_on_order=225.0000 pounds_short=20.0000"),
+    (0, 65, "pounds_on_order=175.0000 pounds_short=0.0000"),
+  )
+  with_returned_pizzas(order => {
+    line = arrived(order, pizza, 25)
+    sent = if replacements > 0 { replacing(line, replacements) } else { line }
+    id = added(post_receipt("T-2", "2027-02-12", [sent]))
+    expect admin().get("/orders/{order}").int_at("lines.0.delivered_cases") == delivered
+    expect each_of(admin().get("/receipts/{id}"), "lines", "cases replacement_cases")
+      == ["25 {replacements}"]
+    expect each_of(admin().get("/matches?ticket=T-2"), "items", "earned") == ["250.00"]
+
+    balance = admin().get("/balances/{acme}/{cheese}")
+    expect balance.json_at("remaining_pounds") == "205.0000"
+    expect totals(balance, "pounds_on_order pounds_short") == forecast
+    if replacements > 0 {
+      expect balance.int_at("used_up_by.order_id") == order
+    } else {
+      expect balance.json_at("used_up_by") == "null"
+    }
+  })
+}
+
+test "a line's replacements are from none to all of its cases, whatever has gone back" {
+  with_returned_pizzas(order => {
+    (day, line) = ("2027-02-12", arrived(order, pizza, 25))
+    for too_many in [26, 100_001, Int.max_value()] {
+      lines = [arrived(order, melt, 30, pizza), replacing(line, too_many)]
+      expect refusal(post_receipt("T-2", day, lines)) == "422 too_many_replacements"
+    }
+
+    expect post_receipt("T-2", day, [replacing(line, -1)]).status() == 400
+    _ = added(post_receipt("T-2", day, [replacing(line, 25)]))
+    expect admin().get("/orders/{order}").int_at("lines.0.delivered_cases") == 40
   })
 }

@@ -145,6 +145,11 @@ pub fn arrived(order_id: Int, product_id: Int, cases: Int, substitute_for: Int? 
     .finish()
 }
 
+// Says that this many of a line's cases are replacements.
+pub fn replacing(line: Str, cases: Int) -> Text {
+  line.replace("}", body(",'replacement_cases':{cases}>"))
+}
+
 pub fn post_receipt(
   ticket: Str,
   day: Str,
