@@ -10,8 +10,8 @@ import ./plain_shares { Split }
 import ./scene {
   acme, added, admin, agree, arrived, billed, birch, body, bread, cheese, chicken, content, each_of,
   melt, invoice_day, members, metro, patty, pizza, post_claim, post_donation, post_invoice,
-  post_order, post_payment, post_receipt, post_return, post_transfer, reported, send_report, valley,
-  with_catalog, write_off,
+  post_order, post_payment, post_receipt, post_return, post_transfer, replacing, reported,
+  send_report, valley, with_catalog, write_off,
 }
 
 with scenarios
@@ -31,8 +31,16 @@ type Ingredient = Int where cheese <= it <= chicken
 type Month = Int where 1 <= it <= 2
 type Pick = Int where 0 <= it <= 5
 
-// A `Pick` counts back from the latest of its kind, so that actions tend to meet on one ticket.
-data Arrival { order: Pick, ordered: Product, product: Product, cases: Few }
+// A `Pick` counts back from the latest of its kind, so that actions tend to meet on one ticket. If
+// there are more `replacements` than cases, all of them are.
+data Arrival {
+  order: Pick,
+  ordered: Product,
+  product: Product,
+  cases: Few,
+  replacements: Few? = none,
+}
+
 type MoreArrivals = List<Arrival> where it.size <= 3
 
 // Which code an invoice uses for a receipt's line.
@@ -134,6 +142,7 @@ fn Office.receive(edit self, day: Int, arrivals: [Arrival]) {
         ordered: each.ordered,
         product: each.product,
         cases: each.cases,
+        replacements: min(each.replacements else 0, each.cases),
       })
     }
   }
@@ -148,7 +157,10 @@ fn Office.receive(edit self, day: Int, arrivals: [Arrival]) {
 }
 
 fn Office.enter_receipt(edit self, day: Int, ticket: TicketId, take lines: List<Line>) {
-  listed = lines.map(line => arrived(line.order, line.product, line.cases, line.ordered))
+  listed = lines.map(line => {
+    replacing(arrived(line.order, line.product, line.cases, line.ordered), line.replacements)
+  })
+
   path =
     "/receipts/{added(post_receipt("T-{ticket.number}", date(day), listed, ticket.distributor))}"
   shown = admin().get(path)
@@ -447,6 +459,13 @@ fn Office.compare_forecast(
   }
 }
 
+fn Office.compare_orders(self) {
+  for order in @orders {
+    expect each_of(admin().get("/orders/{order.id}"), "lines", "delivered_cases")
+      == products.map(product => "{paperwork.delivered(@papers, order.id, product)}")
+  }
+}
+
 const match_members: Str = """
   day distributor_id ticket product_id received_cases returned_cases billed_cases misbilled_cases
   unbilled_cases overbilled_cases earned owed given missing excess unclaimed claimed written_off
@@ -658,6 +677,8 @@ fn run(actions: [Action]) -> Int {
       office.compare_claims()
       agreeing += office.compare_reports()
     }
+
+    office.compare_orders()
   })
 
   agreeing
@@ -680,7 +701,8 @@ fn any_receipt(edit rng: Rng) -> Action {
   for _ in 0..any_of(edit rng, 2, 4) {
     ordered = if rng.chance(0.7) { usual } else { any_of(edit rng, pizza, patty) }
     product = if rng.chance(0.3) { ordered } else { any_of(edit rng, pizza, patty) }
-    arrivals.push(Arrival { order: rng.below(6), ordered, product, cases: any_of(edit rng, 1, 4) })
+    (cases, replacements) = (any_of(edit rng, 1, 4), Few.of(rng.below(9)))
+    arrivals.push(Arrival { order: rng.below(6), ordered, product, cases, replacements })
   }
 
   :receive(any_of(edit rng, 1, last_day), arrivals[0], copy arrivals[1..])

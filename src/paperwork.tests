@@ -19,7 +19,7 @@ fn Recipe.cents_for(self, pounds: Int) -> Int { (pounds * @mills + 5) / 10 }
 
 // The two distributors use the same ticket numbers.
 pub data TicketId { distributor: Int, number: Int }
-pub data Line { id: Int, order: Int, ordered: Int, product: Int, cases: Int }
+pub data Line { id: Int, order: Int, ordered: Int, product: Int, cases: Int, replacements: Int }
 pub data Charge { ticket: TicketId, product: Int, cases: Int, cents: Int }
 
 // `cases` is by product, `drawn` by product and ingredient, and `closing` by ingredient.
@@ -223,6 +223,14 @@ pub fn received_lines(papers: [Paper]) -> List<Line> {
   papers.flat_map(paper => if paper.fact is :receipt(_, lines) { copy lines } else { List<Line>() })
 }
 
+// Counts the cases that came for one of an order's products, and not in place of ones that went
+// back.
+pub fn delivered(papers: [Paper], order: Int, product: Int) -> Int {
+  received_lines(papers)
+    .filter(line => line.order == order and line.ordered == product)
+    .sum(line => line.cases - line.replacements)
+}
+
 // Hands out a balance a pound at a time. The orders are given as they were entered.
 pub fn shares(papers: [Paper], orders: [Order], processor: Int, ingredient: Int) -> List<Share> {
   var left = pantry_after(papers).balance(processor, ingredient), found = List<Share>()
@@ -230,11 +238,9 @@ pub fn shares(papers: [Paper], orders: [Order], processor: Int, ingredient: Int)
     var needed = 0, covered = 0
     for product, cases in order.lines {
       if order.is_closed or maker_of(product) != processor { continue }
-      came =
-        received_lines(papers).filter(line => line.order == order.id and line.ordered == product)
       per_case = recipes_on(papers, product, max(order.due, today))
         .sum(recipe => if recipe.ingredient == ingredient { recipe.pounds } else { 0 })
-      for _ in 0..(cases - came.sum(line => line.cases)) * per_case {
+      for _ in 0..(cases - delivered(papers, order.id, product)) * per_case {
         needed += 1
         if left > 0 {
           left -= 1
