@@ -43,6 +43,7 @@
 18. A return is removed only by a request to delete that return.
 19. No new number, ticket or code, and no new name of a processor, distributor or ingredient, has an
     invisible character.
+20. Marking cases as replacements changes no weight credited, discount, match or report.
 
 ## Other rules
 - One server and its database hold one district.
@@ -105,7 +106,9 @@
   which, and how the office settles one.
 - A receipt is accepted even if it's more than was ordered, or the order is closed. Each line has to
   be a product on that order, or a substitute for one.
-- A return doesn't reopen an order. Cases that are sent to replace it go on a new receipt.
+- A return doesn't reopen an order. Cases that are sent to replace it go on a new receipt, as its
+  `replacement_cases`. They may be substitutes, and aren't checked against any return. An order that
+  has had only replacements still has deliveries, so it can't be deleted.
 - The forecast takes open orders by due day, and then in the order they were entered. An overdue
   order stays in it, on today's terms, until it's filled or closed.
 - A processor's report never changes a balance. It needn't list a product that used none of the

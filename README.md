@@ -83,7 +83,7 @@ The example shows most bodies.
 | `GET /balances` | office | Each balance, and the order that it's `used_up_by`. `transferred_pounds` is what came in by transfers, less what went out |
 | `GET /balances/:processor_id/:ingredient_id` | office | The same for one, with each open order's share. Add `/entries` for its statement |
 | `GET /reports`; `PUT`, `GET`, `DELETE /reports/:processor_id/:month` | office | A monthly report, net of returns. `GET` compares it with the receipts and the invoices |
-| `GET`, `POST /receipts`; `GET /receipts/:id` | kitchen | A line's `product_id` is what arrived. For a substitute, add `substitute_for` with the product that was ordered |
+| `GET`, `POST /receipts`; `GET /receipts/:id` | kitchen | A line's `product_id` is what arrived. For a substitute, add `substitute_for` with the product that was ordered. `replacement_cases` says how many of its `cases` replace ones that went back, and is 0 if it's left out. More than `cases` gets 422 `too_many_replacements` |
 | `POST /returns` | kitchen | `line_id` is a line's id in `GET /receipts/:id`, and `number` is the pickup slip's |
 | `GET`, `POST /invoices`; `GET /invoices/:id` | office | `discount` is the whole line's. A credit memo has negative `cases` and `discount`, and a discount that's paid late has 0 cases |
 | `GET`, `POST /donations` | office | |
@@ -103,6 +103,9 @@ The example shows most bodies.
   as pasted text may. Spaces at its ends are ignored, and a zero byte gets 400. Older records that
   have one can still be searched for and claimed. **Letters that only look alike still differ,** such
   as a Latin A and a Cyrillic А, or an é that's one character and one that's two.
+- Replacements don't count in an order's `delivered_cases`, or reduce what the forecast waits for.
+  In all else they're cases like any other. **A return doesn't reopen an order,** so the forecast
+  doesn't wait for replacements that are still to come, and is low by their weight until they arrive.
 - A long list comes in pages of up to 500. Pass its `next` as `after`.
 - Pounds and prices per pound have up to four places, and dollars have two. A body may be 1 MiB, and
   a longer one gets 413.
@@ -239,7 +242,7 @@ Claims' shares, in src/plain_shares.stet:
   stated weight, or all that's left if that's less.
 - A discount belongs to a receipt, no more cases go back than came, and no document's number is used
   twice.
-- A receipt that has returns can't be deleted.
+- A receipt that has returns can't be deleted, and no line has more replacements than cases.
 - No new processor, distributor or ingredient matches another in its list, ignoring the case of A to
   Z and spaces at its ends.
 - A claim's lines never change, and it has at most one for a match. What a line has been paid is
@@ -255,8 +258,9 @@ balances once, and the server doesn't start if one is wrong.
   transferred, credited and remaining pounds. Matching invoices. Finding the cases that orders await,
   and a report's figures. All of these are compared with a model that follows one case at a time.
   Its paperwork is generated, with three processors, two distributors, several orders, tickets of
-  several lines, substitutes, returns, transfers, credit memos, wrong codes, late entries and
-  deletions.
+  several lines, substitutes, returns, replacements, transfers, credit memos, wrong codes, late
+  entries, corrections and deletions. The model's weights, discounts, matches and reports take no
+  notice of which cases are replacements.
 - Choosing and holding back a claim's lines, sharing what's missing, loading and saving a payment,
   and each claim's totals and status. These are compared with that model too, as its paperwork
   changes, which also tests that a claim or a write-off changes no balance, report or `missing`.

@@ -542,5 +542,13 @@ pub Migrations is db.Schema {
           add constraint case_return_line_id_fkey foreign key (line_id) references receipt_line
         """,
     ).ignorable(),
+    // An older build would count replacements toward their orders, so this step isn't ignorable.
+    db.step(
+      "mark_replacements",
+      """
+        alter table receipt_line add column replacement_cases bigint not null default 0,
+          add constraint replacements_are_cases check (replacement_cases between 0 and cases)
+        """,
+    ),
   ]
 }

@@ -36,13 +36,15 @@ fn list_orders(_: KitchenReading, filter: Filter, paging: Paging) -> Page<Order>
   db.page<Order>(rows, "id", paging.page())
 }
 
-// `delivered_cases` includes substitutes, and cases that have since been returned.
+// `delivered_cases` includes substitutes, and cases that have since been returned. It leaves out
+// their replacements, which would fill the order a second time.
 pub data Line is Json, Row { order_id: Int, product_id: Int, cases: Int, delivered_cases: Int }
 
 pub fn lines_with_deliveries() -> sql.Rows<Line> {
   """
     select order_id, product_id, cases, (
-      select coalesce(sum(receipt_line.cases), 0)::bigint from {access.receipt_lines()}
+      select coalesce(sum(receipt_line.cases - replacement_cases), 0)::bigint
+      from {access.receipt_lines()}
       where receipt_line.order_id = order_line.order_id
         and receipt_line.ordered_product_id = order_line.product_id) as delivered_cases
     from {access.order_lines()}

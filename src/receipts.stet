@@ -37,21 +37,40 @@ fn list_receipts(_: KitchenReading, filter: Filter, paging: Paging) -> Page<Rece
   db.page<Receipt>(rows, "id", paging.page())
 }
 
-data Line is Json, Row { id: Int, order_id: Int, product_id: Int, substitute_for: Int?, cases: Int }
+data Line is Json, Row {
+  id: Int,
+  order_id: Int,
+  product_id: Int,
+  substitute_for: Int?,
+  cases: Int,
+  replacement_cases: Int,
+}
+
 data ReceiptView is Json { receipt: format.Flat<Receipt>, lines: List<Line>, returns: List<Return> }
 
 fn show_receipt(_: KitchenReading, edit tx: Tx, id: Int) -> ReceiptView {
   receipt = error.found(tx.find<Receipt>(access.receipts(), id))
   lines = tx.all<Line>("""
-    select id, order_id, product_id, nullif(ordered_product_id, product_id) as substitute_for, cases
+    select id, order_id, product_id, nullif(ordered_product_id, product_id) as substitute_for, cases,
+      replacement_cases
     from {access.receipt_lines()} where receipt_id = {id} order by id
     """)
   returned = returns.of_lines(edit tx, lines.map(line => line.id))
   ReceiptView { receipt: format.Flat(receipt), lines, returns: returned }
 }
 
+// More than the line's cases has a refusal of its own.
+type Replacements = Int where it >= 0
+
 // `product_id` is what arrived. If that's a substitute, `substitute_for` is what was ordered.
-data NewLine is Json { order_id: Int, product_id: Int, substitute_for: Int? = none, cases: Cases }
+// `replacement_cases` are those of its `cases` that were sent for ones that went back.
+data NewLine is Json {
+  order_id: Int,
+  product_id: Int,
+  substitute_for: Int? = none,
+  cases: Cases,
+  replacement_cases: Replacements = 0,
+}
 
 fn NewLine.ordered_product_id(self) -> Int { @substitute_for else @product_id }
 
@@ -68,14 +87,21 @@ data LineRow is Row {
   ordered_product_id: Int,
   product_id: Int,
   cases: Int,
+  replacement_cases: Int,
 }
 
 // The cases are already in the kitchen, so they're recorded even if that's more than was ordered,
-// or the order has been closed.
+// or the order has been closed. Replacements aren't checked against returns, which may be typed
+// later.
 fn add_receipt(kitchen: Kitchen, edit tx: Tx, new: NewReceipt) -> Created<Added> {
   wire.check_has_begun(new.received_on)
   wire.check_lines(
     new.lines.map(line => (line.order_id, line.ordered_product_id(), line.product_id))
+  )
+  wire.check(
+    new.lines.all(line => line.replacement_cases <= line.cases),
+    "A line has more replacements than cases.",
+    "too_many_replacements",
   )
   catalog.check_distributor(edit tx, new.distributor_id)
   _ = catalog.check_products(edit tx, new.lines.map(line => line.product_id))
@@ -96,6 +122,7 @@ fn add_receipt(kitchen: Kitchen, edit tx: Tx, new: NewReceipt) -> Created<Added>
       ordered_product_id: line.ordered_product_id(),
       product_id: line.product_id,
       cases: line.cases,
+      replacement_cases: line.replacement_cases,
     }),
   )
   processor_ids = processors_of(edit tx, added.id)

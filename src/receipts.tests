@@ -1,8 +1,9 @@
 import server/scenarios
 import ./autumn { refusal, totals }
 import ./scene {
-  acme, added, admin, arrived, cheese, each_of, hire, melt, pizza, post_donation, post_order,
-  post_receipt, post_return, receive, replacing, valley, with_catalog,
+  acme, added, admin, arrived, cheese, database_accepts, each_of, hire, melt, pizza, post_donation,
+  post_order, post_receipt, post_return, receive, replacing, valley, with_catalog,
+  with_old_database,
 }
 
 with scenarios
@@ -94,5 +95,33 @@ test "a line's replacements are from none to all of its cases, whatever has gone
     expect post_receipt("T-2", day, [replacing(line, -1)]).status() == 400
     _ = added(post_receipt("T-2", day, [replacing(line, 25)]))
     expect admin().get("/orders/{order}").int_at("lines.0.delivered_cases") == 40
+  })
+}
+
+const before_replacements = 35  // migrations
+
+const old_receipt: Sql = """
+  insert into processor (name) values ('Acme');
+  insert into distributor (name) values ('Metro');
+  insert into product (processor_id, code, name) values (1, 'PZ', 'Pizza');
+  insert into purchase_order (distributor_id, number, due_on) values (1, 'PO-1', '2027-02-10');
+  insert into order_line values (1, 1, 100);
+  insert into receipt (distributor_id, ticket, received_on, recorded_by)
+  values (1, 'T-1', '2027-02-10', 1);
+  insert into receipt_line (receipt_id, order_id, ordered_product_id, product_id, cases)
+  values (1, 1, 1, 1, 40);
+  insert into case_return (line_id, number, returned_on, cases, recorded_by)
+  values (1, 'R-1', '2027-02-11', 10, 1)
+  """
+
+test "an older receipt has no replacements, and keeps its return" {
+  with_old_database(before_replacements, [old_receipt], () => {
+    scenarios.start([])
+    scenarios.wait(10s)  // for the migrations
+    expect refusal(admin().delete("/receipts/1")) == "409 has_returns"
+    expect each_of(admin().get("/receipts/1"), "lines", "cases replacement_cases") == ["40 0"]
+    expect admin().get("/orders/1").int_at("lines.0.delivered_cases") == 40
+    expect database_accepts("update receipt_line set replacement_cases = 40")
+    expect not database_accepts("update receipt_line set replacement_cases = 41")
   })
 }
