@@ -191,6 +191,24 @@ test "a transfer moves no more than its balance had on its day" {
   })
 }
 
+test "a transfer's reply says how much it moved, and a repeat says the same" {
+  with_catalog(() => {
+    _ = added(post_donation("D-1", "2026-08-03", cheese, "1000"))
+    (day, client) = ("2026-10-01", admin().with_header("idempotency-key", "k"))
+    replies = [
+      post_transfer("X-1", day, "700"),
+      post_transfer("X-2", day, "700", client: client),
+      post_transfer("X-3", day, "50"),
+    ]
+    expect replies.map(reply => "{added(reply)} {reply.json_at("moved_pounds")}")
+      == ["1 700.0000", "2 300.0000", "3 0.0000"]
+
+    _ = added(post_donation("D-2", "2026-08-04", cheese, "1000"))
+    expect moved() == "700 700 50"
+    expect post_transfer("X-2", day, "700", client: client).body == replies[1].body
+  })
+}
+
 test "a correction reaches every balance that transfers have passed its weight to" {
   with_cheese_at_acme(() => {
     cedar = added(add_named("/processors", "Cedar"))
