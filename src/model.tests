@@ -336,6 +336,7 @@ fn Office.act(edit self, action: Action) {
       } else {
         path = "/transfers/{added(reply)}"
         @papers.push(Paper { day, path, fact: :transfer(from, to, ingredient, pounds) })
+        expect reply.json_at("moved_pounds") == in_pounds([pantry_after(@papers).moved[path]])
       }
     }
     :order(distributor, due, size) => @order(distributor, due, size)
