@@ -1,11 +1,6 @@
 # Notes
 
 ## Open questions
-- **What should a transfer do if it's for more than its balance has on its day?** The ticket doesn't
-  say, and a late receipt or a correction can bring that about long after the transfer was entered.
-  For now it's accepted, and moves all that's left. `GET /transfers` shows that as `moved_pounds`.
-  Moving it all would overdraw the balance, against rule 2. Refusing would turn away a kitchen's true
-  receipt, or make the outcome depend on which paper was typed first, against rule 5.
 - **Should a ticket still be held back once its payment has been moved to another product?** Say a
   claim on TWIN is paid, the receipt is corrected to melts, and the office enters the payment again
   under melts. If the receipt is then corrected to pizzas, the excess is on melts, which no claim
@@ -58,9 +53,9 @@
   credit the deliveries since that date.
 - Balances never expire. They carry over from year to year, and only donations, transfers,
   deliveries and returns move them.
-- A transfer draws on the balance as it stood on its own day, ahead of later deliveries. Weight that
-  arrives later doesn't make up a transfer that fell short, and a return after it restores weight to
-  the processor that made the cases.
+- A transfer draws on the balance as it stood on its own day, ahead of later deliveries. One that's
+  for more than that is accepted, and moves all that's left. Weight that arrives later doesn't make
+  it up, and a return after it restores weight to the processor that made the cases.
 - A balance is listed once a donation, an agreement or either side of a transfer names it.
 - A delivery gets the agreement that's in force on the day it arrives. A substitute gets its own
   agreement, and draws on its own processor's balance.

@@ -87,7 +87,7 @@ The example shows most bodies.
 | `POST /returns` | kitchen | `line_id` is a line's id in `GET /receipts/:id`, and `number` is the pickup slip's |
 | `GET`, `POST /invoices`; `GET /invoices/:id` | office | `discount` is the whole line's. A credit memo has negative `cases` and `discount`, and a discount that's paid late has 0 cases |
 | `GET`, `POST /donations` | office | |
-| `GET`, `POST /transfers` | office | Moves weight to another processor, from `moved_on`. Both statements get a line with its `transfer_id`. **If the balance had less than `pounds` on that day, only that much moves,** and the list shows it as `moved_pounds`. Naming one processor twice gets 422 `same_processor` |
+| `GET`, `POST /transfers` | office | Moves weight to another processor, from `moved_on`. Both statements get a line with its `transfer_id`. **If the balance had less than `pounds` on that day, only that much moves,** and the reply gives it as `moved_pounds`, beside the `id`. Earlier paperwork that's entered or deleted later can change that, and the list shows it as it stands now. Naming one processor twice gets 422 `same_processor` |
 | `GET /orders`, `/orders/:id`; `POST /orders`; `PATCH /orders/:id` | kitchen reads, office writes | `PATCH` takes `due_on` or `is_closed` |
 | `DELETE /receipts/:id`, `/returns/:id`, `/invoices/:id`, `/donations/:id`, `/transfers/:id`, `/orders/:id` | office | To correct a mistake, delete the record and enter it again. A receipt that has returns gets 409 `has_returns`, so delete those first, and enter them again afterwards |
 | `GET`, `POST /processors`, `/distributors`, `/ingredients`, `/products` | kitchen reads, office writes | A processor, a distributor or an ingredient gets 409 `name_taken` if its list has that name, ignoring the case of A to Z and spaces at its ends |

@@ -5,6 +5,7 @@ import sql { Row, Rows }
 import time { Date }
 import server/db { Page, Tx }
 import server/http { Created }
+import server/row
 import server/verbs { Verbs }
 import ./access { Office, OfficeReading }
 import ./amounts { DonatedWeight, Pounds }
@@ -50,8 +51,10 @@ data NewTransfer is Json {
   pounds: DonatedWeight,
 }
 
+data Moved is Json, Row { id: Int, moved_pounds: Pounds }
+
 // It's recorded even if the balance is too small, since a donation may not have been typed in yet.
-fn add_transfer(office: Office, edit tx: Tx, new: NewTransfer) -> Created<Added> {
+fn add_transfer(office: Office, edit tx: Tx, new: NewTransfer) -> Created<Moved> {
   processor_ids = [new.from_processor_id, new.to_processor_id]
   wire.check_has_begun(new.moved_on)
   wire.check(
@@ -71,7 +74,7 @@ fn add_transfer(office: Office, edit tx: Tx, new: NewTransfer) -> Created<Added>
     """)
     else fail wire.already_recorded()
   ledger.settle(edit tx, office.turn, processor_ids, new.moved_on)
-  Created(added)
+  Created(row.required(tx.find<Moved>(with_moved_pounds(), added.id)))
 }
 
 fn delete_transfer(office: Office, edit tx: Tx, id: Int) {
