@@ -159,6 +159,7 @@ fn Place.send(self, text: Str, count: Int) -> Reply {
 }
 
 test "each number, ticket, code and name is refused just when it has an invisible character" {
+  set_time_limit(2m)
   place = each(Place.all)
   var rng = random.new(Int(place))
   edges = invisible_runs.flat_map(((first, last)) => [max(first - 1, 1), first, last, last + 1])

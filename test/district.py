@@ -21,7 +21,7 @@ opener = urllib.request.build_opener(urllib.request.ProxyHandler({}))
 
 
 class Refused(Exception):
-    """Its arguments are the status and a description."""
+    """Its arguments are the status, the request and the reply's body."""
 
 
 def encode(body):
@@ -36,7 +36,7 @@ def call(method, path, body=None, copy=0):
         with opener.open(request, timeout=300) as reply:
             return json.loads(reply.read() or "null", parse_float=Decimal)
     except urllib.error.HTTPError as e:
-        raise Refused(e.code, f"{method} {path}: {e.read()}") from None
+        raise Refused(e.code, f"{method} {path}", e.read()) from None
 
 
 def timed(method, path, body=None):
@@ -53,6 +53,13 @@ def wait_until_up(copy):
         except OSError:
             time.sleep(0.1)
     raise AssertionError("the server didn't start")
+
+
+def refusal(method, path, body=None):
+    try:
+        call(method, path, body)
+    except Refused as e:
+        return e.args[0], json.loads(e.args[2])["code"]
 
 
 def add(path, **body):
@@ -173,6 +180,8 @@ def run():
         timed("DELETE", path)
     assert call("GET", "/missing-discounts")["total"] == pounds * 4
 
+    check_largest_replacements(metro, order, others)
+
     # The largest tickets again, with more and more different substitutes for fewer products. Every
     # view has to answer, before the ticket is billed and after it's billed as it was ordered.
     for count in [12, 120, 1500]:
@@ -199,7 +208,24 @@ def run():
     follow_claim(metro, pounds * 4)
     check_lump_sum(acme, cheese)
     check_largest_claims(others)
+    check_largest_hold_back(*others[:2])
     check_ring_of_transfers(cheese)
+
+
+def check_largest_replacements(distributor, order, products):
+    """The largest receipt has one case on each line that isn't a replacement, and one goes back."""
+    body = filled(
+        dict(distributor_id=distributor, ticket="AGAIN", received_on=START, lines=[]),
+        lambda i: dict(order_id=order, product_id=products[i % 10], substitute_for=products[i // 10],
+                       cases=100_000, replacement_cases=99_999))
+    receipt = f"/receipts/{timed('POST', '/receipts', body)['id']}"
+    ordered = timed("GET", f"/orders/{order}")["lines"]
+    assert sum(line["delivered_cases"] for line in ordered) == len(body["lines"])
+    line = timed("GET", receipt)["lines"][-1]
+    returned = add("/returns", line_id=line["id"], number="R", returned_on=START, cases=1)
+    assert refusal("DELETE", receipt) == (409, "has_returns")
+    for path in [f"/returns/{returned}", receipt]:
+        timed("DELETE", path)
 
 
 def statuses_at_once(path, bodies):
@@ -278,6 +304,33 @@ def check_largest_claims(products):
                            cases=0, discount=-1))
         call("POST", "/invoices", invoice)
         follow_claim(distributor, len(invoice["lines"]))
+
+
+def check_largest_hold_back(claimed, other):
+    """Each of the largest invoice's tickets is claimed and overpaid, and then short on another product."""
+    distributor = add("/distributors", name="Held back")
+
+    def invoice(number, product, discount):
+        return filled(
+            dict(distributor_id=distributor, number=number, invoiced_on=START, lines=[]),
+            lambda i: dict(ticket=f"H{i}", product_id=product, cases=0, discount=discount))
+
+    def claim(number):
+        return timed("POST", "/claims",
+                     dict(distributor_id=distributor, number=number, claimed_on=START))
+
+    first = invoice("M1", claimed, -1)
+    call("POST", "/invoices", first)
+    assert claim("C1")["held_back"] == []
+    call("POST", "/invoices", invoice("M2", claimed, 10))
+
+    # This is refused for its very last line, until that's put on a ticket of its own.
+    last = invoice("M3", other, -1)
+    last["lines"][-1]["ticket"] = "\u200b"
+    assert refusal("POST", "/invoices", last) == (422, "invisible_character")
+    last["lines"][-1]["ticket"] = "NEW"
+    timed("POST", "/invoices", last)
+    assert len(claim("C2")["held_back"]) == len(first["lines"]) - 1
 
 
 def check_ring_of_transfers(ingredient):
