@@ -76,7 +76,8 @@
   accounts' names, and a write-off's reason, may have them.
 - A record that already has an invisible character keeps it. Searches and a claim's `ticket` find it
   by that exact text, and a claim's lines and payments copy its ticket. A new receipt or invoice
-  can't name that ticket, so to bill it further the office enters its papers again without one.
+  can't name that ticket. To bill or correct it, the office enters all of its papers again without
+  the character, including any payment, or a claim would ask for that money again.
 - If a database already has a name in several spellings, each keeps its id and its records, and can
   still be used. They aren't merged, so a donation under one credits only that one's deliveries.
 - All that's billed on a ticket belongs to the day of its receipt, in searches and in reports, even a

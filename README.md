@@ -265,8 +265,9 @@ balances once, and the server doesn't start if one is wrong.
   and each claim's totals and status. These are compared with that model too, as its paperwork
   changes, which also tests that a claim or a write-off changes no balance, report or `missing`.
   Claims' ages, and the invoices that a line names, are tested by examples.
-- That as a receipt's products are corrected, claims that don't name its ticket never get more than
-  its cases earned, so long as what's paid stays under the product that was claimed.
+- That as a receipt's products are corrected, a claim that doesn't name its ticket never asks for
+  more than its cases earned, less what earlier claims got. That's so long as what's paid stays under
+  the product that was claimed.
 - That no route leaves a record off its statement, or a delivery on terms that aren't its
   agreement's. This search finds the routes by itself, so it covers new ones too.
 - That with ample balances, a distributor that bills correctly is never shown as owing anything, and
