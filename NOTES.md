@@ -1,13 +1,5 @@
 # Notes
 
-## Open questions
-- **Should a ticket still be held back once its payment has been moved to another product?** Say a
-  claim on TWIN is paid, the receipt is corrected to melts, and the office enters the payment again
-  under melts. If the receipt is then corrected to pizzas, the excess is on melts, which no claim
-  has a line for. So a claim takes the pizzas' $100, against rule 17. Nothing on record tells that
-  invoice from any other excess, and holding back for those would go beyond the owner's rule. For
-  now README.md tells the office to move the invoice again.
-
 ## Rules that must always hold
 1. A case earns a discount only if a kitchen received it, and the product that arrived contains
    that donated ingredient.
@@ -34,7 +26,8 @@
 16. A balance's `remaining_pounds` is its `donated_pounds`, plus `transferred_pounds`, less
     `credited_pounds`.
 17. Correcting a receipt's product never makes us claim again, on that ticket, what a claim has
-    already got us, unless we name the ticket.
+    already got us, unless we name the ticket. That holds while what was paid stays under the
+    product that was claimed. A payment that has been moved to another product holds nothing back.
 18. A return is removed only by a request to delete that return.
 19. No new number, ticket or code, and no new name of a processor, distributor or ingredient, has an
     invisible character.
