@@ -1,8 +1,7 @@
 // Two short invoices from September 2026, which the tests of claims start from.
-import server/scenarios { Reply }
 import ./scene {
-  added, admin, arrived, billed, cheese, each_of, order_everything, pizza, post_claim,
-  post_donation, post_invoice, receive, with_catalog,
+  added, arrived, billed, cheese, order_everything, pizza, post_claim, post_donation, post_invoice,
+  receive, with_catalog,
 }
 
 // These are the ids that `with_short_invoices` gives.
@@ -28,19 +27,3 @@ pub fn with_short_invoices(steps: fn()) {
 pub fn with_claim(steps: fn(Int)) {
   with_short_invoices(() => steps(added(post_claim("C-1", "2026-10-01"))))
 }
-
-// Shows some of a reply's own members, as in "total=160.00 claimed=0.00".
-pub fn totals(reply: Reply, names: Str) -> Text {
-  names.words().map(name => "{name}={reply.json_at(name)}").join(" ")
-}
-
-pub fn missing(names: Str) -> Text { totals(admin().get("/missing-discounts"), names) }
-
-// Shows some members of each of a claim's lines.
-pub fn lines_of(id: Int, names: Str) -> List<Text> {
-  each_of(admin().get("/claims/{id}"), "lines", names)
-}
-
-pub fn standing(id: Int, names: Str) -> Text { totals(admin().get("/claims/{id}"), names) }
-
-pub fn refusal(reply: Reply) -> Text { "{reply.status()} {reply.text_at("code")}" }

@@ -3,7 +3,7 @@ import sql
 import tasks
 import server/scenarios { Reply, anonymous }
 import ./scene {
-  add_named, added, admin, body, database_accepts, hire, post_donation, with_old_database,
+  add_named, added, admin, after_upgrade, body, database_accepts, hire, post_donation, post_product,
   with_server,
 }
 
@@ -64,18 +64,13 @@ test "of several spellings that are sent at once, just one is added" {
   })
 }
 
-fn post_product(processor_id: Int, code: Str) -> Reply {
-  body = json.object().put("processor_id", processor_id).put("code", code).put("name", "Pizza")
-  admin().post("/products", body.finish())
-}
-
 test "a processor has each code once, however it's typed" {
   with_server(() => {
     for name in ["Acme", "Birch"] { _ = add_named("/processors", name) }
-    expect post_product(1, "pz-1").status() == 201
-    expect post_product(1, " PZ-1").text_at("code") == "code_taken"
-    expect post_product(2, "PZ-1").status() == 201
-    expect post_product(3, "PZ-1").text_at("code") == "unknown_processor"
+    expect post_product("pz-1").status() == 201
+    expect post_product(" PZ-1").text_at("code") == "code_taken"
+    expect post_product("PZ-1", maker: 2).status() == 201
+    expect post_product("PZ-1", maker: 3).text_at("code") == "unknown_processor"
     expect admin().get("/products").text_at("items.0.code") == "PZ-1"
   })
 }
@@ -83,7 +78,7 @@ test "a processor has each code once, however it's typed" {
 test "products' and accounts' names may repeat" {
   with_server(() => {
     _ = added(add_named("/processors", "Acme"))
-    for code in ["PZ-1", "PZ-2"] { _ = added(post_product(1, code)) }
+    for code in ["PZ-1", "PZ-2"] { _ = added(post_product(code)) }
     for name in ["Ann", "Ann", "ann "] { _ = hire(name, "kitchen") }
     expect names_in("/products") == ["Pizza", "Pizza"]
     expect names_in("/accounts") == ["admin", "Ann", "Ann", "ann "]
@@ -104,14 +99,6 @@ const two_acmes: Sql = """
   values (1, 1, 1, '2027-02-01', 1, 0, 1000, 0, 1000), (2, 1, 1, '2027-02-01', 2, 0, 1000, 0, 1000)
   """
 
-fn after_upgrade(records: Sql, steps: fn()) {
-  with_old_database(while_doubles_were_accepted, [records], () => {
-    scenarios.start([])
-    scenarios.wait(10s)  // for the migrations
-    steps()
-  })
-}
-
 // What the last build showed for each of those, along with the newer `transferred_pounds`.
 fn untouched_balance(processor_id: Int, processor: Str) -> Text {
   "<'processor_id':{processor_id},'processor':'{processor}','ingredient_id':1,"
@@ -121,7 +108,7 @@ fn untouched_balance(processor_id: Int, processor: Str) -> Text {
 }
 
 test "an upgrade keeps two processors of one name, each with its own balance" {
-  after_upgrade(two_acmes, () => {
+  after_upgrade(while_doubles_were_accepted, two_acmes, () => {
     expect admin().get("/balances").body
       == body("<'items':[{untouched_balance(1, "Acme")},{untouched_balance(2, "acme ")}]>")
 
@@ -158,7 +145,7 @@ test "an upgrade keeps every name, and a new one is refused just when its list h
       distributors as (insert into distributor (name) select name from names)
     insert into ingredient (name) select name from names
     """
-  after_upgrade(records, () => {
+  after_upgrade(while_doubles_were_accepted, records, () => {
     for path in lists {
       var names = copy old_names
       for _ in 0..6 {

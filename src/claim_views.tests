@@ -1,10 +1,8 @@
 import server/scenarios
-import ./autumn {
-  first_invoice, lines_of, missing, order, refusal, standing, with_claim, with_short_invoices,
-}
+import ./autumn { first_invoice, order, with_claim, with_short_invoices }
 import ./scene {
-  added, admin, arrived, billed, each_of, metro, order_everything, pizza, post_claim, post_invoice,
-  post_payment, write_off, receive, valley,
+  added, admin, arrived, billed, each_of, lines_of, metro, missing, order_everything, pizza,
+  post_claim, post_invoice, post_payment, receive, refusal, standing, valley, write_off,
 }
 
 with scenarios

@@ -1,11 +1,11 @@
 import random
 import tasks
 import server/scenarios { Reply }
-import ./autumn { lines_of, missing, order, refusal, standing, with_claim, with_short_invoices }
+import ./autumn { order, with_claim, with_short_invoices }
 import ./scene {
-  acme, added, admin, agree, arrived, billed, birch, bread, cheese, chicken, content, each_of, melt,
-  order_everything, patty, pizza, post_claim, post_donation, post_invoice, post_payment,
-  post_receipt, receive, valley, with_catalog,
+  acme, added, admin, agree, arrived, billed, birch, bread, cheese, chicken, content, each_of,
+  lines_of, melt, missing, order_everything, patty, pizza, post_claim, post_donation, post_invoice,
+  post_payment, post_receipt, receive, refusal, standing, valley, whole_dollars, with_catalog,
 }
 
 with scenarios
@@ -312,10 +312,6 @@ fn make_good(id: Int, is_payment: Bool, divisor: Int) -> Int {
   )
 
   total
-}
-
-fn whole_dollars(reply: Reply, path: Str) -> Int {
-  reply.json_at(path).strip_suffix(".00")?.to_int() else panic("it has no cents")
 }
 
 // This takes no notice of the rule for holding back. It only adds up the money.

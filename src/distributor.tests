@@ -3,13 +3,11 @@
 import random { Rng }
 import server/scenarios { Reply }
 import ./scene {
-  added, admin, arrived, billed, birch, bread, cheese, chicken, melt, order_everything, patty,
-  pizza, post_donation, post_invoice, post_receipt, post_return, with_catalog,
+  added, admin, arrived, billed, birch, bread, cheese, chicken, order_everything, patty,
+  post_donation, post_invoice, post_receipt, post_return, products, whole_dollars, with_catalog,
 }
 
 with scenarios
-
-const products = [pizza, melt, bread, patty]
 
 // The balances are ample, so every case earns its whole discount.
 fn dollars_per_case(product: Int) -> Int {
@@ -51,10 +49,6 @@ fn with_ample_balances(steps: fn(Int)) {
     _ = added(post_donation("D", "2027-02-01", chicken, "100000", birch))
     steps(order_everything())
   })
-}
-
-fn whole_dollars(reply: Reply, name: Str) -> Int {
-  reply.json_at(name).trim_suffix(".00").to_int() else panic("there are no cents here")
 }
 
 test "an honest distributor is never accused, however far its paperwork has got" {

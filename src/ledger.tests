@@ -2,7 +2,7 @@ import sim
 import tasks
 import server/scenarios
 import ./scene {
-  acme, added, admin, agree, arrived, birch, body, bread, cheese, chicken, content,
+  acme, added, admin, after_upgrade, agree, arrived, birch, body, bread, cheese, chicken, content,
   database_accepts, database_accepts_all, melt, order_everything, patty, pizza, post_donation,
   post_receipt, post_return, post_transfer, receive, with_catalog, with_old_database,
 }
@@ -307,9 +307,7 @@ const old_records: Sql = """
   """
 
 test "an upgrade carries on from a statement that adds up" {
-  with_old_database(first_release, [old_records], () => {
-    scenarios.start([])
-    scenarios.wait(10s)  // for the migrations
+  after_upgrade(first_release, old_records, () => {
     _ = added(post_donation("D-3", "2027-02-03", cheese, "1"))
     expect statement() == ["10 lb, $0, 10 left", "5 lb, $0, 15 left", "1 lb, $0, 16 left"]
   })

@@ -6,9 +6,9 @@ import server/request_search
 import server/scenarios { Reply }
 import ./scene {
   acme, added, admin, agree, arrived, billed, body, cheese, content, database_accepts, hire, melt,
-  members, order_everything, pizza, post_donation, post_invoice, post_order, post_receipt,
-  post_claim, post_payment, post_return, post_transfer, write_off, receive, reported, send_report,
-  with_catalog,
+  members, order_everything, pizza, post_claim, post_donation, post_invoice, post_order,
+  post_payment, post_receipt, post_return, post_transfer, receive, reported, send_report,
+  with_catalog, write_off,
 }
 
 with scenarios

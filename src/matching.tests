@@ -1,6 +1,6 @@
 import server/scenarios
 import ./scene {
-  added, admin, arrived, billed, birch, bread, cheese, chicken, melt, members, metro,
+  added, admin, arrived, billed, birch, bread, cheese, chicken, melt, members, metro, missing,
   order_everything, patty, pizza, post_donation, post_invoice, post_order, post_receipt,
   post_return, receive, valley, with_catalog,
 }
@@ -15,17 +15,16 @@ fn with_cheese(pounds: Str, steps: fn(Int)) {
 }
 
 fn first_match(names: Str) -> Text { members(admin().get("/matches"), "items.0", names) }
-fn total_missing() -> Text { admin().get("/missing-discounts").json_at("total") }
 
 test "a short discount shows until the distributor makes it good" {
   with_cheese("100", order => {
     _ = receive("T-1", "2027-02-02", arrived(order, pizza, 10))
     _ = added(post_invoice("I-1", [billed("t-1", pizza, 10, "70")]))
     expect first_match("owed given missing") == "owed=100.00 given=70.00 missing=30.00"
-    expect total_missing() == "30.00"
+    expect missing("total") == "total=30.00"
 
     _ = added(post_invoice("C-1", [billed("T-1", pizza, 0, "30")]))
-    expect total_missing() == "0.00"
+    expect missing("total") == "total=0.00"
   })
 }
 
@@ -38,10 +37,10 @@ test "only cases that have been billed can be missing a discount" {
       == "unbilled_cases=10 earned=55.00 missing=0.00"
 
     _ = added(post_invoice("I-1", [billed("T-1", melt, 2, "0")]))
-    expect total_missing() == "20.00"
+    expect missing("total") == "total=20.00"
     _ = added(post_invoice("I-2", [billed("T-1", melt, 2, "0")]))
-    expect total_missing() == "31.00"
-    expect admin().get("/missing-discounts").json_at("not_yet_billed") == "24.00"
+    expect missing("total") == "total=31.00"
+    expect missing("not_yet_billed") == "not_yet_billed=24.00"
   })
 }
 
@@ -55,7 +54,7 @@ test "nothing is owed for a product that was billed but replaced" {
     expect found.int_at("items.0.receipt_id") == 1
     expect members(admin().get("/matches"), "items.1", "product misbilled_cases unbilled_cases")
       == `product="Bread" misbilled_cases=3 unbilled_cases=0`
-    expect total_missing() == "0.00"
+    expect missing("total") == "total=0.00"
   })
 }
 
@@ -65,7 +64,7 @@ test "a substitute that's billed as the product that was ordered is missing its 
     _ = added(post_receipt("T-1", "2027-02-02", lines))
     _ = added(post_invoice("I-1", [billed("T-1", bread, 2, "0")]))
     expect admin().get("/matches?finding=unbilled").text_at("items.0.product") == "Pizza"
-    expect total_missing() == "0.00"
+    expect missing("total") == "total=0.00"
 
     _ = added(post_invoice("I-2", [billed("T-1", bread, 2, "0")]))
     expect first_match("misbilled_cases unbilled_cases missing")
@@ -118,12 +117,12 @@ test "a credit memo for the ordered product's own cases doesn't hide a substitut
     receipt = admin().get("/receipts/{added(post_receipt("T-1", "2027-02-02", lines))}")
     _ = added(post_invoice("I-1", [billed("T-1", bread, 2, "0")]))
     _ = added(post_return("R-1", "2027-02-03", receipt.int_at("lines.0.id"), 2))
-    expect total_missing() == "0.00"
+    expect missing("total") == "total=0.00"
 
     _ = added(post_invoice("I-2", [billed("T-1", bread, 3, "0")]))
-    expect total_missing() == "30.00"
+    expect missing("total") == "total=30.00"
     _ = added(post_invoice("C-1", [billed("T-1", bread, -2, "0")]))
-    expect total_missing() == "30.00"
+    expect missing("total") == "total=30.00"
   })
 }
 
@@ -146,10 +145,10 @@ test "a credit memo that's entered before its invoice doesn't show as a missing 
     _ = added(post_invoice("C-1", [billed("T-1", pizza, -2, "-20")]))
     expect first_match("unbilled_cases missing excess")
       == "unbilled_cases=10 missing=0.00 excess=0.00"
-    expect admin().get("/missing-discounts").json_at("not_yet_billed") == "100.00"
+    expect missing("not_yet_billed") == "not_yet_billed=100.00"
 
     _ = added(post_invoice("I-1", [billed("T-1", pizza, 10, "70")]))
-    expect total_missing() == "30.00"
+    expect missing("total") == "total=30.00"
   })
 }
 
@@ -198,20 +197,15 @@ fn with_mixed_ticket(steps: fn()) {
   })
 }
 
-fn totals() -> Text {
-  shown = admin().get("/missing-discounts")
-  "{shown.json_at("total")} missing, {shown.json_at("not_yet_billed")} not yet billed"
-}
-
 test "too little is missing until an invoice is entered again under the products that arrived" {
   with_mixed_ticket(() => {
     invoice = added(post_invoice("I-1", [billed("T-1", bread, 8, "0")]))
-    expect totals() == "30.00 missing, 20.00 not yet billed"
+    expect missing("total not_yet_billed") == "total=30.00 not_yet_billed=20.00"
     expect admin().get("/matches?finding=overbilled").text_at("items.0.product") == "Bread"
 
     expect admin().delete("/invoices/{invoice}").status() == 204
     _ = added(post_invoice("I-1", [billed("T-1", bread, 3, "0"), billed("T-1", pizza, 5, "0")]))
-    expect totals() == "50.00 missing, 0.00 not yet billed"
+    expect missing("total not_yet_billed") == "total=50.00 not_yet_billed=0.00"
   })
 }
 
@@ -220,10 +214,10 @@ test "too much is missing until a canceled invoice is deleted with its memo" {
     canceled = added(post_invoice("I-1", [billed("T-1", bread, 5, "0")]))
     memo = added(post_invoice("C-1", [billed("T-1", bread, -5, "0")]))
     _ = added(post_invoice("I-2", [billed("T-1", bread, 5, "0")]))
-    expect totals() == "20.00 missing, 30.00 not yet billed"
+    expect missing("total not_yet_billed") == "total=20.00 not_yet_billed=30.00"
     expect admin().get("/matches?finding=overbilled").text_at("items.0.product") == "Bread"
 
     for id in [canceled, memo] { expect admin().delete("/invoices/{id}").status() == 204 }
-    expect totals() == "0.00 missing, 50.00 not yet billed"
+    expect missing("total not_yet_billed") == "total=0.00 not_yet_billed=50.00"
   })
 }

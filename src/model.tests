@@ -8,10 +8,10 @@ import ./paperwork {
 }
 import ./plain_shares { Split }
 import ./scene {
-  acme, added, admin, agree, arrived, billed, birch, body, bread, cheese, chicken, content, each_of,
-  melt, invoice_day, members, metro, patty, pizza, post_claim, post_donation, post_invoice,
-  post_order, post_payment, post_receipt, post_return, post_transfer, replacing, reported,
-  send_report, valley, with_catalog, write_off,
+  acme, added, admin, agree, arrived, billed, birch, body, cheese, chicken, content, each_of,
+  invoice_day, melt, members, metro, patty, pizza, post_claim, post_donation, post_invoice,
+  post_order, post_payment, post_receipt, post_return, post_transfer, products, receive, replacing,
+  reported, send_report, valley, with_catalog, write_off,
 }
 
 with scenarios
@@ -98,8 +98,6 @@ data Office {
   claims: List<Claim> = [],
   count: Int = 0,
 }
-
-const products = [pizza, melt, bread, patty]
 
 fn date(day: Int) -> Text { dates[day - 1] }
 

@@ -1,9 +1,9 @@
 import tasks
 import server/scenarios
-import ./autumn { lines_of, missing, refusal, standing, with_claim }
+import ./autumn { with_claim }
 import ./scene {
-  added, admin, billed, database_accepts, each_of, pizza, post_claim, post_invoice, post_payment,
-  write_off,
+  added, admin, billed, database_accepts, each_of, lines_of, missing, pizza, post_claim,
+  post_invoice, post_payment, refusal, standing, write_off,
 }
 
 with scenarios

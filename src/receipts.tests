@@ -1,9 +1,8 @@
 import server/scenarios
-import ./autumn { refusal, totals }
 import ./scene {
-  acme, added, admin, arrived, cheese, database_accepts, each_of, hire, melt, pizza, post_donation,
-  post_order, post_receipt, post_return, receive, replacing, valley, with_catalog,
-  with_old_database,
+  acme, added, admin, after_upgrade, arrived, cheese, database_accepts, each_of, hire, melt,
+  members, pizza, post_donation, post_order, post_receipt, post_return, receive, refusal, replacing,
+  valley, with_catalog,
 }
 
 with scenarios
@@ -75,7 +74,7 @@ test "replacements don't fill an order a second time, and earn like any other ca
 
     balance = admin().get("/balances/{acme}/{cheese}")
     expect balance.json_at("remaining_pounds") == "205.0000"
-    expect totals(balance, "pounds_on_order pounds_short") == forecast
+    expect members(balance, "", "pounds_on_order pounds_short") == forecast
     if replacements > 0 {
       expect balance.int_at("used_up_by.order_id") == order
     } else {
@@ -115,9 +114,7 @@ const old_receipt: Sql = """
   """
 
 test "an older receipt has no replacements, and keeps its return" {
-  with_old_database(before_replacements, [old_receipt], () => {
-    scenarios.start([])
-    scenarios.wait(10s)  // for the migrations
+  after_upgrade(before_replacements, old_receipt, () => {
     expect refusal(admin().delete("/receipts/1")) == "409 has_returns"
     expect each_of(admin().get("/receipts/1"), "lines", "cases replacement_cases") == ["40 0"]
     expect admin().get("/orders/1").int_at("lines.0.delivered_cases") == 40

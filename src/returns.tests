@@ -1,9 +1,8 @@
 import tasks
 import server/scenarios
-import ./autumn { missing }
 import ./scene {
-  acme, added, admin, arrived, billed, bread, cheese, database_accepts, hire, order_everything,
-  pizza, post_donation, post_invoice, post_return, receive, with_catalog,
+  acme, added, admin, arrived, billed, bread, cheese, database_accepts, hire, missing,
+  order_everything, pizza, post_donation, post_invoice, post_return, receive, with_catalog,
 }
 
 with scenarios

@@ -29,6 +29,15 @@ pub fn with_old_database(count: Int, inserts: [Sql], scene: fn()) {
   }
 }
 
+// The same, once the server has started and upgraded them.
+pub fn after_upgrade(count: Int, records: Sql, scene: fn()) {
+  with_old_database(count, [records], () => {
+    scenarios.start([])
+    scenarios.wait(10s)  // for the migrations
+    scene()
+  })
+}
+
 pub fn with_token(name: Str, token: Str) -> TestClient {
   as_user(name).with_header("authorization", "Bearer {token}")
 }
@@ -37,12 +46,6 @@ pub fn admin() -> TestClient { with_token("admin", admin_token) }
 
 pub fn add_named(path: Str, name: Str) -> Reply {
   admin().post(path, json.object().put("name", name).finish())
-}
-
-// Returns the id of the row that a request added, and fails the test if it was refused.
-pub fn added(reply: Reply) -> Int {
-  expect reply.status() == 201
-  reply.int_at("id")
 }
 
 pub fn hire(name: Str, role: Str) -> TestClient {
@@ -67,6 +70,7 @@ pub const pizza = 1  // A case has 5 lb of cheese at $2, so it earns $10.
 pub const melt = 2
 pub const bread = 3  // It has no agreement.
 pub const patty = 4  // A case has 10 lb of chicken at $1.50, so it earns $15.
+pub const products = [pizza, melt, bread, patty]
 
 pub fn content(ingredient_id: Int, pounds: Str, price: Str) -> Text {
   body("<'ingredient_id':{ingredient_id},'pounds_per_case':{pounds},'price_per_pound':{price}>")
@@ -77,14 +81,18 @@ pub fn agree(product_id: Int, starts_on: Str, contents: [Text]) -> Reply {
   admin().put(path, body("<'contents':[{contents.join(",")}]>"))
 }
 
+pub fn post_product(code: Str, name: Str = "Pizza", maker: Int = acme) -> Reply {
+  sent = json.object().put("processor_id", maker).put("code", code).put("name", name)
+  admin().post("/products", sent.finish())
+}
+
 pub fn with_catalog(scene: fn()) {
   with_server(() => {
     for name in ["Acme", "Birch"] { _ = added(add_named("/processors", name)) }
     for name in ["Metro", "Valley"] { _ = added(add_named("/distributors", name)) }
     for name in ["Cheese", "Chicken"] { _ = added(add_named("/ingredients", name)) }
     for (maker, name) in [(acme, "Pizza"), (acme, "Melt"), (acme, "Bread"), (birch, "Patty")] {
-      product = body("<'processor_id':{maker},'code':'{name}','name':'{name}'>")
-      _ = added(admin().post("/products", product))
+      _ = added(post_product(name, name, maker))
     }
 
     _ = agree(pizza, "2026-07-01", [content(cheese, "5", "2")])
@@ -93,6 +101,8 @@ pub fn with_catalog(scene: fn()) {
     scene()
   })
 }
+
+// ## Sending paperwork
 
 // Each line is a product and its cases.
 pub fn post_order(number: Str, due_on: Str, lines: [(Int, Int)], from: Int = metro) -> Reply {
@@ -133,7 +143,7 @@ pub fn post_transfer(
 
 // Orders 100 cases of each product.
 pub fn order_everything(from: Int = metro) -> Int {
-  added(post_order("ALL", "2027-03-05", [pizza, melt, bread, patty].map(id => (id, 100)), from))
+  added(post_order("ALL", "2027-03-05", products.map(id => (id, 100)), from))
 }
 
 pub fn arrived(order_id: Int, product_id: Int, cases: Int, substitute_for: Int? = none) -> Text {
@@ -240,9 +250,26 @@ pub fn send_report(
   admin().put("/reports/{from}/{month}", body(text))
 }
 
-// Shows some members of the object at this path, as in "cases=2 given=20.00".
+// ## Reading replies
+
+// Returns the id of the row that a request added, and fails the test if it was refused.
+pub fn added(reply: Reply) -> Int {
+  expect reply.status() == 201
+  reply.int_at("id")
+}
+
+// Shows a refusal's status and code, as in "409 name_taken".
+pub fn refusal(reply: Reply) -> Text { "{reply.status()} {reply.text_at("code")}" }
+
+pub fn whole_dollars(reply: Reply, path: Str) -> Int {
+  reply.json_at(path).strip_suffix(".00")?.to_int() else panic("that amount has cents")
+}
+
+// Shows some members of the object at this path, as in "cases=2 given=20.00". The empty path is the
+// reply's own.
 pub fn members(reply: Reply, path: Str, names: Str) -> Text {
-  names.words().map(name => "{name}={reply.json_at("{path}.{name}")}").join(" ")
+  prefix = if path == "" { "" } else { "{path}." }
+  names.words().map(name => "{name}={reply.json_at("{prefix}{name}")}").join(" ")
 }
 
 // Shows some members of each object in the list at this path.
@@ -251,6 +278,21 @@ pub fn each_of(reply: Reply, path: Str, names: Str) -> List<Text> {
     names.words().map(name => reply.json_at("{path}.{at}.{name}")).join(" ")
   })
 }
+
+// Shows some of the totals of all missing discounts.
+pub fn missing(names: Str) -> Text { members(admin().get("/missing-discounts"), "", names) }
+
+// Shows some of a claim's own members.
+pub fn standing(claim_id: Int, names: Str) -> Text {
+  members(admin().get("/claims/{claim_id}"), "", names)
+}
+
+// Shows some members of each of a claim's lines.
+pub fn lines_of(claim_id: Int, names: Str) -> List<Text> {
+  each_of(admin().get("/claims/{claim_id}"), "lines", names)
+}
+
+// ## The database itself
 
 pub fn select(query: Sql) -> List<List<Text?>> {
   with Keys, KeyChecks = fake_keys() { test_db.rows(query) }

@@ -1,11 +1,10 @@
 import sim
 import tasks
 import server/scenarios
-import ./autumn { missing, refusal }
 import ./scene {
-  acme, added, admin, agree, arrived, billed, birch, cheese, chicken, content, each_of, hire,
-  members, order_everything, patty, pizza, post_donation, post_invoice, post_order, post_receipt,
-  post_return, post_transfer, receive, reported, send_report, add_named, with_catalog,
+  acme, add_named, added, admin, agree, arrived, billed, birch, cheese, chicken, content, each_of,
+  hire, members, missing, order_everything, patty, pizza, post_donation, post_invoice, post_order,
+  post_receipt, post_return, post_transfer, receive, refusal, reported, send_report, with_catalog,
 }
 
 with scenarios

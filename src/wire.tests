@@ -2,18 +2,13 @@
 import json
 import random
 import server/scenarios { Reply }
-import ./autumn { lines_of, missing, refusal }
 import ./scene {
-  acme, add_named, added, admin, arrived, billed, body, cheese, each_of, order_everything, pizza,
-  post_claim, post_donation, post_invoice, post_order, post_payment, post_receipt, post_return,
-  post_transfer, receive, with_catalog, with_old_database,
+  add_named, added, admin, after_upgrade, arrived, billed, cheese, each_of, lines_of, missing,
+  order_everything, pizza, post_claim, post_donation, post_invoice, post_order, post_payment,
+  post_product, post_receipt, post_return, post_transfer, receive, refusal, with_catalog,
 }
 
 with scenarios
-
-fn post_product(code: Str, name: Str = "Pizza") -> Reply {
-  admin().post("/products", body("<'processor_id':{acme},'code':'{code}','name':'{name}'>"))
-}
 
 test "an invisible character doesn't make an invoice, a ticket or a name new" {
   with_catalog(() => {
@@ -25,7 +20,7 @@ test "an invisible character doesn't make an invoice, a ticket or a name new" {
       post_invoice("I-1\u{200b}", lines),
       post_invoice("I-2", [billed("\u{feff}T-1", pizza, 10, "50")]),
       post_donation("D-\u{ad}1", "2027-02-01", cheese, "1000"),
-      post_product("PZ\\u0001"),
+      post_product("PZ\u{1}"),
       add_named("/processors", "Acme\u{fe0f}"),
     ] {
       expect refusal(reply) == "422 invisible_character"
@@ -43,10 +38,10 @@ test "text that's blank, too long or has a zero byte gets 400, whatever else is 
     for reply in [
       add_named("/processors", "\u{200b}"),
       add_named("/processors", "A\u{0}"),
-      post_product("\\t"),
+      post_product("\t"),
       post_product("P".repeat(64) + "\u{200b}"),
-      post_product("P\\u0000"),
-      post_product("P\u{200b}", "\\u0000"),
+      post_product("P\u{0}"),
+      post_product("P\u{200b}", "\u{0}"),
       post_invoice("I\u{200b}", [billed("T\\u0000", pizza, 1, "0")]),
       admin().get("/receipts?ticket=T%00"),
     ] {
@@ -141,7 +136,7 @@ fn Place.send(self, text: Str, count: Int) -> Reply {
   typed = quoted[1..quoted.size - 1]
   match self {
     :processor | :distributor | :ingredient => add_named("/{@name}s", text)
-    :product => post_product(typed)
+    :product => post_product(text)
     :order => post_order(typed, day, [(pizza, 1)])
     :donation => post_donation(typed, day, cheese, "1")
     :transfer => post_transfer(typed, day, "1")
@@ -230,9 +225,7 @@ const pasted_ticket: Sql = """
   """
 
 test "records that already have an invisible character can still be found, claimed and paid" {
-  with_old_database(while_they_were_accepted, [pasted_ticket], () => {
-    scenarios.start([])
-    scenarios.wait(10s)  // for the migrations
+  after_upgrade(while_they_were_accepted, pasted_ticket, () => {
     expect missing("total") == "total=100.00"
     expect admin().get("/processors").text_at("items.1.name") == "Acme\u{200b}"
     for search in [

@@ -1,8 +1,8 @@
 import server/scenarios
-import ./autumn { first_invoice, lines_of, missing, refusal, second_line, standing, with_claim }
+import ./autumn { first_invoice, second_line, with_claim }
 import ./scene {
-  added, admin, billed, body, each_of, hire, pizza, post_claim, post_invoice, post_payment,
-  post_return, write_off,
+  added, admin, billed, body, each_of, hire, lines_of, missing, pizza, post_claim, post_invoice,
+  post_payment, post_return, refusal, standing, write_off,
 }
 
 with scenarios
