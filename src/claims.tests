@@ -3,7 +3,7 @@ import tasks
 import server/scenarios { Reply }
 import ./autumn { order, with_claim, with_short_invoices }
 import ./scene {
-  acme, added, admin, agree, arrived, billed, birch, bread, cheese, chicken, content, each_of,
+  Only, acme, added, admin, agree, arrived, billed, birch, bread, cheese, chicken, content, each_of,
   lines_of, melt, missing, order_everything, patty, pizza, post_claim, post_donation, post_invoice,
   post_payment, post_receipt, receive, refusal, standing, valley, whole_dollars, with_catalog,
 }
@@ -79,11 +79,11 @@ fn add_other_shortfalls() {
 
 test "a claim chooses matches as the list does, and only its own distributor's" {
   (choice, split) = each(
-    ("", "175.00 0.00"),
-    (",'processor_id':{birch}", "15.00 160.00"),
-    (",'ticket':' t-1'", "100.00 75.00"),
-    (",'from':'2026-09-15'", "75.00 100.00"),
-    (",'to':'2026-09-15'", "160.00 15.00"),
+    (Only {}, "175.00 0.00"),
+    (Only { processor_id: birch }, "15.00 160.00"),
+    (Only { ticket: " t-1" }, "100.00 75.00"),
+    (Only { from: "2026-09-15" }, "75.00 100.00"),
+    (Only { to: "2026-09-15" }, "160.00 15.00"),
   )
   with_short_invoices(() => {
     add_other_shortfalls()
@@ -141,7 +141,7 @@ test "a discount that may have come under the wrong code waits for a claim that 
     expect unclaimed_tickets() == [`"T-3" 100.00`]
     expect refusal(post_claim("C-2", "2026-10-02")) == "422 nothing_to_claim"
 
-    second = post_claim("C-2", "2026-10-02", ",'ticket':'t-3'")
+    second = post_claim("C-2", "2026-10-02", Only { ticket: "t-3" })
     expect lines_of(added(second), "ticket amount invoices") == [`"T-3" 100.00 []`]
     expect held_back(second) == []
 
@@ -163,7 +163,7 @@ test "misbilled cases are claimed if their own ticket shows no excess" {
 
 test "an excess holds back a match even from a claim that leaves out its processor" {
   with_substitutes(patty, "100", () => {
-    reply = post_claim("C-1", "2026-10-01", ",'processor_id':{acme}")
+    reply = post_claim("C-1", "2026-10-01", Only { processor_id: acme })
     expect standing(added(reply), "amount") == "amount=160.00"
     expect held_back(reply) == [`"T-3" "Pizza" 100.00`]
   })
@@ -172,7 +172,7 @@ test "an excess holds back a match even from a claim that leaves out its process
 test "an excess doesn't hold back a match with no misbilled cases, or list one that wasn't chosen" {
   with_substitutes(bread, "100", () => {
     _ = added(post_invoice("I-4", [billed("T-1", bread, 0, "5")]))
-    reply = post_claim("C-1", "2026-10-01", ",'to':'2026-09-21'")
+    reply = post_claim("C-1", "2026-10-01", Only { to: "2026-09-21" })
     expect standing(added(reply), "amount") == "amount=160.00"
     expect held_back(reply) == []
   })
@@ -234,7 +234,7 @@ test "what a claim has got under another product waits for a claim that names it
     expect missing("total claimed unclaimed") == "total=160.00 claimed=60.00 unclaimed=100.00"
     expect refusal(post_claim("C-3", "2026-11-02")) == "422 nothing_to_claim"
 
-    named = post_claim("C-3", "2026-11-02", ",'ticket':'T-1'")
+    named = post_claim("C-3", "2026-11-02", Only { ticket: "T-1" })
     expect lines_of(added(named), "ticket product amount") == [`"T-1" "Pizza" 100.00`]
     expect held_back(named) == []
   })
@@ -272,12 +272,12 @@ test "an excess on a product that no claim has asked for holds nothing back" {
 }
 
 test "a claimed product's excess holds back a match, whichever processor and days are chosen" {
-  choice = each("", ",'processor_id':{acme}", ",'from':'2027-01-01'")
+  choice = each(Only {}, Only { processor_id: acme }, Only { from: "2027-01-01" })
   with_twin(() => {
     _ = added(post_donation("D-2", "2026-08-03", chicken, "1000", birch))
     _ = receive("T-1", "2026-09-08", arrived(order, patty, 2, pizza))
     _ = added(post_invoice("I-1", [billed("T-1", pizza, 2, "0"), billed("T-1", pizza, 0, "-7")]))
-    first = added(post_claim("C-1", "2026-12-01", ",'processor_id':{birch}"))
+    first = added(post_claim("C-1", "2026-12-01", Only { processor_id: birch }))
     _ = added(post_payment(first, "CM-1", "2026-12-02", "30"))
 
     // With no receipt, each product has its own invoice's day: December for the patty, and February
@@ -327,9 +327,9 @@ test "however a receipt's products are corrected, claims never get more than its
       lines = [0, 1].map(at => arrived(order, products[at], cases[at], ordered[at]))
       receipt = added(post_receipt("T-1", "2026-09-08", lines))
       earned = [0, 1].sum(at => cases[at] * if products[at] == patty { 15 } else { 10 })
-      choice = ["", "", ",'processor_id':{acme}", ",'processor_id':{birch}"][rng.below(4)]
-      reply = post_claim("C-{round}", "2026-10-01", choice)
-      if got == 0 and choice == "" { expect missing("unclaimed") == "unclaimed=0.00" }
+      processor_id = [none, none, some(acme), some(birch)][rng.below(4)]
+      reply = post_claim("C-{round}", "2026-10-01", Only { processor_id })
+      if got == 0 and processor_id is none { expect missing("unclaimed") == "unclaimed=0.00" }
       if reply.status() == 201 {
         expect got + whole_dollars(admin().get("/claims/{added(reply)}"), "amount") <= earned
         got += make_good(added(reply), rng.chance(0.5), 1 + rng.below(2))

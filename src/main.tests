@@ -5,8 +5,8 @@ import server/access_test { Customer }
 import server/request_search
 import server/scenarios { Reply }
 import ./scene {
-  acme, added, admin, agree, arrived, billed, body, cheese, content, database_accepts, hire, melt,
-  members, order_everything, pizza, post_claim, post_donation, post_invoice, post_order,
+  Only, acme, added, admin, agree, arrived, billed, body, cheese, content, database_accepts, hire,
+  melt, members, order_everything, pizza, post_claim, post_donation, post_invoice, post_order,
   post_payment, post_receipt, post_return, post_transfer, receive, reported, send_report,
   with_catalog, write_off,
 }
@@ -22,10 +22,11 @@ const kitchen_paths: List<Text> = [
 fn set_up_claims(name: Str) {
   tickets = ["A", "B", "C"].map(letter => "{letter}-{name}")
   _ = added(post_invoice("M-{name}", tickets.map(ticket => billed(ticket, pizza, 0, "-9"))))
-  choice = ",'processor_id':{acme},'from':'2027-02-01','to':'2027-02-28'"
-  ids = tickets.map(
-    ticket => added(post_claim(ticket, "2027-02-28", "{choice},'ticket':'{ticket}'"))
-  )
+  ids = tickets.map(ticket => {
+    only = Only { processor_id: acme, ticket, from: "2027-02-01", to: "2027-02-28" }
+    added(post_claim(ticket, "2027-02-28", only))
+  })
+
   _ = added(post_payment(ids[0], "CM-{name}", "2027-02-28", "1"))
   expect write_off(ids[0], "2027-02-28").status() == 204
   expect admin().delete("/claims/{ids[2]}").status() == 204

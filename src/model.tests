@@ -8,10 +8,10 @@ import ./paperwork {
 }
 import ./plain_shares { Split }
 import ./scene {
-  acme, added, admin, agree, arrived, billed, birch, body, cheese, chicken, content, each_of,
-  invoice_day, melt, members, metro, patty, pizza, post_claim, post_donation, post_invoice,
-  post_order, post_payment, post_receipt, post_return, post_transfer, products, receive, replacing,
-  reported, send_report, valley, with_catalog, write_off,
+  Only, acme, added, admin, agree, arrived, billed, birch, body, cheese, chicken, content, each_of,
+  invoice_day, melt, metro, patty, pizza, post_claim, post_donation, post_invoice, post_order,
+  post_payment, post_receipt, post_return, post_transfer, products, receive, reported, send_report,
+  valley, with_catalog, write_off,
 }
 
 with scenarios
@@ -156,7 +156,7 @@ fn Office.receive(edit self, day: Int, arrivals: [Arrival]) {
 
 fn Office.enter_receipt(edit self, day: Int, ticket: TicketId, take lines: List<Line>) {
   listed = lines.map(line => {
-    replacing(arrived(line.order, line.product, line.cases, line.ordered), line.replacements)
+    arrived(line.order, line.product, line.cases, line.ordered, line.replacements)
   })
 
   path =
@@ -278,15 +278,15 @@ fn ClaimLine.row(self) -> Text {
 
 fn Office.make_claim(edit self, pick: Int, asking: Asking) {
   ticket = (picked(@sent, pick) else return).ticket
-  (choice, members): (Choice, Text) = match asking {
-    :for_all => (:everything, "")
-    :for_ticket => (:ticket(ticket.number), ",'ticket':'t-{ticket.number}'")
-    :for_processor(id) => (:processor(id), ",'processor_id':{id}")
-    :for_days(from, to) => (:days(date(from), date(to)), ",'from':'{date(from)}','to':'{date(to)}'")
+  (choice, only): (Choice, Only) = match asking {
+    :for_all => (:everything, Only {})
+    :for_ticket => (:ticket(ticket.number), Only { ticket: "t-{ticket.number}" })
+    :for_processor(id) => (:processor(id), Only { processor_id: id })
+    :for_days(from, to) => (:days(date(from), date(to)), Only { from: date(from), to: date(to) })
   }
 
   (lines, held) = claim_book.draft(@papers, @claims, ticket.distributor, choice)
-  reply = post_claim("N-{@count}", invoice_day, members, ticket.distributor)
+  reply = post_claim("N-{@count}", invoice_day, only, ticket.distributor)
   if lines.is_empty() {
     expect reply.text_at("code") == "nothing_to_claim"
   } else {

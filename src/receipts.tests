@@ -1,8 +1,8 @@
 import server/scenarios
 import ./scene {
   acme, added, admin, after_upgrade, arrived, cheese, database_accepts, each_of, hire, melt,
-  members, pizza, post_donation, post_order, post_receipt, post_return, receive, refusal, replacing,
-  valley, with_catalog,
+  members, pizza, post_donation, post_order, post_receipt, post_return, receive, refusal, valley,
+  with_catalog,
 }
 
 with scenarios
@@ -60,22 +60,21 @@ fn with_returned_pizzas(steps: fn(Int)) {
 
 test "replacements don't fill an order a second time, and earn like any other cases" {
   (replacements, delivered, forecast) = each(
-    (10, 55, "pounds_on_order=225.0000 pounds_short=20.0000"),
-    (0, 65, "pounds_on_order=175.0000 pounds_short=0.0000"),
+    (some(10), 55, "pounds_on_order=225.0000 pounds_short=20.0000"),
+    (none, 65, "pounds_on_order=175.0000 pounds_short=0.0000"),
   )
   with_returned_pizzas(order => {
-    line = arrived(order, pizza, 25)
-    sent = if replacements > 0 { replacing(line, replacements) } else { line }
-    id = added(post_receipt("T-2", "2027-02-12", [sent]))
+    line = arrived(order, pizza, 25, replacements: replacements)
+    id = added(post_receipt("T-2", "2027-02-12", [line]))
     expect admin().get("/orders/{order}").int_at("lines.0.delivered_cases") == delivered
     expect each_of(admin().get("/receipts/{id}"), "lines", "cases replacement_cases")
-      == ["25 {replacements}"]
+      == ["25 {replacements else 0}"]
     expect each_of(admin().get("/matches?ticket=T-2"), "items", "earned") == ["250.00"]
 
     balance = admin().get("/balances/{acme}/{cheese}")
     expect balance.json_at("remaining_pounds") == "205.0000"
     expect members(balance, "", "pounds_on_order pounds_short") == forecast
-    if replacements > 0 {
+    if replacements is not none {
       expect balance.int_at("used_up_by.order_id") == order
     } else {
       expect balance.json_at("used_up_by") == "null"
@@ -85,14 +84,14 @@ test "replacements don't fill an order a second time, and earn like any other ca
 
 test "a line's replacements are from none to all of its cases, whatever has gone back" {
   with_returned_pizzas(order => {
-    (day, line) = ("2027-02-12", arrived(order, pizza, 25))
+    day = "2027-02-12"
     for too_many in [26, 100_001, Int.max_value()] {
-      lines = [arrived(order, melt, 30, pizza), replacing(line, too_many)]
+      lines = [arrived(order, melt, 30, pizza), arrived(order, pizza, 25, replacements: too_many)]
       expect refusal(post_receipt("T-2", day, lines)) == "422 too_many_replacements"
     }
 
-    expect post_receipt("T-2", day, [replacing(line, -1)]).status() == 400
-    _ = added(post_receipt("T-2", day, [replacing(line, 25)]))
+    expect post_receipt("T-2", day, [arrived(order, pizza, 25, replacements: -1)]).status() == 400
+    _ = added(post_receipt("T-2", day, [arrived(order, pizza, 25, replacements: 25)]))
     expect admin().get("/orders/{order}").int_at("lines.0.delivered_cases") == 40
   })
 }

@@ -1,6 +1,7 @@
 // Helpers for the tests that run the real server beside an empty database, on a simulated network
 // and clock. The clock starts on 2027-03-01.
-import json
+import format
+import json { Json }
 import keys { FakeKeys }
 import sql
 import server/db { Schema }
@@ -146,18 +147,21 @@ pub fn order_everything(from: Int = metro) -> Int {
   added(post_order("ALL", "2027-03-05", products.map(id => (id, 100)), from))
 }
 
-pub fn arrived(order_id: Int, product_id: Int, cases: Int, substitute_for: Int? = none) -> Text {
-  json.object()
+// A receipt's line. What isn't given is left to the server's default.
+pub fn arrived(
+  order_id: Int,
+  product_id: Int,
+  cases: Int,
+  substitute_for: Int? = none,
+  replacements: Int? = none,
+) -> Text {
+  var line = json.object()
     .put("order_id", order_id)
     .put("product_id", product_id)
     .put("cases", cases)
     .put("substitute_for", substitute_for)
-    .finish()
-}
-
-// Says that this many of a line's cases are replacements.
-pub fn replacing(line: Str, cases: Int) -> Text {
-  line.replace("}", body(",'replacement_cases':{cases}>"))
+  if replacements is some(count) { line = line.put("replacement_cases", count) }
+  line.finish()
 }
 
 pub fn post_receipt(
@@ -199,16 +203,30 @@ pub fn post_invoice(number: Str, lines: [Text], from: Int = metro) -> Reply {
   admin().post("/invoices", body("<{head},'lines':[{lines.join(",")}]>"))
 }
 
-// `choice` has any more members, as in ",'ticket':'T-1'".
+// Narrows the matches that a claim asks for.
+pub data Only is Json {
+  processor_id: Int? = none,
+  ticket: Text? = none,
+  from: Text? = none,
+  to: Text? = none,
+}
+
+data ClaimBody is Json {
+  distributor_id: Int,
+  number: Text,
+  claimed_on: Text,
+  only: format.Flat<Only>,
+}
+
 pub fn post_claim(
   number: Str,
   day: Str,
-  choice: Str = "",
+  only: Only = Only {},
   from: Int = metro,
   client: TestClient = admin(),
 ) -> Reply {
-  head = "'distributor_id':{from},'number':'{number}','claimed_on':'{day}'"
-  client.post("/claims", body("<{head}{choice}>"))
+  sent = ClaimBody { distributor_id: from, number, claimed_on: day, only: format.Flat(only) }
+  client.post("/claims", json.encode(sent))
 }
 
 pub fn post_payment(

@@ -3,7 +3,7 @@ import json
 import random
 import server/scenarios { Reply }
 import ./scene {
-  add_named, added, admin, after_upgrade, arrived, billed, cheese, each_of, lines_of, missing,
+  Only, add_named, added, admin, after_upgrade, arrived, billed, cheese, each_of, lines_of, missing,
   order_everything, pizza, post_claim, post_donation, post_invoice, post_order, post_payment,
   post_product, post_receipt, post_return, post_transfer, receive, refusal, with_catalog,
 }
@@ -147,7 +147,7 @@ fn Place.send(self, text: Str, count: Int) -> Reply {
       post_invoice("N-{count}", [billed("T-1", pizza, 0, "1"), billed(typed, pizza, 0, "1")])
     :claim_number => {
       _ = post_invoice("N-{count}", [billed("T-1", pizza, 0, "-1")])
-      post_claim(typed, day)
+      post_claim(text, day)
     }
     :payment => post_payment(1, typed, day, "1")
   }
@@ -236,7 +236,7 @@ test "records that already have an invisible character can still be found, claim
       expect admin().get(search).int_at("items.size") == 0
     }
 
-    id = added(post_claim("C-1", "2027-02-20", ",'ticket':'T-1\u{200b}'"))
+    id = added(post_claim("C-1", "2027-02-20", Only { ticket: "T-1\u{200b}" }))
     expect lines_of(id, "amount") == ["100.00"]
     payment = added(post_payment(id, "CM-1", "2027-02-21", "100"))
     expect admin().get("/invoices/{payment}").text_at("lines.0.ticket") == "T-1\u{200b}"
