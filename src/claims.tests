@@ -1,11 +1,12 @@
-import random
+import random { Rng }
 import tasks
 import server/scenarios { Reply }
 import ./autumn { order, with_claim, with_short_invoices }
 import ./scene {
-  Only, acme, added, admin, agree, arrived, billed, birch, bread, cheese, chicken, content, each_of,
+  Only, acme, add_twin, added, admin, arrived, billed, birch, bread, cheese, chicken, each_of,
   lines_of, melt, missing, order_everything, patty, pizza, post_claim, post_donation, post_invoice,
-  post_payment, post_receipt, receive, refusal, standing, valley, whole_dollars, with_catalog,
+  post_order, post_payment, post_receipt, receive, refusal, standing, valley, whole_dollars,
+  with_catalog,
 }
 
 with scenarios
@@ -189,13 +190,14 @@ test "a claim that's sent again with its key gets its first reply" {
 
 // ## After a receipt's product is corrected
 
-const twin = bread  // `with_twin` gives it the pizza's terms.
+const twin = 5  // the id that `with_twin` gives
 
 fn with_twin(steps: fn()) {
   with_catalog(() => {
-    _ = agree(twin, "2026-07-01", [content(cheese, "5", "2")])
+    expect add_twin() == twin
     _ = added(post_donation("D-1", "2026-08-03", cheese, "1000"))
-    _ = order_everything()
+    lines = [pizza, melt, twin].map(id => (id, 100))
+    expect added(post_order("PO-1", "2026-09-08", lines)) == order
     steps()
   })
 }
@@ -314,6 +316,8 @@ fn make_good(id: Int, is_payment: Bool, divisor: Int) -> Int {
   total
 }
 
+fn any_earning_product(edit rng: Rng) -> Int { [pizza, melt, twin, patty][rng.below(4)] }
+
 // This takes no notice of the rule for holding back. It only adds up the money.
 test "however a receipt's products are corrected, claims never get more than its cases earned" {
   var rng = random.new(each(0..24))
@@ -322,7 +326,7 @@ test "however a receipt's products are corrected, claims never get more than its
     _ = added(post_donation("D-2", "2026-08-03", chicken, "1000"))
     _ = added(post_donation("D-3", "2026-08-03", chicken, "1000", birch))
     _ = added(post_invoice("I-1", [0, 1].map(at => billed("T-1", ordered[at], cases[at], "0"))))
-    var products = [pizza + rng.below(4), pizza + rng.below(4)], got = 0
+    var products = [any_earning_product(edit rng), any_earning_product(edit rng)], got = 0
     for round in 0..5 {
       lines = [0, 1].map(at => arrived(order, products[at], cases[at], ordered[at]))
       receipt = added(post_receipt("T-1", "2026-09-08", lines))
@@ -338,7 +342,7 @@ test "however a receipt's products are corrected, claims never get more than its
       }
 
       expect admin().delete("/receipts/{receipt}").status() == 204
-      products[rng.below(2)] = pizza + rng.below(4)
+      products[rng.below(2)] = any_earning_product(edit rng)
     }
   })
 }

@@ -103,6 +103,17 @@ pub fn with_catalog(scene: fn()) {
   })
 }
 
+// These two add a product that only some tests need, and return its id. Acme's twin has the pizza's
+// terms. A case of Birch's melt has 4 lb of cheese at $2.50, so it earns $10 too.
+pub fn add_twin() -> Int { add_with_cheese("Twin", acme, "5", "2") }
+pub fn add_birch_melt() -> Int { add_with_cheese("Birch melt", birch, "4", "2.5") }
+
+fn add_with_cheese(name: Str, maker: Int, pounds: Str, price: Str) -> Int {
+  id = added(post_product(name, name, maker))
+  expect agree(id, "2026-07-01", [content(cheese, pounds, price)]).status() == 204
+  id
+}
+
 // ## Sending paperwork
 
 // Each line is a product and its cases.

@@ -2,24 +2,23 @@ import sim
 import tasks
 import server/scenarios
 import ./scene {
-  acme, add_named, added, admin, agree, arrived, billed, birch, cheese, chicken, content, each_of,
-  hire, members, missing, order_everything, patty, pizza, post_donation, post_invoice, post_order,
-  post_receipt, post_return, post_transfer, receive, refusal, reported, send_report, with_catalog,
+  acme, add_birch_melt, add_named, added, admin, arrived, billed, birch, cheese, chicken, each_of,
+  hire, members, missing, pizza, post_donation, post_invoice, post_order, post_receipt, post_return,
+  post_transfer, receive, refusal, reported, send_report, with_catalog,
 }
 
 with scenarios
 
 // These are the ids that `with_cheese_at_acme` gives.
-const birch_melt = patty
+const birch_melt = 5
 const order = 1
 
-// Acme got 1,000 lb of cheese, and 40 pizzas have used 200 lb. Birch's product has 4 lb at $2.50,
-// and Birch has had no donation.
+// Acme got 1,000 lb of cheese, and 40 pizzas have used 200 lb. Birch has had no donation.
 fn with_cheese_at_acme(steps: fn()) {
   with_catalog(() => {
-    _ = agree(birch_melt, "2026-07-01", [content(cheese, "4", "2.5")])
+    expect add_birch_melt() == birch_melt
     _ = added(post_donation("D-1", "2026-08-03", cheese, "1000"))
-    _ = order_everything()
+    _ = added(post_order("PO-1", "2027-03-05", [(pizza, 100), (birch_melt, 100)]))
     _ = receive("T-1", "2026-09-08", arrived(order, pizza, 40))
     _ = added(post_invoice("I-1", [billed("T-1", pizza, 40, "400")]))
     steps()
