@@ -1,7 +1,7 @@
 import server/scenarios { Reply }
 import ./scene {
-  acme, added, admin, agree, arrived, birch, bread, cheese, content, melt, members, pizza,
-  post_donation, post_order, post_return, receive, with_catalog,
+  acme, added, admin, agree, arrived, birch, bread, cheese, content, each_of, melt, members,
+  order_everything, pizza, post_donation, post_order, post_return, receive, with_catalog,
 }
 
 with scenarios
@@ -66,5 +66,19 @@ test "an order is forecast on the terms for its due day, or today's if it's over
       `number="OVERDUE" needed_pounds=6 covered_pounds=0`,
       `number="APRIL" needed_pounds=7 covered_pounds=0`,
     ]
+  })
+}
+
+test "a statement comes in pages" {
+  with_catalog(() => {
+    _ = added(post_donation("D-1", "2027-02-01", cheese, "1000"))
+    line = receive("T-1", "2027-02-10", arrived(order_everything(), pizza, 10))
+    _ = added(post_return("R-1", "2027-02-11", line, 2))
+    path = "/balances/{acme}/{cheese}/entries?limit=2"
+    first = admin().get(path)
+    expect each_of(first, "items", "balance") == ["1000.0000", "950.0000"]
+    second = admin().get("{path}&after={first.text_at("next")}")
+    expect each_of(second, "items", "balance") == ["960.0000"]
+    expect not second.body.contains(`"next"`)
   })
 }

@@ -3,10 +3,10 @@ import tasks
 import server/scenarios { Reply }
 import ./autumn { order, with_claim, with_short_invoices }
 import ./scene {
-  Only, acme, add_twin, added, admin, arrived, billed, birch, bread, cheese, chicken, each_of,
-  lines_of, melt, missing, order_everything, patty, pizza, post_claim, post_donation, post_invoice,
-  post_order, post_payment, post_receipt, receive, refusal, standing, valley, whole_dollars,
-  with_catalog,
+  Only, acme, add_birch_melt, add_twin, added, admin, arrived, billed, birch, bread, cheese,
+  chicken, each_of, lines_of, melt, missing, order_everything, patty, pizza, post_claim,
+  post_donation, post_invoice, post_order, post_payment, post_receipt, receive, refusal, standing,
+  valley, whole_dollars, with_catalog, write_off,
 }
 
 with scenarios
@@ -253,6 +253,50 @@ test "entering the payment again under the right product settles a corrected tic
     _ = added(post_invoice("CM-1", [billed("T-1", pizza, 0, "100")]))
     expect each_of(admin().get("/matches?ticket=T-1"), "items", "missing excess") == ["0.00 0.00"]
     expect standing(first, "status cleared") == `status="settled" cleared=100.00`
+  })
+}
+
+test "a line holds a match back while its claim is written off, and not once that's deleted" {
+  with_twin(() => {
+    first = claim_for_twins()
+    expect standing(first, "amount") == "amount=100.00"
+    _ = added(post_invoice("CM-1", [billed("T-1", twin, 0, "100")]))
+    correct_to_pizzas()
+    expect write_off(first, "2026-10-21").status() == 204
+    second = post_claim("C-2", "2026-11-01")
+    expect lines_of(added(second), "ticket amount") == [`"T-2" 60.00`]
+    expect held_back(second) == [`"T-1" "Pizza" 100.00`]
+
+    for path in ["/claims/{first}/write-off", "/claims/{first}"] {
+      expect admin().delete(path).status() == 204
+    }
+
+    third = post_claim("C-3", "2026-11-02")
+    expect lines_of(added(third), "ticket amount") == [`"T-1" 100.00`]
+    expect held_back(third) == []
+  })
+}
+
+// This is the limit of rule 17 in NOTES.md.
+test "a payment that has been moved to another product holds nothing back" {
+  with_twin(() => {
+    birch_melt = add_birch_melt()
+    _ = added(post_donation("D-2", "2026-08-03", cheese, "1000", birch))
+    payment = added(post_payment(claim_for_twins(), "CM-1", "2026-10-20", "100"))
+    expect admin().delete("/receipts/1").status() == 204
+    melts = added(post_receipt("T-1", "2026-09-08", [arrived(order, birch_melt, 10, pizza)]))
+    expect admin().delete("/invoices/{payment}").status() == 204
+    moved = added(post_invoice("CM-1", [billed("T-1", birch_melt, 0, "100")]))
+
+    expect admin().delete("/receipts/{melts}").status() == 204
+    _ = receive("T-1", "2026-09-08", arrived(order, pizza, 10))
+    second = post_claim("C-2", "2026-11-01")
+    expect standing(added(second), "amount") == "amount=100.00"
+    expect held_back(second) == []
+
+    expect admin().delete("/invoices/{moved}").status() == 204
+    _ = added(post_invoice("CM-1", [billed("T-1", pizza, 0, "100")]))
+    expect standing(added(second), "status cleared") == `status="settled" cleared=100.00`
   })
 }
 

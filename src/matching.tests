@@ -1,7 +1,7 @@
 import server/scenarios
 import ./scene {
-  added, admin, arrived, billed, birch, bread, cheese, chicken, melt, members, metro, missing,
-  order_everything, patty, pizza, post_donation, post_invoice, post_order, post_receipt,
+  acme, added, admin, arrived, billed, birch, bread, cheese, chicken, each_of, melt, members, metro,
+  missing, order_everything, patty, pizza, post_donation, post_invoice, post_order, post_receipt,
   post_return, receive, valley, with_catalog,
 }
 
@@ -179,6 +179,37 @@ test "the totals cover every page and filter, and an excess doesn't lower them" 
     }
 
     expect admin().get("/matches?finding=excess").text_at("items.0.ticket") == "T-2"
+  })
+}
+
+// ## On the day that a balance runs out
+
+test "the receipt that's typed first gets the last pounds" {
+  with_cheese("50", order => {
+    lines = [arrived(order, pizza, 10)]
+    first = added(post_receipt("T-1", "2027-02-02", lines))
+    _ = added(post_receipt("T-2", "2027-02-02", lines))
+    _ = added(post_invoice("I-1", [billed("T-1", pizza, 10, "100"), billed("T-2", pizza, 10, "0")]))
+    expect missing("total") == "total=0.00"
+
+    expect admin().delete("/receipts/{first}").status() == 204
+    _ = added(post_receipt("T-1", "2027-02-02", lines))
+    expect each_of(admin().get("/matches"), "items", "ticket missing excess")
+      == [`"T-1" 0.00 100.00`, `"T-2" 100.00 0.00`]
+  })
+}
+
+test "the line that a return names decides whether its cases had the last pounds" {
+  (named, total, remaining) = each((0, "0.00", "50.0000"), (1, "100.00", "0.0000"))
+  with_cheese("50", first_order => {
+    second_order = added(post_order("PO-2", "2027-02-02", [(pizza, 10)]))
+    lines = [first_order, second_order].map(order => arrived(order, pizza, 10))
+    receipt = admin().get("/receipts/{added(post_receipt("T-1", "2027-02-02", lines))}")
+    _ = added(post_invoice("I-1", [billed("T-1", pizza, 20, "0")]))
+    _ = added(post_return("R-1", "2027-02-03", receipt.int_at("lines.{named}.id"), 10))
+    _ = added(post_invoice("M-1", [billed("T-1", pizza, -10, "0")]))
+    expect missing("total") == "total={total}"
+    expect admin().get("/balances/{acme}/{cheese}").json_at("remaining_pounds") == remaining
   })
 }
 

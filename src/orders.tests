@@ -21,6 +21,16 @@ test "an order is added, found by its number, changed and deleted" {
   })
 }
 
+test "a change to an order may be empty, but can't be null or for one that doesn't exist" {
+  with_catalog(() => {
+    id = added(post_order("PO-1", "2027-03-05", [(pizza, 1)]))
+    expect admin().patch("/orders/{id}", `{}`).status() == 204
+    expect admin().patch("/orders/{id}", `{"due_on":null}`).status() == 400
+    expect admin().get("/orders/{id}").text_at("due_on") == "2027-03-05"
+    expect admin().patch("/orders/{id + 1}", `{"is_closed":true}`).status() == 404
+  })
+}
+
 test "an order that's a repeat or makes no sense is refused" {
   with_catalog(() => {
     day = "2027-03-05"

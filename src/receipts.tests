@@ -1,8 +1,8 @@
 import server/scenarios
 import ./scene {
-  acme, added, admin, after_upgrade, arrived, cheese, database_accepts, each_of, hire, melt,
-  members, pizza, post_donation, post_order, post_receipt, post_return, receive, refusal, valley,
-  with_catalog,
+  acme, add_twin, added, admin, after_upgrade, arrived, cheese, database_accepts, each_of, hire,
+  melt, members, pizza, post_donation, post_order, post_receipt, post_return, receive, refusal,
+  valley, with_catalog,
 }
 
 with scenarios
@@ -93,6 +93,18 @@ test "a line's replacements are from none to all of its cases, whatever has gone
     expect post_receipt("T-2", day, [arrived(order, pizza, 25, replacements: -1)]).status() == 400
     _ = added(post_receipt("T-2", day, [arrived(order, pizza, 25, replacements: 25)]))
     expect admin().get("/orders/{order}").int_at("lines.0.delivered_cases") == 40
+  })
+}
+
+test "an order that has had only replacements waits for all of its cases, and can't be deleted" {
+  with_catalog(() => {
+    _ = added(post_donation("D-1", "2027-02-01", cheese, "1000"))
+    order = added(post_order("PO-1", "2027-02-10", [(pizza, 10)]))
+    _ = receive("T-1", "2027-02-10", arrived(order, add_twin(), 4, pizza, replacements: 4))
+    expect admin().get("/orders/{order}").int_at("lines.0.delivered_cases") == 0
+    expect members(admin().get("/balances/{acme}/{cheese}"), "", "remaining_pounds pounds_on_order")
+      == "remaining_pounds=980.0000 pounds_on_order=50.0000"
+    expect refusal(admin().delete("/orders/{order}")) == "409 has_deliveries"
   })
 }
 

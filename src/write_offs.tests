@@ -1,8 +1,9 @@
 import server/scenarios
 import ./autumn { first_invoice, second_line, with_claim }
 import ./scene {
-  added, admin, billed, body, each_of, hire, lines_of, missing, pizza, post_claim, post_invoice,
-  post_payment, post_return, refusal, standing, write_off,
+  added, admin, arrived, billed, body, cheese, each_of, hire, lines_of, missing, order_everything,
+  pizza, post_claim, post_donation, post_invoice, post_payment, post_return, receive, refusal,
+  standing, with_catalog, write_off,
 }
 
 with scenarios
@@ -70,5 +71,23 @@ test "a write-off needs a reason, and a day from its claim's to today" {
     expect write_off(id, "2026-10-01", " ").status() == 400
     expect write_off(id + 1, "2026-10-01").status() == 404
     expect write_off(id, "2026-10-01").status() == 204
+  })
+}
+
+test "a write-off covers a later shortfall on the same ticket and product" {
+  with_catalog(() => {
+    _ = added(post_donation("D-1", "2026-08-03", cheese, "1000"))
+    _ = receive("T-1", "2026-09-08", arrived(order_everything(), pizza, 20))
+    _ = added(post_invoice("I-1", [billed("T-1", pizza, 10, "0")]))
+    id = added(post_claim("C-1", "2026-10-01"))
+    _ = added(post_invoice("CM-1", [billed("T-1", pizza, 0, "100")]))
+    expect write_off(id, "2026-12-01").status() == 204
+    expect standing(id, "amount status") == `amount=100.00 status="settled"`
+
+    _ = added(post_invoice("I-2", [billed("T-1", pizza, 10, "0")]))
+    expect standing(id, "status") == `status="written_off"`
+    expect missing("total written_off unclaimed")
+      == "total=100.00 written_off=100.00 unclaimed=0.00"
+    expect refusal(post_claim("C-2", "2026-12-02")) == "422 nothing_to_claim"
   })
 }
