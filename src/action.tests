@@ -16,10 +16,19 @@ pub type Holder = Int where acme <= it <= cedar
 pub type Distributor = Int where metro <= it <= valley
 pub type Ingredient = Int where cheese <= it <= chicken
 pub type Month = Int where 1 <= it <= 2
-pub type Pick = Int where 0 <= it <= 5
 
-// A `Pick` counts back from the latest of its kind, so that actions tend to meet on one ticket. If
-// there are more `replacements` than cases, all of them are.
+// Both of these choose among the records of one kind, and go round again if there are fewer. A
+// `Pick` counts back from the latest, so that actions tend to meet on one ticket. An `Nth` counts
+// on from the first, so that old orders and claims are changed too.
+pub type Pick = Int where 0 <= it <= 5
+pub type Nth = Int where 0 <= it <= 5
+
+// An invoice may give no discount, and a credit memo may take back dollars with no cases.
+pub type DollarsGiven = Int where 0 <= it <= 29
+pub type DollarsTakenBack = Int where 1 <= it <= 30
+pub type CasesTakenBack = Int where 0 <= it <= 3
+
+// If there are more `replacements` than cases, all of them are.
 pub data Arrival {
   order: Pick,
   ordered: Product,
@@ -52,20 +61,20 @@ pub type Action =
   | donate(Day, Processor, Ingredient, Weight)
   | transfer(Day, Holder, Holder, Ingredient, Weight)
   | order(Distributor, AnyDay, Few)
-  | reschedule(Pick, AnyDay)
-  | close_or_reopen(Pick)
+  | reschedule(Nth, AnyDay)
+  | close_or_reopen(Nth)
   | cancel(Pick)
   | change_terms(AnyDay, Product, Few?, Few?)
   | receive(Day, Arrival, MoreArrivals)
   | correct(Pick, Product)
   | send_back(Day, Pick, Few)
-  | bill(Pick, Code, Few, Weight)
-  | credit(Pick, Code, Few, Weight)
+  | bill(Pick, Code, Few, DollarsGiven)
+  | credit(Pick, Code, CasesTakenBack, DollarsTakenBack)
   | bill_as_ordered(Pick)
   | put_invoices_right
   | report(Processor, Month, Slip)
   | delete(Pick)
   | make_claim(Pick, Asking)
-  | pay(Pick, Quarters)
-  | write_off_or_undo(Pick)
+  | pay(Nth, Quarters)
+  | write_off_or_undo(Nth)
   | withdraw(Pick)

@@ -29,7 +29,7 @@ const opening: List<Action> = [
   :receive(3, Arrival { order: 1, ordered: pizza, product: pizza, cases: 3 }, [
     Arrival { order: 1, ordered: pizza, product: patty, cases: 2 },
   ]),
-  :bill(2, :own, 2, 1),
+  :bill(2, :own, 2, 0),
 ]
 
 // Returns how many times a report was seen to agree.

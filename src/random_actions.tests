@@ -21,7 +21,8 @@ pub fn any_receipt(edit rng: Rng) -> Action {
 
 pub fn any_action(edit rng: Rng) -> Action {
   (day, pick) = (any_of(edit rng, 1, last_day), rng.below(4))
-  (few, weight) = (any_of(edit rng, 1, 4), any_of(edit rng, 1, 30))
+  (up_to_three, amount) = (rng.below(4), any_of(edit rng, 1, 30))
+  few = 1 + up_to_three
   product = any_of(edit rng, pizza, patty)
   code: Code = match rng.below(6) {
     0 => :other(product)
@@ -31,11 +32,11 @@ pub fn any_action(edit rng: Rng) -> Action {
 
   match rng.below(14) {
     0 | 1 | 2 =>
-      :donate(day, paperwork.maker_of(product), any_of(edit rng, cheese, chicken), weight)
+      :donate(day, paperwork.maker_of(product), any_of(edit rng, cheese, chicken), amount)
     3 => :change_terms(day, product, Few.of(rng.below(5)), Few.of(rng.below(5)))
     4 | 5 | 6 => :send_back(any_of(edit rng, day, last_day), pick, any_of(edit rng, 1, few))
-    7 | 8 | 9 => :bill(pick, code, few, any_of(edit rng, 1, weight))
-    10 | 11 => :credit(pick, code, few, weight)
+    7 | 8 | 9 => :bill(pick, code, few, rng.below(amount))
+    10 | 11 => :credit(pick, code, up_to_three, amount)
     12 => :bill_as_ordered(pick)
     else => :delete(rng.below(6))
   }
