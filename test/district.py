@@ -1,23 +1,33 @@
 #!/usr/bin/env python3
 """Runs two copies of the built server on one database, with a district's paperwork.
 
-Kitchens write through both at once, until the balances run out. Then every view is checked and
-timed, along with the largest requests, ones that are too large, and a correction that changes the
-whole history. Last, all that's missing is claimed and paid, and weight goes round by transfers.
-WEEKS and SCHOOLS set the size.
+Kitchens write through both at once, until the balances run out. Then the views, late paperwork, the
+largest documents, claims, payments, transfers and the limit on a body are checked and timed. `run`
+lists the checks, and says which depend on others. WEEKS and SCHOOLS set the size.
 """
 import http.client, json, os, subprocess, tempfile, time, urllib.error, urllib.request
 from concurrent.futures import ThreadPoolExecutor
+from dataclasses import dataclass
 from datetime import date, timedelta
 from decimal import Decimal
 
 WEEKS = int(os.environ.get("WEEKS", 6))
 SCHOOLS = int(os.environ.get("SCHOOLS", 20))
+TICKETS = WEEKS * SCHOOLS
 PORTS = [int(os.environ["PORT"]) + i for i in range(2)]
 TOKEN = "a-token-for-this-script-only"
 MAX_BODY = 1 << 20
 START = date.today() - timedelta(weeks=WEEKS + 1)
+
+# Each ticket needs 50 lb of each of two ingredients, and there's enough for nine tickets in ten.
+# Every pound is worth $2, and no invoice gives a discount.
+POUNDS = TICKETS * 45
+MISSING = POUNDS * 2 * 2
+
 opener = urllib.request.build_opener(urllib.request.ProxyHandler({}))
+
+
+# ## Requests
 
 
 class Refused(Exception):
@@ -70,6 +80,11 @@ def content(ingredient, pounds, price):
     return {"ingredient_id": ingredient, "pounds_per_case": pounds, "price_per_pound": price}
 
 
+def donation(number, processor, ingredient, pounds):
+    return dict(processor_id=processor, ingredient_id=ingredient, number=number, donated_on=START,
+                pounds=pounds)
+
+
 def transfer(number, source, target, ingredient, pounds):
     return dict(from_processor_id=source, to_processor_id=target, ingredient_id=ingredient,
                 number=number, moved_on=START, pounds=pounds)
@@ -81,151 +96,6 @@ def filled(body, line):
     while (room := room - len(encode(new := line(len(body["lines"])))) - 1) >= 0:
         body["lines"].append(new)
     return body
-
-
-def status_of_padded(size, is_chunked):
-    """Adds an ingredient by a body of this many bytes. If it's chunked, no header gives its size."""
-    body = encode({"name": f"{size} {is_chunked}"}).ljust(size)
-    connection = http.client.HTTPConnection("127.0.0.1", PORTS[0], timeout=60)
-    try:
-        connection.request("POST", "/ingredients", iter([body]) if is_chunked else body,
-                           {"authorization": f"Bearer {TOKEN}", "content-type": "application/json"})
-    except (BrokenPipeError, ConnectionResetError):
-        pass  # The server may answer before it has read everything.
-    with connection.getresponse() as reply:
-        return reply.status
-
-
-def check_body_limit():
-    before = len(call("GET", "/ingredients")["items"])
-    for is_chunked in [False, True]:
-        statuses = [status_of_padded(size, is_chunked) for size in [MAX_BODY, MAX_BODY + 1]]
-        assert statuses == [201, 413], (is_chunked, statuses)
-    assert len(call("GET", "/ingredients")["items"]) == before + 2
-
-
-def run():
-    acme = add("/processors", name="Acme")
-    metro = add("/distributors", name="Metro")
-    cheese, chicken = (add("/ingredients", name=name) for name in ["Cheese", "Chicken"])
-    products = [add("/products", processor_id=acme, code=f"P{i}", name=f"P{i}") for i in range(10)]
-    for i, product in enumerate(products):
-        contents = [content([cheese, chicken][i % 2], 5, 2)]
-        call("PUT", f"/products/{product}/agreements/{START}", {"contents": contents})
-
-    # Each ticket needs 50 lb of each ingredient, and there's enough for nine tickets in ten.
-    pounds = WEEKS * SCHOOLS * 45
-
-    def donation(number, ingredient, pounds):
-        return dict(processor_id=acme, ingredient_id=ingredient, number=number, donated_on=START,
-                    pounds=pounds)
-
-    for ingredient in [cheese, chicken]:
-        call("POST", "/donations", donation("D1", ingredient, pounds))
-
-    def deliver(n):
-        day, name = START + timedelta(weeks=n // SCHOOLS), f"N{n}"
-        order = call("POST", "/orders", dict(
-            distributor_id=metro, number=name, due_on=day,
-            lines=[dict(product_id=p, cases=3) for p in products]), n % 2)["id"]
-        call("POST", "/receipts", dict(
-            distributor_id=metro, ticket=name, received_on=day,
-            lines=[dict(order_id=order, product_id=p, cases=2) for p in products]), n % 2)
-        call("POST", "/invoices", dict(
-            distributor_id=metro, number=name, invoiced_on=day,
-            lines=[dict(ticket=name, product_id=p, cases=2, discount=0) for p in products]), n % 2)
-
-    began = time.monotonic()
-    with ThreadPoolExecutor(8) as pool:
-        list(pool.map(deliver, range(WEEKS * SCHOOLS)))
-    print(f"{time.monotonic() - began:6.2f} s  {WEEKS * SCHOOLS} orders, receipts and invoices")
-
-    balances = timed("GET", "/balances")["items"]
-    assert [(b["credited_pounds"], b["remaining_pounds"]) for b in balances] == [(pounds, 0)] * 2
-    assert timed("GET", "/missing-discounts")["total"] == pounds * 4
-    assert len(timed("GET", f"/balances/{acme}/{cheese}")["open_orders"]) == WEEKS * SCHOOLS
-    assert len(timed("GET", "/matches?ticket=N1")["items"]) == 10
-    assert timed("GET", "/matches?finding=excess")["items"] == []
-    timed("GET", f"/balances/{acme}/{cheese}/entries")
-    report = f"/reports/{acme}/{START:%Y-%m}"
-    timed("PUT", report, {"lines": []})
-    assert timed("GET", report)["agrees"] is False
-
-    # A late donation for the first day changes every entry after it.
-    late = timed("POST", "/donations", donation("D2", cheese, 1))["id"]
-    assert call("GET", "/missing-discounts")["total"] == pounds * 4 + 2
-    timed("DELETE", f"/donations/{late}")
-
-    # So does a transfer.
-    birch = add("/processors", name="Birch")
-    late = timed("POST", "/transfers", transfer("X1", acme, birch, cheese, 1))["id"]
-    assert call("GET", "/missing-discounts")["total"] == pounds * 4 - 2
-    timed("DELETE", f"/transfers/{late}")
-
-    # The largest receipt has the most cases on every line, as substitutes for a range of products.
-    others = [add("/products", processor_id=acme, code=f"Q{i}", name="Q") for i in range(1600)]
-    order = timed("POST", "/orders", dict(
-        distributor_id=metro, number="BIG", due_on=START,
-        lines=[dict(product_id=p, cases=100_000) for p in others]))["id"]
-    receipt = timed("POST", "/receipts", filled(
-        dict(distributor_id=metro, ticket="BIG", received_on=START, lines=[]),
-        lambda i: dict(order_id=order, product_id=products[i % 10], substitute_for=others[i // 10],
-                       cases=100_000)))["id"]
-    invoice = timed("POST", "/invoices", filled(
-        dict(distributor_id=metro, number="BIG", invoiced_on=START, lines=[]),
-        lambda i: dict(ticket="BIG", product_id=products[i % 10], cases=10**9, discount=0)))["id"]
-    assert timed("GET", "/missing-discounts")["total"] == pounds * 4
-    for path in [f"/invoices/{invoice}", f"/receipts/{receipt}"]:
-        assert len(timed("GET", path)["lines"]) > 10_000
-        timed("DELETE", path)
-    assert call("GET", "/missing-discounts")["total"] == pounds * 4
-
-    check_largest_replacements(metro, order, others)
-
-    # The largest tickets again, with more and more different substitutes for fewer products. Every
-    # view has to answer, before the ticket is billed and after it's billed as it was ordered.
-    for count in [12, 120, 1500]:
-        ticket = f"S{count}"
-        body = filled(
-            dict(distributor_id=metro, ticket=ticket, received_on=START, lines=[]),
-            lambda i: dict(order_id=order, product_id=others[i % count],
-                           substitute_for=others[-1 - i // count], cases=1))
-        receipt = call("POST", "/receipts", body)["id"]
-
-        def unbilled_products():
-            assert timed("GET", "/missing-discounts")["total"] == pounds * 4
-            assert timed("GET", report)["agrees"] is False
-            return len(timed("GET", f"/matches?ticket={ticket}&finding=unbilled&limit=500")["items"])
-
-        assert unbilled_products() == min(count, 500)
-        invoice = add("/invoices", distributor_id=metro, number=ticket, invoiced_on=START, lines=[
-            dict(ticket=ticket, product_id=line["substitute_for"], cases=1, discount=0)
-            for line in body["lines"]])
-        assert unbilled_products() == 0
-        for path in [f"/invoices/{invoice}", f"/receipts/{receipt}"]:
-            call("DELETE", path)
-
-    follow_claim(metro, pounds * 4)
-    check_lump_sum(acme, cheese)
-    check_largest_claims(others)
-    check_largest_hold_back(*others[:2])
-    check_ring_of_transfers(cheese)
-
-
-def check_largest_replacements(distributor, order, products):
-    """The largest receipt has one case on each line that isn't a replacement, and one goes back."""
-    body = filled(
-        dict(distributor_id=distributor, ticket="AGAIN", received_on=START, lines=[]),
-        lambda i: dict(order_id=order, product_id=products[i % 10], substitute_for=products[i // 10],
-                       cases=100_000, replacement_cases=99_999))
-    receipt = f"/receipts/{timed('POST', '/receipts', body)['id']}"
-    ordered = timed("GET", f"/orders/{order}")["lines"]
-    assert sum(line["delivered_cases"] for line in ordered) == len(body["lines"])
-    line = timed("GET", receipt)["lines"][-1]
-    returned = add("/returns", line_id=line["id"], number="R", returned_on=START, cases=1)
-    assert refusal("DELETE", receipt) == (409, "has_returns")
-    for path in [f"/returns/{returned}", receipt]:
-        timed("DELETE", path)
 
 
 def statuses_at_once(path, bodies):
@@ -261,6 +131,174 @@ def follow_claim(distributor, amount):
     assert sum(line["discount"] for line in lines) == amount - cent
     timed("DELETE", f"/invoices/{payment}")
     timed("DELETE", claim)
+
+
+def total_missing(send=call):
+    return send("GET", "/missing-discounts")["total"]
+
+
+# ## The district
+
+
+@dataclass
+class District:
+    """The ids of what `load_district` adds, and the path of Acme's report."""
+    acme: int
+    metro: int
+    cheese: int
+    products: list
+    report: str
+
+
+def load_district():
+    """Each school gets a ticket of ten products a week, and Acme reports none of them."""
+    acme = add("/processors", name="Acme")
+    metro = add("/distributors", name="Metro")
+    cheese, chicken = (add("/ingredients", name=name) for name in ["Cheese", "Chicken"])
+    products = [add("/products", processor_id=acme, code=f"P{i}", name=f"P{i}") for i in range(10)]
+    for i, product in enumerate(products):
+        contents = [content([cheese, chicken][i % 2], 5, 2)]
+        call("PUT", f"/products/{product}/agreements/{START}", {"contents": contents})
+    for ingredient in [cheese, chicken]:
+        call("POST", "/donations", donation("D1", acme, ingredient, POUNDS))
+
+    def deliver(n):
+        day, name = START + timedelta(weeks=n // SCHOOLS), f"N{n}"
+        order = call("POST", "/orders", dict(
+            distributor_id=metro, number=name, due_on=day,
+            lines=[dict(product_id=p, cases=3) for p in products]), n % 2)["id"]
+        call("POST", "/receipts", dict(
+            distributor_id=metro, ticket=name, received_on=day,
+            lines=[dict(order_id=order, product_id=p, cases=2) for p in products]), n % 2)
+        call("POST", "/invoices", dict(
+            distributor_id=metro, number=name, invoiced_on=day,
+            lines=[dict(ticket=name, product_id=p, cases=2, discount=0) for p in products]), n % 2)
+
+    began = time.monotonic()
+    with ThreadPoolExecutor(8) as pool:
+        list(pool.map(deliver, range(TICKETS)))
+    print(f"{time.monotonic() - began:6.2f} s  {TICKETS} orders, receipts and invoices")
+
+    report = f"/reports/{acme}/{START:%Y-%m}"
+    timed("PUT", report, {"lines": []})
+    return District(acme, metro, cheese, products, report)
+
+
+@dataclass
+class BigOrder:
+    """An order from Metro for the most cases of 1,600 products, which have no agreements."""
+    id: int
+    products: list
+
+
+def place_big_order(district):
+    products = [add("/products", processor_id=district.acme, code=f"Q{i}", name="Q")
+                for i in range(1600)]
+    placed = timed("POST", "/orders", dict(
+        distributor_id=district.metro, number="BIG", due_on=START,
+        lines=[dict(product_id=p, cases=100_000) for p in products]))
+    return BigOrder(placed["id"], products)
+
+
+# ## Checks of the district as it was loaded
+
+
+def check_views(district):
+    """Both balances are used up, all of their value is missing, and every order is still open."""
+    balances = timed("GET", "/balances")["items"]
+    assert [(b["credited_pounds"], b["remaining_pounds"]) for b in balances] == [(POUNDS, 0)] * 2
+    assert total_missing(timed) == MISSING
+    cheese = f"/balances/{district.acme}/{district.cheese}"
+    assert len(timed("GET", cheese)["open_orders"]) == TICKETS
+    assert len(timed("GET", "/matches?ticket=N1")["items"]) == 10
+    assert timed("GET", "/matches?finding=excess")["items"] == []
+    timed("GET", f"{cheese}/entries")
+    assert timed("GET", district.report)["agrees"] is False
+
+
+def check_late_donation(district):
+    """A pound that's donated on the first day changes every entry after it."""
+    late = timed("POST", "/donations", donation("D2", district.acme, district.cheese, 1))["id"]
+    assert total_missing() == MISSING + 2
+    timed("DELETE", f"/donations/{late}")
+
+
+def check_late_transfer(district):
+    """So does a pound that's moved away on the first day."""
+    birch = add("/processors", name="Birch")
+    moved = transfer("X1", district.acme, birch, district.cheese, 1)
+    late = timed("POST", "/transfers", moved)["id"]
+    assert total_missing() == MISSING - 2
+    timed("DELETE", f"/transfers/{late}")
+
+
+def check_largest_receipt_and_invoice(district, order):
+    """They have the most cases on every line, and take the weight from all later deliveries."""
+    receipt = timed("POST", "/receipts", filled(
+        dict(distributor_id=district.metro, ticket="BIG", received_on=START, lines=[]),
+        lambda i: dict(order_id=order.id, product_id=district.products[i % 10],
+                       substitute_for=order.products[i // 10], cases=100_000)))["id"]
+    invoice = timed("POST", "/invoices", filled(
+        dict(distributor_id=district.metro, number="BIG", invoiced_on=START, lines=[]),
+        lambda i: dict(ticket="BIG", product_id=district.products[i % 10], cases=10**9,
+                       discount=0)))["id"]
+    assert total_missing(timed) == MISSING
+    for path in [f"/invoices/{invoice}", f"/receipts/{receipt}"]:
+        assert len(timed("GET", path)["lines"]) > 10_000
+        timed("DELETE", path)
+    assert total_missing() == MISSING
+
+
+def check_largest_replacements(district, order):
+    """The largest receipt has one case on each line that isn't a replacement, and one goes back."""
+    body = filled(
+        dict(distributor_id=district.metro, ticket="AGAIN", received_on=START, lines=[]),
+        lambda i: dict(order_id=order.id, product_id=order.products[i % 10],
+                       substitute_for=order.products[i // 10], cases=100_000,
+                       replacement_cases=99_999))
+    receipt = f"/receipts/{timed('POST', '/receipts', body)['id']}"
+    ordered = timed("GET", f"/orders/{order.id}")["lines"]
+    assert sum(line["delivered_cases"] for line in ordered) == len(body["lines"])
+    line = timed("GET", receipt)["lines"][-1]
+    returned = add("/returns", line_id=line["id"], number="R", returned_on=START, cases=1)
+    assert refusal("DELETE", receipt) == (409, "has_returns")
+    for path in [f"/returns/{returned}", receipt]:
+        timed("DELETE", path)
+
+
+def check_many_substitutes(district, order, count):
+    """The largest ticket has this many different substitutes.
+
+    Every view has to answer, before the ticket is billed and after it's billed as it was ordered.
+    """
+    ticket = f"S{count}"
+    body = filled(
+        dict(distributor_id=district.metro, ticket=ticket, received_on=START, lines=[]),
+        lambda i: dict(order_id=order.id, product_id=order.products[i % count],
+                       substitute_for=order.products[-1 - i // count], cases=1))
+    receipt = call("POST", "/receipts", body)["id"]
+
+    def unbilled_products():
+        assert total_missing(timed) == MISSING
+        assert timed("GET", district.report)["agrees"] is False
+        return len(timed("GET", f"/matches?ticket={ticket}&finding=unbilled&limit=500")["items"])
+
+    assert unbilled_products() == min(count, 500)
+    as_ordered = [dict(ticket=ticket, product_id=line["substitute_for"], cases=1, discount=0)
+                  for line in body["lines"]]
+    invoice = add("/invoices", distributor_id=district.metro, number=ticket, invoiced_on=START,
+                  lines=as_ordered)
+    assert unbilled_products() == 0
+    for path in [f"/invoices/{invoice}", f"/receipts/{receipt}"]:
+        call("DELETE", path)
+
+
+def check_claim_for_everything(district):
+    """One claim has a line for every match in the history that's short."""
+    follow_claim(district.metro, MISSING)
+
+
+# ## Checks that add paperwork of their own
 
 
 def check_lump_sum(processor, ingredient):
@@ -346,8 +384,7 @@ def check_ring_of_transfers(ingredient):
         call("POST", "/transfers",
              transfer(f"X{n}", ring[n % 10], ring[(n + 1) % 10], ingredient, most), n % 2)
     assert weights() == [(0, 0)] * 10
-    timed("POST", "/donations", dict(processor_id=ring[0], ingredient_id=ingredient, number="D",
-                                     donated_on=START, pounds=most))
+    timed("POST", "/donations", donation("D", ring[0], ingredient, most))
     assert weights() == [(-most, 0), (most, most)] + [(0, 0)] * 8
     pages = [timed("GET", "/transfers?limit=500")]
     while after := pages[-1].get("next"):
@@ -360,6 +397,52 @@ def check_ring_of_transfers(ingredient):
     assert weights() == [(-most, 0), (0, 0), (most, most)] + [(0, 0)] * 7
 
 
+def status_of_padded(size, is_chunked):
+    """Adds an ingredient by a body of this many bytes. If it's chunked, no header gives its size."""
+    body = encode({"name": f"{size} {is_chunked}"}).ljust(size)
+    connection = http.client.HTTPConnection("127.0.0.1", PORTS[0], timeout=60)
+    try:
+        connection.request("POST", "/ingredients", iter([body]) if is_chunked else body,
+                           {"authorization": f"Bearer {TOKEN}", "content-type": "application/json"})
+    except (BrokenPipeError, ConnectionResetError):
+        pass  # The server may answer before it has read everything.
+    with connection.getresponse() as reply:
+        return reply.status
+
+
+def check_body_limit():
+    """A body may be MAX_BODY bytes and no more, whether or not a header gives its size."""
+    before = len(call("GET", "/ingredients")["items"])
+    for is_chunked in [False, True]:
+        statuses = [status_of_padded(size, is_chunked) for size in [MAX_BODY, MAX_BODY + 1]]
+        assert statuses == [201, 413], (is_chunked, statuses)
+    assert len(call("GET", "/ingredients")["items"]) == before + 2
+
+
+def run():
+    district = load_district()
+    order = place_big_order(district)
+
+    # These need Acme's balances and the missing total to be as they were loaded, and the big order
+    # to have had no deliveries. Each deletes the paperwork that it adds.
+    check_views(district)
+    check_late_donation(district)
+    check_late_transfer(district)
+    check_largest_receipt_and_invoice(district, order)
+    check_largest_replacements(district, order)
+    for count in [12, 120, 1500]:
+        check_many_substitutes(district, order, count)
+    check_claim_for_everything(district)
+
+    # These leave their paperwork, so they have to follow those above. Each looks only at what it
+    # adds, so none depends on another.
+    check_lump_sum(district.acme, district.cheese)
+    check_largest_claims(order.products)
+    check_largest_hold_back(*order.products[:2])
+    check_ring_of_transfers(district.cheese)
+    check_body_limit()
+
+
 log = tempfile.TemporaryFile("a+")
 servers = [
     subprocess.Popen([os.environ["PROGRAM"]], stdout=log, stderr=log,
@@ -370,7 +453,6 @@ try:
     for copy in range(2):
         wait_until_up(copy)
     run()
-    check_body_limit()
 finally:
     for server in servers:
         server.terminate()
