@@ -10,6 +10,7 @@ import ./access { KitchenReading, Office }
 import ./agreement { Agreement, Agreements, Content }
 import ./catalog { Product }
 import ./ledger
+import ./refusals
 import ./wire { Items }
 
 pub fn add_routes(edit router: access.Router) {
@@ -57,7 +58,7 @@ data NewAgreement is Json { contents: List<Content> }
 fn put_agreement(office: Office, edit tx: Tx, id: Int, starts_on: wire.Day, new: NewAgreement) {
   product = error.found(tx.find<Product>(access.products(), id))
   ingredient_ids = new.contents.map(content => content.ingredient_id)
-  wire.check_distinct(ingredient_ids)
+  refusals.check_distinct(ingredient_ids)
   catalog.check_ingredients(edit tx, ingredient_ids)
 
   tx.execute(

@@ -6,6 +6,8 @@ import server/db { Page, Tx }
 import server/http { Created }
 import server/verbs { Verbs }
 import ./access { KitchenReading, Office }
+import ./refusals
+import ./spelling
 import ./wire { Added, Name, Paging, Reference }
 
 pub fn add_routes(edit router: access.Router) {
@@ -27,7 +29,7 @@ fn list_processors(_: KitchenReading, paging: Paging) -> Page<Named> {
 }
 
 fn add_processor(office: Office, edit tx: Tx, new: NewName) -> Created<Added> {
-  wire.check_visible(new.name)
+  spelling.check_visible(new.name)
   named(tx.execute_one<Added>("""
     insert into {office.processors()} (name) values ({new.name}) on conflict do nothing returning id
     """))
@@ -38,7 +40,7 @@ fn list_distributors(_: KitchenReading, paging: Paging) -> Page<Named> {
 }
 
 fn add_distributor(office: Office, edit tx: Tx, new: NewName) -> Created<Added> {
-  wire.check_visible(new.name)
+  spelling.check_visible(new.name)
   named(tx.execute_one<Added>("""
     insert into {office.distributors()} (name) values ({new.name})
     on conflict do nothing returning id
@@ -50,7 +52,7 @@ fn list_ingredients(_: KitchenReading, paging: Paging) -> Page<Named> {
 }
 
 fn add_ingredient(office: Office, edit tx: Tx, new: NewName) -> Created<Added> {
-  wire.check_visible(new.name)
+  spelling.check_visible(new.name)
   named(tx.execute_one<Added>("""
     insert into {office.ingredients()} (name) values ({new.name})
     on conflict do nothing returning id
@@ -74,7 +76,7 @@ fn add_product(office: Office, edit tx: Tx, new: NewProduct) -> Created<Added> {
   check_processor(edit tx, new.processor_id)
   added = tx.execute_one<Added>("""
     insert into {office.products()} (processor_id, code, name)
-    values ({new.processor_id}, {wire.to_record(new.code)}, {new.name})
+    values ({new.processor_id}, {spelling.to_record(new.code)}, {new.name})
     on conflict do nothing returning id
     """)
   Created(added else fail error.conflict("That processor has that code.", code: "code_taken"))
@@ -84,22 +86,26 @@ fn add_product(office: Office, edit tx: Tx, new: NewProduct) -> Created<Added> {
 
 pub fn check_processor(edit tx: Tx, id: Int) {
   found = tx.find<Named>(access.processors(), id)
-  wire.check(found is not none, "There's no such processor.", "unknown_processor")
+  refusals.check(found is not none, "There's no such processor.", "unknown_processor")
 }
 
 pub fn check_distributor(edit tx: Tx, id: Int) {
   found = tx.find<Named>(access.distributors(), id)
-  wire.check(found is not none, "There's no such distributor.", "unknown_distributor")
+  refusals.check(found is not none, "There's no such distributor.", "unknown_distributor")
 }
 
 pub fn check_ingredients(edit tx: Tx, ids: [Int]) {
   found = tx.all<Int>("select id from {access.ingredients()} where id = any({ids})")
-  wire.check(found.size == Set.of(ids).size, "There's no such ingredient.", "unknown_ingredient")
+  refusals.check(
+    found.size == Set.of(ids).size,
+    "There's no such ingredient.",
+    "unknown_ingredient",
+  )
 }
 
 // Returns each of these products once.
 pub fn check_products(edit tx: Tx, ids: [Int]) -> List<Product> {
   found = tx.all<Product>("select * from {access.products()} where id = any({ids})")
-  wire.check(found.size == Set.of(ids).size, "There's no such product.", "unknown_product")
+  refusals.check(found.size == Set.of(ids).size, "There's no such product.", "unknown_product")
   found
 }

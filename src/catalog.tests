@@ -6,6 +6,7 @@ import ./scene {
   add_named, added, admin, after_upgrade, body, database_accepts, hire, post_donation, post_product,
   with_server,
 }
+import ./spelling
 
 with scenarios
 
@@ -123,7 +124,7 @@ test "an upgrade keeps two processors of one name, each with its own balance" {
 }
 
 // ## Every spelling
-// Two names are the same just when two numbers would be, which is what `wire.canonical` says.
+// Two names are the same just when two numbers would be, which is what `spelling.canonical` says.
 
 // These make only four different names, so the spellings often meet.
 fn any_spelling(edit rng: Rng) -> Text {
@@ -150,7 +151,7 @@ test "an upgrade keeps every name, and a new one is refused just when its list h
       var names = copy old_names
       for _ in 0..6 {
         name = any_spelling(edit rng)
-        if names.any(other => wire.canonical(other) == wire.canonical(name)) {
+        if names.any(other => spelling.canonical(other) == spelling.canonical(name)) {
           expect is_taken(add_named(path, name))
         } else {
           _ = added(add_named(path, name))
@@ -181,12 +182,12 @@ test "the database refuses a second spelling, whichever route adds or renames it
 
 // Unicode's first 65,536 characters have all of its spaces.
 test "the database ignores the same spaces and letter cases in a name as a number does" {
-  var names: List<Text> = ["x"], seen = Set.of([wire.canonical("x")]), refused = List<Text>()
+  var names: List<Text> = ["x"], seen = Set.of([spelling.canonical("x")]), refused = List<Text>()
   for code in 1..=0xffff {
     char = Char.of(u32(code)) else continue
     name = "{char}x{char}"
-    if seen.has(wire.canonical(name)) { refused.push(name) }
-    seen.add(wire.canonical(name))
+    if seen.has(spelling.canonical(name)) { refused.push(name) }
+    seen.add(spelling.canonical(name))
     names.push(name)
   }
 

@@ -11,6 +11,7 @@ import ./access { Claims, OfficeReading }
 import ./amounts { Usd }
 import ./payments { Payment }
 import ./shares { LineSplit, Split }
+import ./spelling
 import ./wire { Day, Items, Paging, Reference }
 import ./write_offs { WriteOff }
 
@@ -70,7 +71,10 @@ fn list_claims(
 ) -> Page<Summary> {
   var chosen = access.claims(reader)
   if filter.distributor_id is some(id) { chosen = chosen.where("distributor_id = {id}") }
-  if filter.number is some(number) { chosen = chosen.where("number = {wire.canonical(number)}") }
+  if filter.number is some(number) {
+    chosen = chosen.where("number = {spelling.canonical(number)}")
+  }
+
   var rows = summaries_of(edit tx, reader, chosen)
   if filter.status is some(status) { rows = rows.where("status = {status}") }
   tx.page<Summary>(rows, "id", paging.page())

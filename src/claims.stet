@@ -12,7 +12,9 @@ import ./amounts { Usd }
 import ./catalog
 import ./matching { Scope }
 import ./payments
+import ./refusals
 import ./shares { ClaimedMatch }
+import ./spelling
 import ./wire { Added, Day, Reference }
 import ./write_offs
 
@@ -29,8 +31,8 @@ pub fn find(edit tx: Tx, reader: OfficeReading, id: Int) -> Claim {
 
 // Checks the day of a payment or a write-off.
 pub fn Claim.check_day(self, day: Date) {
-  wire.check_has_begun(day)
-  wire.check(day >= @claimed_on, "That day is before the claim.", "before_claim")
+  refusals.check_has_begun(day)
+  refusals.check(day >= @claimed_on, "That day is before the claim.", "before_claim")
 }
 
 data NewClaim is Json {
@@ -110,19 +112,19 @@ data Made is Json { id: Int, held_back: List<ClaimedMatch> }
 Made is row_ids.Searchable { skip held_back }
 
 fn add_claim(office: Office, edit tx: Tx, new: NewClaim) -> Created<Made> {
-  wire.check_has_begun(new.claimed_on)
+  refusals.check_has_begun(new.claimed_on)
   catalog.check_distributor(edit tx, new.distributor_id)
   added = tx.execute_one<Added>("""
     insert into {office.claims()} (distributor_id, number, claimed_on)
-    values ({new.distributor_id}, {wire.to_record(new.number)}, {new.claimed_on})
+    values ({new.distributor_id}, {spelling.to_record(new.number)}, {new.claimed_on})
     on conflict do nothing returning id
     """)
-    else fail wire.already_recorded()
+    else fail refusals.already_recorded()
 
   matching.skip_compiling(edit tx)
   unclaimed = find_unclaimed(edit tx, office.reader(), new.scope())
   taken = unclaimed.filter(each => new.ticket is not none or not each.is_in_doubt)
-  wire.check(not taken.is_empty(), "There's nothing to claim.", "nothing_to_claim")
+  refusals.check(not taken.is_empty(), "There's nothing to claim.", "nothing_to_claim")
   add_lines(office, edit tx, added.id, new.distributor_id, taken)
 
   // Whatever is still unclaimed was held back. Naming the tickets only saves time.

@@ -340,8 +340,8 @@ pub Migrations is db.Schema {
         drop index receipt_line_by_receipt
         """,
     ).ignorable(),
-    // This is `wire.canonical`, for names, which are stored as they were typed. It lists Unicode's
-    // spaces and the letters, since `upper` and patterns depend on the database's locale.
+    // This is `spelling.canonical`, for names, which are stored as they were typed. It lists
+    // Unicode's spaces and the letters, since `upper` and patterns depend on the database's locale.
     db.step(
       "create_canonical",
       """

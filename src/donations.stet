@@ -10,6 +10,8 @@ import ./access { Office, OfficeReading }
 import ./amounts { DonatedWeight, Pounds }
 import ./catalog
 import ./ledger
+import ./refusals
+import ./spelling
 import ./wire { Added, Day, Paging, Reference }
 
 pub fn add_routes(edit router: access.Router) {
@@ -40,17 +42,17 @@ data NewDonation is Json {
 }
 
 fn add_donation(office: Office, edit tx: Tx, new: NewDonation) -> Created<Added> {
-  wire.check_has_begun(new.donated_on)
+  refusals.check_has_begun(new.donated_on)
   catalog.check_processor(edit tx, new.processor_id)
   catalog.check_ingredients(edit tx, [new.ingredient_id])
 
   added = tx.execute_one<Added>("""
     insert into {office.donations()} (processor_id, ingredient_id, number, donated_on, pounds)
-    values ({new.processor_id}, {new.ingredient_id}, {wire.to_record(new.number)},
+    values ({new.processor_id}, {new.ingredient_id}, {spelling.to_record(new.number)},
       {new.donated_on}, {new.pounds})
     on conflict do nothing returning id
     """)
-    else fail wire.already_recorded()
+    else fail refusals.already_recorded()
   ledger.settle(edit tx, office.turn, [new.processor_id], new.donated_on)
   Created(added)
 }

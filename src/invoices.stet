@@ -10,6 +10,8 @@ import server/verbs { Verbs }
 import ./access { Office, OfficeReading }
 import ./amounts { SignedCases, SignedUsd, Usd }
 import ./catalog
+import ./refusals
+import ./spelling
 import ./wire { Added, Day, Paging, Reference }
 
 pub fn add_routes(edit router: access.Router) {
@@ -34,7 +36,7 @@ data Filter is http.Query { number: Reference? = none }
 
 fn list_invoices(reader: OfficeReading, filter: Filter, paging: Paging) -> Page<Invoice> {
   var rows = access.invoices(reader)
-  if filter.number is some(number) { rows = rows.where("number = {wire.canonical(number)}") }
+  if filter.number is some(number) { rows = rows.where("number = {spelling.canonical(number)}") }
   db.page<Invoice>(rows, "id", paging.page())
 }
 
@@ -72,17 +74,17 @@ pub fn add_heading(
 ) -> Added {
   tx.execute_one<Added>("""
     insert into {office.invoices()} (distributor_id, number, invoiced_on)
-    values ({distributor_id}, {wire.to_record(number)}, {day})
+    values ({distributor_id}, {spelling.to_record(number)}, {day})
     on conflict do nothing returning id
     """)
-    else fail wire.already_recorded()
+    else fail refusals.already_recorded()
 }
 
 // An invoice may come before its receipt, or bill for cases that never came, so its tickets aren't
 // looked up.
 fn add_invoice(office: Office, edit tx: Tx, new: NewInvoice) -> Created<Added> {
-  wire.check_has_lines(new.lines.size)
-  wire.check(
+  refusals.check_has_lines(new.lines.size)
+  refusals.check(
     new.lines.all(line => line.cases.sign() * line.discount.units.sign() >= 0),
     "A line's cases and its discount can't have opposite signs.",
     "opposite_signs",
@@ -93,7 +95,7 @@ fn add_invoice(office: Office, edit tx: Tx, new: NewInvoice) -> Created<Added> {
   added = add_heading(office, edit tx, new.distributor_id, new.number, new.invoiced_on)
   rows = new.lines.map(line => LineRow {
     invoice_id: added.id,
-    ticket: wire.to_record(line.ticket),
+    ticket: spelling.to_record(line.ticket),
     product_id: line.product_id,
     cases: line.cases,
     discount: line.discount,

@@ -8,6 +8,7 @@ import server/verbs { Verbs }
 import ./access { OfficeReading }
 import ./amounts { Usd }
 import ./shares { ClaimedMatch }
+import ./spelling
 import ./wire { Day, Paging, Reference }
 
 pub fn add_routes(edit router: access.Router) {
@@ -210,7 +211,7 @@ pub fn matches_in(reader: OfficeReading, scope: Scope) -> Rows<ClaimedMatch> {
   var rows = shares.claimed_matches(reader)
   if scope.distributor_id is some(id) { rows = rows.where("distributor_id = {id}") }
   if scope.processor_id is some(id) { rows = rows.where("processor_id = {id}") }
-  if scope.ticket is some(ticket) { rows = rows.where("ticket = {wire.canonical(ticket)}") }
+  if scope.ticket is some(ticket) { rows = rows.where("ticket = {spelling.canonical(ticket)}") }
   if scope.from is some(day) { rows = rows.where("day >= {day}") }
   if scope.to is some(day) { rows = rows.where("day <= {day}") }
   rows

@@ -10,6 +10,8 @@ import server/verbs { Verbs }
 import ./access { KitchenReading, Office }
 import ./amounts { Cases }
 import ./catalog
+import ./refusals
+import ./spelling
 import ./wire { Added, Day, Paging, Reference }
 
 pub fn add_routes(edit router: access.Router) {
@@ -32,7 +34,7 @@ data Filter is http.Query { number: Reference? = none }
 
 fn list_orders(_: KitchenReading, filter: Filter, paging: Paging) -> Page<Order> {
   var rows = access.orders()
-  if filter.number is some(number) { rows = rows.where("number = {wire.canonical(number)}") }
+  if filter.number is some(number) { rows = rows.where("number = {spelling.canonical(number)}") }
   db.page<Order>(rows, "id", paging.page())
 }
 
@@ -67,16 +69,16 @@ data LineRow is Row { order_id: Int, line: NewLine }
 
 fn add_order(office: Office, edit tx: Tx, new: NewOrder) -> Created<Added> {
   product_ids = new.lines.map(line => line.product_id)
-  wire.check_lines(product_ids)
+  refusals.check_lines(product_ids)
   catalog.check_distributor(edit tx, new.distributor_id)
   _ = catalog.check_products(edit tx, product_ids)
 
   added = tx.execute_one<Added>("""
     insert into {office.orders()} (distributor_id, number, due_on)
-    values ({new.distributor_id}, {wire.to_record(new.number)}, {new.due_on})
+    values ({new.distributor_id}, {spelling.to_record(new.number)}, {new.due_on})
     on conflict do nothing returning id
     """)
-    else fail wire.already_recorded()
+    else fail refusals.already_recorded()
   _ = tx.insert_all(
     office.order_lines(),
     new.lines.map(line => LineRow { order_id: added.id, line }),

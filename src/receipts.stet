@@ -11,7 +11,9 @@ import ./access { Kitchen, KitchenReading, Office }
 import ./amounts { Cases }
 import ./catalog
 import ./ledger
+import ./refusals
 import ./returns { Return }
+import ./spelling
 import ./wire { Added, Day, Paging, Reference }
 
 pub fn add_routes(edit router: access.Router) {
@@ -33,7 +35,7 @@ data Filter is http.Query { ticket: Reference? = none }
 
 fn list_receipts(_: KitchenReading, filter: Filter, paging: Paging) -> Page<Receipt> {
   var rows = access.receipts()
-  if filter.ticket is some(ticket) { rows = rows.where("ticket = {wire.canonical(ticket)}") }
+  if filter.ticket is some(ticket) { rows = rows.where("ticket = {spelling.canonical(ticket)}") }
   db.page<Receipt>(rows, "id", paging.page())
 }
 
@@ -94,11 +96,11 @@ data LineRow is Row {
 // or the order has been closed. Replacements aren't checked against returns, which may be typed
 // later.
 fn add_receipt(kitchen: Kitchen, edit tx: Tx, new: NewReceipt) -> Created<Added> {
-  wire.check_has_begun(new.received_on)
-  wire.check_lines(
+  refusals.check_has_begun(new.received_on)
+  refusals.check_lines(
     new.lines.map(line => (line.order_id, line.ordered_product_id(), line.product_id))
   )
-  wire.check(
+  refusals.check(
     new.lines.all(line => line.replacement_cases <= line.cases),
     "A line has more replacements than cases.",
     "too_many_replacements",
@@ -109,11 +111,11 @@ fn add_receipt(kitchen: Kitchen, edit tx: Tx, new: NewReceipt) -> Created<Added>
 
   added = tx.execute_one<Added>("""
     insert into {kitchen.receipts()} (distributor_id, ticket, received_on, recorded_by)
-    values ({new.distributor_id}, {wire.to_record(new.ticket)}, {new.received_on},
+    values ({new.distributor_id}, {spelling.to_record(new.ticket)}, {new.received_on},
       {kitchen.account_id})
     on conflict do nothing returning id
     """)
-    else fail wire.already_recorded()
+    else fail refusals.already_recorded()
   _ = tx.insert_all(
     kitchen.receipt_lines(),
     new.lines.map(line => LineRow {
@@ -141,7 +143,7 @@ fn check_ordered(edit tx: Tx, new: NewReceipt) {
     """))
 
   for line in new.lines {
-    wire.check(
+    refusals.check(
       ordered.has(OrderedProduct {
         order_id: line.order_id,
         product_id: line.ordered_product_id(),

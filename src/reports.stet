@@ -8,6 +8,7 @@ import server/verbs { Verbs }
 import ./access { Office, OfficeReading }
 import ./amounts { Pounds, SignedCases, SignedPounds }
 import ./catalog
+import ./refusals
 import ./wire { Paging }
 
 pub fn add_routes(edit router: access.Router) {
@@ -37,7 +38,7 @@ data BalanceRow is Row { report_id: Int, amount: Amount }
 
 // Replaces any earlier report for that month.
 fn put_report(office: Office, edit tx: Tx, processor_id: Int, month: Month, new: NewReport) {
-  wire.check_has_begun(month.first_day())
+  refusals.check_has_begun(month.first_day())
   catalog.check_processor(edit tx, processor_id)
   check_report(edit tx, processor_id, new)
 
@@ -62,8 +63,8 @@ fn put_report(office: Office, edit tx: Tx, processor_id: Int, month: Month, new:
 
 fn check_report(edit tx: Tx, processor_id: Int, new: NewReport) {
   product_ids = new.lines.map(line => line.product_id)
-  wire.check_distinct(product_ids)
-  wire.check(
+  refusals.check_distinct(product_ids)
+  refusals.check(
     catalog.check_products(edit tx, product_ids)
       .all(product => product.processor_id == processor_id),
     "A product is another processor's.",
@@ -71,10 +72,10 @@ fn check_report(edit tx: Tx, processor_id: Int, new: NewReport) {
   )
 
   var ingredient_ids = new.closing_balances.map(amount => amount.ingredient_id)
-  wire.check_distinct(ingredient_ids)
+  refusals.check_distinct(ingredient_ids)
   for line in new.lines {
     drawn_ids = line.drawn.map(amount => amount.ingredient_id)
-    wire.check_distinct(drawn_ids)
+    refusals.check_distinct(drawn_ids)
     ingredient_ids += drawn_ids
   }
 

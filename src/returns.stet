@@ -10,6 +10,8 @@ import server/verbs { Verbs }
 import ./access { Kitchen, Office }
 import ./amounts { Cases }
 import ./ledger
+import ./refusals
+import ./spelling
 import ./wire { Added, Day, Reference }
 
 pub fn add_routes(edit router: access.Router) {
@@ -45,18 +47,18 @@ fn find_line(edit tx: Tx, line_id: Int) -> ReceivedLine? {
 data NewReturn is Json { line_id: Int, number: Reference, returned_on: Day, cases: Cases }
 
 fn add_return(kitchen: Kitchen, edit tx: Tx, new: NewReturn) -> Created<Added> {
-  wire.check_has_begun(new.returned_on)
+  refusals.check_has_begun(new.returned_on)
   line = find_line(edit tx, new.line_id)
     else fail error.new(422, "There's no such receipt line.", "unknown_line")
-  wire.check(
+  refusals.check(
     new.returned_on >= line.received_on,
     "The cases hadn't arrived by that day.",
     "before_receipt",
   )
 
-  number = wire.to_record(new.number)
+  number = spelling.to_record(new.number)
   earlier = of_lines(edit tx, [new.line_id])
-  if earlier.any(other => other.number == number) { fail wire.already_recorded() }
+  if earlier.any(other => other.number == number) { fail refusals.already_recorded() }
   if earlier.sum(other => other.cases) + new.cases > line.cases {
     fail error.conflict("That's more cases than the kitchen has left.", code: "too_many_cases")
   }

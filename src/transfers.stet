@@ -11,6 +11,8 @@ import ./access { Office, OfficeReading }
 import ./amounts { DonatedWeight, Pounds }
 import ./catalog
 import ./ledger
+import ./refusals
+import ./spelling
 import ./wire { Added, Day, Paging, Reference }
 
 pub fn add_routes(edit router: access.Router) {
@@ -56,8 +58,8 @@ data Moved is Json, Row { id: Int, moved_pounds: Pounds }
 // It's recorded even if the balance is too small, since a donation may not have been typed in yet.
 fn add_transfer(office: Office, edit tx: Tx, new: NewTransfer) -> Created<Moved> {
   processor_ids = [new.from_processor_id, new.to_processor_id]
-  wire.check_has_begun(new.moved_on)
-  wire.check(
+  refusals.check_has_begun(new.moved_on)
+  refusals.check(
     new.from_processor_id != new.to_processor_id,
     "A transfer needs two different processors.",
     "same_processor",
@@ -69,10 +71,10 @@ fn add_transfer(office: Office, edit tx: Tx, new: NewTransfer) -> Created<Moved>
     insert into {office.transfers()}
       (from_processor_id, to_processor_id, ingredient_id, number, moved_on, pounds)
     values ({new.from_processor_id}, {new.to_processor_id}, {new.ingredient_id},
-      {wire.to_record(new.number)}, {new.moved_on}, {new.pounds})
+      {spelling.to_record(new.number)}, {new.moved_on}, {new.pounds})
     on conflict do nothing returning id
     """)
-    else fail wire.already_recorded()
+    else fail refusals.already_recorded()
   ledger.settle(edit tx, office.turn, processor_ids, new.moved_on)
   Created(row.required(tx.find<Moved>(with_moved_pounds(), added.id)))
 }

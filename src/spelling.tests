@@ -1,6 +1,7 @@
 // Characters that can't be seen, in numbers, tickets, codes and names.
 import json
 import random
+import sql
 import server/scenarios { Reply }
 import ./scene {
   Only, add_named, added, admin, after_upgrade, arrived, billed, cheese, each_of, lines_of, missing,
