@@ -29,10 +29,7 @@ fn list_processors(_: KitchenReading, paging: Paging) -> Page<Named> {
 }
 
 fn add_processor(office: Office, edit tx: Tx, new: NewName) -> Created<Added> {
-  spelling.check_visible(new.name)
-  named(tx.execute_one<Added>("""
-    insert into {office.processors()} (name) values ({new.name}) on conflict do nothing returning id
-    """))
+  add_or_refuse(edit tx, office.processors(), new.name)
 }
 
 fn list_distributors(_: KitchenReading, paging: Paging) -> Page<Named> {
@@ -40,11 +37,7 @@ fn list_distributors(_: KitchenReading, paging: Paging) -> Page<Named> {
 }
 
 fn add_distributor(office: Office, edit tx: Tx, new: NewName) -> Created<Added> {
-  spelling.check_visible(new.name)
-  named(tx.execute_one<Added>("""
-    insert into {office.distributors()} (name) values ({new.name})
-    on conflict do nothing returning id
-    """))
+  add_or_refuse(edit tx, office.distributors(), new.name)
 }
 
 fn list_ingredients(_: KitchenReading, paging: Paging) -> Page<Named> {
@@ -52,15 +45,16 @@ fn list_ingredients(_: KitchenReading, paging: Paging) -> Page<Named> {
 }
 
 fn add_ingredient(office: Office, edit tx: Tx, new: NewName) -> Created<Added> {
-  spelling.check_visible(new.name)
-  named(tx.execute_one<Added>("""
-    insert into {office.ingredients()} (name) values ({new.name})
-    on conflict do nothing returning id
-    """))
+  add_or_refuse(edit tx, office.ingredients(), new.name)
 }
 
-// Nothing is added if the list has that name in any spelling, by its index in database.stet.
-fn named(added: Added?) -> Created<Added> {
+// Refuses a name that has an invisible character, or that the list has in any spelling. The list's
+// index in database.stet finds those spellings.
+fn add_or_refuse<T: sql.Named>(edit tx: Tx, list: access.Writable<T>, name: Str) -> Created<Added> {
+  spelling.check_visible(name)
+  added = tx.execute_one<Added>(
+    "insert into {list} (name) values ({name}) on conflict do nothing returning id"
+  )
   Created(added else fail error.conflict("That name is taken.", code: "name_taken"))
 }
 
