@@ -18,7 +18,7 @@ import ./claims
 import ./database
 import ./donations
 import ./invoices
-import ./matching
+import ./match_views
 import ./orders
 import ./payments
 import ./receipts
@@ -38,7 +38,7 @@ fn add_routes(edit router: access.Router) {
   receipts.add_routes(edit router)
   returns.add_routes(edit router)
   invoices.add_routes(edit router)
-  matching.add_routes(edit router)
+  match_views.add_routes(edit router)
   claims.add_routes(edit router)
   claim_views.add_routes(edit router)
   payments.add_routes(edit router)

@@ -1,20 +1,9 @@
-// Sets what the kitchens received beside what the distributors billed, and finds missing discounts.
+// The matching rule: sets what the kitchens received beside what the distributors billed.
 import json { Json }
 import sql { Row, Rows }
 import time { Date }
-import server/db { Page, Tx }
-import server/http
-import server/verbs { Verbs }
 import ./access { OfficeReading }
 import ./amounts { Usd }
-import ./shares { ClaimedMatch }
-import ./spelling
-import ./wire { Day, Paging, Reference }
-
-pub fn add_routes(edit router: access.Router) {
-  router.query("GET /matches", list_matches)
-  router.query("GET /missing-discounts", show_missing_discounts)
-}
 
 // One product on one delivery ticket, by every receipt, return and invoice that names it.
 pub data Match is Json, Row {
@@ -187,111 +176,4 @@ pub fn matches(reader: OfficeReading) -> Rows<Match> {
       ) by_ingredient
     ) credit
     """
-}
-
-// On a long history Postgres would compile `matches` to machine code, which takes about a second
-// more than it saves. This turns that off until the transaction ends.
-pub fn skip_compiling(edit tx: Tx) { _ = tx.one<Text>("select set_config('jit', 'off', true)") }
-
-// A plan that's made for any list of tickets would search a long one again for each row. This has
-// each statement planned for its own values until the transaction ends.
-pub fn plan_for_each_list(edit tx: Tx) {
-  _ = tx.one<Text>("select set_config('plan_cache_mode', 'force_custom_plan', true)")
-}
-
-pub data Scope is http.Query {
-  distributor_id: Int? = none,
-  processor_id: Int? = none,
-  ticket: Reference? = none,
-  from: Day? = none,
-  to: Day? = none,
-}
-
-pub fn matches_in(reader: OfficeReading, scope: Scope) -> Rows<ClaimedMatch> {
-  var rows = shares.claimed_matches(reader)
-  if scope.distributor_id is some(id) { rows = rows.where("distributor_id = {id}") }
-  if scope.processor_id is some(id) { rows = rows.where("processor_id = {id}") }
-  if scope.ticket is some(ticket) { rows = rows.where("ticket = {spelling.canonical(ticket)}") }
-  if scope.from is some(day) { rows = rows.where("day >= {day}") }
-  if scope.to is some(day) { rows = rows.where("day <= {day}") }
-  rows
-}
-
-type Finding = missing | unclaimed | excess | unbilled | overbilled
-data Having is http.Query { finding: Finding? = none }
-
-fn with_finding(rows: Rows<ClaimedMatch>, finding: Finding) -> Rows<ClaimedMatch> {
-  rows.where(match finding {
-    :missing => "missing > 0"
-    :unclaimed => "unclaimed > 0"
-    :excess => "excess > 0"
-    :unbilled => "unbilled_cases > 0"
-    :overbilled => "overbilled_cases > 0"
-  })
-}
-
-fn list_matches(
-  reader: OfficeReading,
-  edit tx: Tx,
-  scope: Scope,
-  having: Having,
-  paging: Paging,
-) -> Page<ClaimedMatch> {
-  skip_compiling(edit tx)
-  var rows = matches_in(reader, scope)
-  if having.finding is some(finding) { rows = with_finding(rows, finding) }
-  tx.page<ClaimedMatch>(rows, "day, distributor_id, ticket, product_id", paging.page())
-}
-
-data Debt is Json, Row {
-  distributor_id: Int,
-  distributor: Text,
-  missing: Usd,
-  unclaimed: Usd,
-  claimed: Usd,
-  written_off: Usd,
-  not_yet_billed: Usd,
-}
-
-// The totals cover every page. Too much discount on one line doesn't hide too little on another.
-data MissingDiscounts is Json {
-  total: Usd,
-  unclaimed: Usd,
-  claimed: Usd,
-  written_off: Usd,
-  // Earned on cases that no invoice has billed. If it lingers, a ticket may have been mistyped.
-  not_yet_billed: Usd,
-  by_distributor: List<Debt>,
-  items: List<ClaimedMatch>,
-  next: Text?,
-}
-
-fn show_missing_discounts(
-  reader: OfficeReading,
-  edit tx: Tx,
-  scope: Scope,
-  paging: Paging,
-) -> MissingDiscounts {
-  skip_compiling(edit tx)
-  rows = matches_in(reader, scope)
-  by_distributor = tx.all<Debt>("""
-    select distributor_id, distributor, sum(missing) as missing, sum(unclaimed) as unclaimed,
-      sum(claimed) as claimed, sum(written_off) as written_off,
-      sum(earned - owed) as not_yet_billed
-    from {rows} matched
-    group by distributor_id, distributor having sum(missing + earned - owed) > 0
-    order by distributor_id
-    """)
-  short = with_finding(rows, :missing)
-  page = tx.page<ClaimedMatch>(short, "day, distributor_id, ticket, product_id", paging.page())
-  MissingDiscounts {
-    total: by_distributor.sum(debt => debt.missing),
-    unclaimed: by_distributor.sum(debt => debt.unclaimed),
-    claimed: by_distributor.sum(debt => debt.claimed),
-    written_off: by_distributor.sum(debt => debt.written_off),
-    not_yet_billed: by_distributor.sum(debt => debt.not_yet_billed),
-    by_distributor,
-    items: page.items,
-    next: page.next,
-  }
 }

@@ -7,6 +7,7 @@ import server/db { Tx }
 import ./access { OfficeReading }
 import ./amounts { Usd }
 import ./matching { Match }
+import ./planner
 
 data Asked is Row {
   id: Int,
@@ -78,8 +79,8 @@ pub data LineSplit is Row { id: Int, claim_id: Int, split: Split }
 // As in matching.stet, rows are brought together by sorting. Matching the tickets one by one took
 // twenty times as long whenever Postgres's statistics were out of date.
 pub fn lines(edit tx: Tx, reader: OfficeReading, claim_ids: [Int]) -> Rows<LineSplit> {
-  matching.skip_compiling(edit tx)
-  matching.plan_for_each_list(edit tx)
+  planner.skip_compiling(edit tx)
+  planner.plan_for_each_list(edit tx)
   tickets = tx.all<Text>(
     "select distinct ticket from {access.claim_lines(reader)} where claim_id = any({claim_ids})"
   )
