@@ -10,6 +10,7 @@ import server/verbs { Verbs }
 import ./access { Claims, OfficeReading }
 import ./amounts { Usd }
 import ./payments { Payment }
+import ./planner
 import ./shares { LineSplit, Split }
 import ./spelling
 import ./wire { Day, Items, Paging, Reference }
@@ -54,7 +55,8 @@ fn summaries(reader: OfficeReading, lines: Rows<LineSplit>) -> Rows<Summary> {
 
 fn summaries_of(edit tx: Tx, reader: OfficeReading, chosen: Rows<Claims>) -> Rows<Summary> {
   ids = tx.all<Int>("select id from {chosen}")
-  summaries(reader, shares.lines(edit tx, reader, ids))
+  for_lists = planner.tune_for_lists(edit tx)
+  summaries(reader, shares.lines(edit tx, reader, for_lists, ids))
 }
 
 data Filter is http.Query {
@@ -99,7 +101,8 @@ data ClaimView {
 ClaimView is Json { writes_null = true }
 
 fn show_claim(reader: OfficeReading, edit tx: Tx, id: Int) -> ClaimView {
-  splits = shares.lines(edit tx, reader, [id])
+  for_lists = planner.tune_for_lists(edit tx)
+  splits = shares.lines(edit tx, reader, for_lists, [id])
   summary = error.found(tx.find<Summary>(summaries(reader, splits), id))
   lines = tx.all<Line>("""
     select ticket, day, product_id, product.name as product, invoices, line.*

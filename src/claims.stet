@@ -64,8 +64,10 @@ data Unclaimed is Row { ticket: Text, day: Date, product_id: Int, amount: Usd, i
 // The excess may be outside the scope, since a ticket's products may be any processor's, and until
 // it has a receipt they may be on different days.
 fn find_unclaimed(edit tx: Tx, reader: OfficeReading, scope: Scope) -> List<Unclaimed> {
-  whole_tickets =
-    matches_in(reader, Scope { distributor_id: scope.distributor_id, ticket: scope.ticket })
+  whole_tickets = matches_in(reader, planner.tune(edit tx), Scope {
+    distributor_id: scope.distributor_id,
+    ticket: scope.ticket,
+  })
 
   is_in_days: sql.Fragment<ClaimedMatch> =
     "day between coalesce({scope.from}, day) and coalesce({scope.to}, day)"
@@ -120,7 +122,6 @@ fn add_claim(office: Office, edit tx: Tx, new: NewClaim) -> Created<Made> {
     """)
     else fail refusals.already_recorded()
 
-  planner.skip_compiling(edit tx)
   unclaimed = find_unclaimed(edit tx, office.reader(), new.scope())
   taken = unclaimed.filter(each => new.ticket is not none or not each.is_in_doubt)
   refusals.check(not taken.is_empty(), "There's nothing to claim.", "nothing_to_claim")
@@ -128,9 +129,9 @@ fn add_claim(office: Office, edit tx: Tx, new: NewClaim) -> Created<Made> {
 
   // Whatever is still unclaimed was held back. Naming the tickets only saves time.
   tickets = unclaimed.filter(each => each.is_in_doubt).map(each => each.ticket)
-  planner.plan_for_each_list(edit tx)
+  for_lists = planner.tune_for_lists(edit tx)
   held_back = tx.all<ClaimedMatch>("""
-    select * from {matches_in(office.reader(), new.scope())} matched
+    select * from {matches_in(office.reader(), for_lists.tuned, new.scope())} matched
     where ticket = any({tickets}) and unclaimed > 0 order by day, ticket, product_id
     """)
   Created(Made { id: added.id, held_back })

@@ -2,6 +2,7 @@
 import sql { Rows }
 import server/http
 import ./access { OfficeReading }
+import ./planner { Tuned }
 import ./shares { ClaimedMatch }
 import ./spelling
 import ./wire { Day, Reference }
@@ -14,8 +15,8 @@ pub data Scope is http.Query {
   to: Day? = none,
 }
 
-pub fn matches_in(reader: OfficeReading, scope: Scope) -> Rows<ClaimedMatch> {
-  var rows = shares.claimed_matches(reader)
+pub fn matches_in(reader: OfficeReading, tuned: Tuned, scope: Scope) -> Rows<ClaimedMatch> {
+  var rows = shares.claimed_matches(reader, tuned)
   if scope.distributor_id is some(id) { rows = rows.where("distributor_id = {id}") }
   if scope.processor_id is some(id) { rows = rows.where("processor_id = {id}") }
   if scope.ticket is some(ticket) { rows = rows.where("ticket = {spelling.canonical(ticket)}") }

@@ -36,8 +36,7 @@ fn list_matches(
   having: Having,
   paging: Paging,
 ) -> Page<ClaimedMatch> {
-  planner.skip_compiling(edit tx)
-  var rows = matches_in(reader, scope)
+  var rows = matches_in(reader, planner.tune(edit tx), scope)
   if having.finding is some(finding) { rows = with_finding(rows, finding) }
   tx.page<ClaimedMatch>(rows, "day, distributor_id, ticket, product_id", paging.page())
 }
@@ -71,8 +70,7 @@ fn show_missing_discounts(
   scope: Scope,
   paging: Paging,
 ) -> MissingDiscounts {
-  planner.skip_compiling(edit tx)
-  rows = matches_in(reader, scope)
+  rows = matches_in(reader, planner.tune(edit tx), scope)
   by_distributor = tx.all<Debt>("""
     select distributor_id, distributor, sum(missing) as missing, sum(unclaimed) as unclaimed,
       sum(claimed) as claimed, sum(written_off) as written_off,

@@ -4,6 +4,7 @@ import sql { Row, Rows }
 import time { Date }
 import ./access { OfficeReading }
 import ./amounts { Usd }
+import ./planner { Tuned }
 
 // One product on one delivery ticket, by every receipt, return and invoice that names it.
 pub data Match is Json, Row {
@@ -155,7 +156,7 @@ fn tallies(reader: OfficeReading) -> Rows<Tally> {
 //
 // If a credit memo is entered before its invoice, the billed cases are negative. So is `owed`, by
 // what the memo took back, up to those cases' full discount.
-pub fn matches(reader: OfficeReading) -> Rows<Match> {
+pub fn matches(reader: OfficeReading, _: Tuned) -> Rows<Match> {
   """
     select tally.*, distributor.name as distributor, processor_id, product.name as product,
       greatest(received_cases - returned_cases - billed_cases - misbilled_cases, 0) as unbilled_cases,

@@ -11,6 +11,7 @@ import ./access { Office, OfficeReading }
 import ./amounts { SignedUsd, Usd }
 import ./claims
 import ./invoices
+import ./planner
 import ./shares
 import ./wire { Added, Day, Reference }
 
@@ -70,7 +71,8 @@ fn spread(amount: Usd, dues: [Due]) -> List<Usd>? {
 }
 
 fn load_dues(edit tx: Tx, reader: OfficeReading, claim_id: Int) -> List<Due> {
-  lines = shares.lines(edit tx, reader, [claim_id])
+  for_lists = planner.tune_for_lists(edit tx)
+  lines = shares.lines(edit tx, reader, for_lists, [claim_id])
   tx.all<Due>("""
     select line.id, ticket, product_id, open + written_off as share,
       line.amount - paid as unpaid

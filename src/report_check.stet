@@ -10,6 +10,7 @@ import ./access { OfficeReading }
 import ./amounts { Pounds, Usd }
 import ./ledger
 import ./matching
+import ./planner
 import ./reports { Month }
 
 pub fn add_routes(edit router: access.Router) {
@@ -144,6 +145,7 @@ fn load_weights(edit tx: Tx, reader: OfficeReading, period: Period) -> List<Weig
 
 // A processor needn't report a product that used none of the district's weight.
 fn load_counts(edit tx: Tx, reader: OfficeReading, period: Period, drawing: [Int]) -> List<Counts> {
+  tuned = planner.tune(edit tx)
   tx.all<Counts>("""
     select product_id, product.name as product, sum(reported)::bigint as reported_cases,
       sum(received)::bigint as received_cases, sum(unbilled)::bigint as unbilled_cases,
@@ -156,7 +158,7 @@ fn load_counts(edit tx: Tx, reader: OfficeReading, period: Period, drawing: [Int
       union all
       select product_id, false, 0, received_cases, unbilled_cases, overbilled_cases,
         misbilled_cases, missing, excess
-      from {matching.matches(reader)} matched
+      from {matching.matches(reader, tuned)} matched
       where processor_id = {period.processor_id} and day between {period.first} and {period.last}
       union all
       select product_id, false, 0, -case_return.cases, 0, 0, 0, 0, 0

@@ -7,7 +7,7 @@ import server/db { Tx }
 import ./access { OfficeReading }
 import ./amounts { Usd }
 import ./matching { Match }
-import ./planner
+import ./planner { Tuned, TunedForLists }
 
 data Asked is Row {
   id: Int,
@@ -49,10 +49,10 @@ pub data ClaimedMatch is Json, Row {
 }
 
 // Most matches are missing nothing, so their claims aren't looked up.
-pub fn claimed_matches(reader: OfficeReading) -> Rows<ClaimedMatch> {
+pub fn claimed_matches(reader: OfficeReading, tuned: Tuned) -> Rows<ClaimedMatch> {
   """
     select matched.*, missing - claimed - written_off as unclaimed, claimed, written_off
-    from {matching.matches(reader)} matched
+    from {matching.matches(reader, tuned)} matched
     cross join lateral (
       select coalesce(sum(share) filter (where not is_written_off), 0) as claimed,
         coalesce(sum(share) filter (where is_written_off), 0) as written_off
@@ -73,14 +73,17 @@ pub data Split is Json, Row { amount: Usd, paid: Usd, open: Usd, written_off: Us
 
 pub data LineSplit is Row { id: Int, claim_id: Int, split: Split }
 
-// The lines of these claims. Only their tickets are matched, so a claim costs no more to read as
-// the history grows. A line's match may be gone.
+// The lines of these claims. It reads their tickets first, and matches only those, so a claim costs
+// no more to read as the history grows. A line's match may be gone.
 //
 // As in matching.stet, rows are brought together by sorting. Matching the tickets one by one took
 // twenty times as long whenever Postgres's statistics were out of date.
-pub fn lines(edit tx: Tx, reader: OfficeReading, claim_ids: [Int]) -> Rows<LineSplit> {
-  planner.skip_compiling(edit tx)
-  planner.plan_for_each_list(edit tx)
+pub fn lines(
+  edit tx: Tx,
+  reader: OfficeReading,
+  for_lists: TunedForLists,
+  claim_ids: [Int],
+) -> Rows<LineSplit> {
   tickets = tx.all<Text>(
     "select distinct ticket from {access.claim_lines(reader)} where claim_id = any({claim_ids})"
   )
@@ -98,7 +101,7 @@ pub fn lines(edit tx: Tx, reader: OfficeReading, claim_ids: [Int]) -> Rows<LineS
           from {asked(reader)} line
           union all
           select null, null, distributor_id, ticket, product_id, 0, 0, false, missing
-          from {matching.matches(reader)} matched
+          from {matching.matches(reader, for_lists.tuned)} matched
         ) listed
         where ticket = any({tickets})
       ) asking
