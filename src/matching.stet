@@ -62,32 +62,42 @@ fn papers(reader: OfficeReading) -> Rows<Paper> {
     """
 }
 
-// A row is either the cases of a product that replaced another, or a product whose cases and
-// invoices differ. The second kind has no `first_line`, and is its own `ordered_product_id`.
+// The cases of a product that came in place of another.
 data Swap is Row {
   distributor_id: Int,
   ticket: Text,
   product_id: Int,
   ordered_product_id: Int,
-  first_line: Int?,
+  first_line: Int,
   cases: Int,
+}
+
+fn swaps() -> Rows<Swap> {
+  """
+    select distributor_id, ticket, product_id, ordered_product_id,
+      min(receipt_line.id) as first_line, sum(cases)::bigint as cases
+    from {access.receipts()} join {access.receipt_lines()} on receipt_id = receipt.id
+    where product_id <> ordered_product_id
+    group by distributor_id, ticket, product_id, ordered_product_id
+    """
+}
+
+// A product whose kept cases and billed cases differ.
+data Difference is Row {
+  distributor_id: Int,
+  ticket: Text,
+  product_id: Int,
   not_billed: Int,
   // How many more were billed than arrived, leaving out returns that a credit memo has taken back.
   spare: Int,
 }
 
-fn swaps_and_differences(reader: OfficeReading) -> Rows<Swap> {
+fn differences(reader: OfficeReading) -> Rows<Difference> {
   """
-    select distributor_id, ticket, product_id, ordered_product_id,
-      min(receipt_line.id) as first_line, sum(cases)::bigint as cases,
-      0::bigint as not_billed, 0::bigint as spare
-    from {access.receipts()} join {access.receipt_lines()} on receipt_id = receipt.id
-    where product_id <> ordered_product_id
-    group by distributor_id, ticket, product_id, ordered_product_id
-    union all
-    select distributor_id, ticket, product_id, product_id, null, 0,
-      greatest(sum(received - returned - billed), 0)::bigint,
+    select distributor_id, ticket, product_id,
+      greatest(sum(received - returned - billed), 0)::bigint as not_billed,
       greatest(sum(billed - received) + least(sum(returned), sum(greatest(-billed, 0))), 0)::bigint
+        as spare
     from {papers(reader)} paper
     group by distributor_id, ticket, product_id having sum(received - returned - billed) <> 0
     """
@@ -101,7 +111,9 @@ data StandIn is Row { distributor_id: Int, ticket: Text, product_id: Int, cases:
 // order of the lines.
 //
 // This and `tallies` bring a ticket's rows together by sorting, and never by a join. Postgres
-// expects a ticket to be small, so it would work out one side again for each row of the other.
+// expects a ticket to be small, so it would work out one side again for each row of the other. So
+// the differences are listed beside the swaps, and the windows give each swap the `not_billed` of
+// the product that arrived, and the `spare` of the one that was ordered.
 fn stand_ins(reader: OfficeReading) -> Rows<StandIn> {
   """
     select distributor_id, ticket, product_id,
@@ -112,7 +124,12 @@ fn stand_ins(reader: OfficeReading) -> Rows<StandIn> {
       select distributor_id, ticket, product_id, ordered_product_id, first_line,
         count(first_line) over arrived as codes,
         least(cases, max(not_billed) over arrived) as wanted, max(spare) over ordered as spare
-      from {swaps_and_differences(reader)} listed
+      from (
+        select *, 0::bigint as not_billed, 0::bigint as spare from {swaps()} swap
+        union all
+        select distributor_id, ticket, product_id, product_id, null, 0, not_billed, spare
+        from {differences(reader)} difference
+      ) listed
       window arrived as (partition by distributor_id, ticket, product_id),
         ordered as (partition by distributor_id, ticket, ordered_product_id)
     ) swap
