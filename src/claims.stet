@@ -1,18 +1,17 @@
 // What the office has asked distributors to make good.
 import error
 import json { Json }
-import sql { Row, Rows }
+import sql { Row }
 import time { Date }
 import server/db { Tx }
 import server/http { Created }
 import server/row_ids
 import server/verbs { Verbs }
 import ./access { Office, OfficeReading }
-import ./amounts { Usd }
 import ./catalog
-import ./match_scope { Scope, matches_in }
+import ./claim_draft { Unclaimed }
+import ./match_scope { Scope }
 import ./payments
-import ./planner
 import ./refusals
 import ./shares { ClaimedMatch }
 import ./spelling
@@ -56,37 +55,6 @@ fn NewClaim.scope(self) -> Scope {
   }
 }
 
-data Unclaimed is Row { ticket: Text, day: Date, product_id: Int, amount: Usd, is_in_doubt: Bool }
-
-// An excess on a ticket may be another product's discount: that of misbilled cases, or one that a
-// claim got before the receipt was corrected. A match that it may belong to is in doubt.
-//
-// The excess may be outside the scope, since a ticket's products may be any processor's, and until
-// it has a receipt they may be on different days.
-fn find_unclaimed(edit tx: Tx, reader: OfficeReading, scope: Scope) -> List<Unclaimed> {
-  whole_tickets = matches_in(reader, planner.tune(edit tx), Scope {
-    distributor_id: scope.distributor_id,
-    ticket: scope.ticket,
-  })
-
-  is_in_days: sql.Fragment<ClaimedMatch> =
-    "day between coalesce({scope.from}, day) and coalesce({scope.to}, day)"
-  tx.all<Unclaimed>("""
-    select ticket, day, product_id, unclaimed as amount, is_in_doubt from (
-      select *, (misbilled_cases > 0 and bool_or(excess > 0) over whole_ticket)
-        or bool_or(excess > 0 and exists (
-          select 1 from {access.claim_lines(reader)}
-          where claim_line.distributor_id = matched.distributor_id
-            and claim_line.ticket = matched.ticket and claim_line.product_id = matched.product_id
-        )) over whole_ticket as is_in_doubt
-      from {whole_tickets} matched where (receipt_id is null or {is_in_days})
-      window whole_ticket as (partition by distributor_id, ticket)
-    ) judged
-    where unclaimed > 0 and {is_in_days}
-      and processor_id = coalesce({scope.processor_id}, processor_id)
-    """)
-}
-
 fn add_lines(office: Office, edit tx: Tx, id: Int, distributor_id: Int, lines: [Unclaimed]) {
   reader = office.reader()
   tx.execute("""
@@ -122,19 +90,10 @@ fn add_claim(office: Office, edit tx: Tx, new: NewClaim) -> Created<Made> {
     """)
     else fail refusals.already_recorded()
 
-  unclaimed = find_unclaimed(edit tx, office.reader(), new.scope())
-  taken = unclaimed.filter(each => new.ticket is not none or not each.is_in_doubt)
-  refusals.check(not taken.is_empty(), "There's nothing to claim.", "nothing_to_claim")
-  add_lines(office, edit tx, added.id, new.distributor_id, taken)
-
-  // Whatever is still unclaimed was held back. Naming the tickets only saves time.
-  tickets = unclaimed.filter(each => each.is_in_doubt).map(each => each.ticket)
-  for_lists = planner.tune_for_lists(edit tx)
-  held_back = tx.all<ClaimedMatch>("""
-    select * from {matches_in(office.reader(), for_lists.tuned, new.scope())} matched
-    where ticket = any({tickets}) and unclaimed > 0 order by day, ticket, product_id
-    """)
-  Created(Made { id: added.id, held_back })
+  draft = claim_draft.draft(edit tx, office.reader(), new.scope())
+  refusals.check(not draft.lines.is_empty(), "There's nothing to claim.", "nothing_to_claim")
+  add_lines(office, edit tx, added.id, new.distributor_id, draft.lines)
+  Created(Made { id: added.id, held_back: draft.held_back })
 }
 
 // This is for a claim that was entered by mistake.

@@ -179,6 +179,15 @@ test "an excess doesn't hold back a match with no misbilled cases, or list one t
   })
 }
 
+test "a match that's taken isn't listed with one that's held back on the same ticket" {
+  with_substitutes(bread, "100", () => {
+    _ = added(post_invoice("I-4", [billed("T-3", melt, 0, "-5")]))
+    reply = post_claim("C-1", "2026-10-01", Only { from: "2026-09-22" })
+    expect lines_of(added(reply), "ticket product amount") == [`"T-3" "Melt" 5.00`]
+    expect held_back(reply) == [`"T-3" "Pizza" 100.00`]
+  })
+}
+
 test "a claim that's sent again with its key gets its first reply" {
   with_substitutes(bread, "100", () => {
     client = admin().with_header("idempotency-key", "k")
